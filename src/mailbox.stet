@@ -1,0 +1,55 @@
+// What a mailbox holds, and the changes that bring a copy of it up to date.
+import json { Json }
+
+// All that's known of a message without reading it. As in IMAP, a size has 32 bits.
+pub data Message is Json { folder: Text, is_read: Bool, size: u32, sha256: Text }
+
+// Messages are listed by their ids, which stay the same when they move to another folder.
+pub data Mailbox { folders: Set<Text>, messages: Map<Text, Message> }
+
+pub type Change =
+  | add_folder(name: Text)
+  | copy_message(id: Text, message: Message)
+  | refile_message(id: Text, message: Message)  // sets only its folder and its read mark
+  | remove_message(id: Text)
+  | remove_folder(name: Text)
+
+// The changes of one stage can be made in any order, or all at once. The stages go in this order,
+// so that there's room for what arrives, and no message is ever in a folder that doesn't exist.
+pub type Stage = prepare | fill | tidy
+
+pub fn Change.stage(self) -> Stage {
+  match self {
+    :add_folder(_) | :remove_message(_) => :prepare
+    :copy_message(_, _) | :refile_message(_, _) => :fill
+    :remove_folder(_) => :tidy
+  }
+}
+
+// Returns the changes that make `target` identical to `source`.
+pub fn changes(source: Mailbox, target: Mailbox) -> List<Change> {
+  var found = List<Change>()
+  for name in source.folders {
+    if not target.folders.has(name) { found.push(:add_folder(name)) }
+  }
+
+  for id, _ in target.messages {
+    if not source.messages.has(id) { found.push(:remove_message(id)) }
+  }
+
+  for id, message in source.messages {
+    if target.messages.get(id) is some(copied) and has_same_content(message, copied) {
+      if message != copied { found.push(:refile_message(id, message)) }
+    } else {
+      found.push(:copy_message(id, message))
+    }
+  }
+
+  for name in target.folders {
+    if not source.folders.has(name) { found.push(:remove_folder(name)) }
+  }
+
+  found
+}
+
+fn has_same_content(a: Message, b: Message) -> Bool { a.size == b.size and a.sha256 == b.sha256 }
