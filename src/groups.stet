@@ -1,0 +1,43 @@
+// Which mailboxes have to switch together.
+import graph
+import json { Json }
+
+// The delegate has access to the owner's mailbox.
+pub data Share is Json { owner: Text, delegate: Text }
+pub data Account is Json { name: Text, is_switched: Bool }
+pub data Directory is Json { mailboxes: List<Account>, shares: List<Share> }
+
+// Where the directory has a group's members. It's `incomplete` if it has no mailbox for one.
+pub table Standing | description: Str {
+  waiting          | "on the old system"
+  switched         | "switched"
+  split            | "partly switched already"
+  incomplete       | "linked to a mailbox that isn't in the directory"
+}
+
+pub data Group { members: List<Text>, standing: Standing }
+
+// Returns the groups that shared access links, in either direction and through any number of
+// people. They're sorted, and so are the members of each.
+pub fn Directory.groups(self) -> List<Group> {
+  var on_old = Set<Text>(), on_new = Set<Text>(), names = Set<Text>()
+  for account in @mailboxes {
+    names.add(account.name)
+    if account.is_switched { on_new.add(account.name) } else { on_old.add(account.name) }
+  }
+
+  var links = List<(Text, Text)>()
+  for share in @shares {
+    names.extend([share.owner, share.delegate])
+    links.extend([(share.owner, share.delegate), (share.delegate, share.owner)])
+  }
+
+  linked = graph.strongly_connected_components(names.keys(), links).map(members => members.sorted())
+  linked.sorted().map(members => Group { members, standing: standing(members, on_old, on_new) })
+}
+
+fn standing(members: [Text], on_old: Set<Text>, on_new: Set<Text>) -> Standing {
+  if members.any(name => not on_old.has(name) and not on_new.has(name)) { return :incomplete }
+  if members.all(name => not on_new.has(name)) { return :waiting }
+  if members.all(name => not on_old.has(name)) { :switched } else { :split }
+}
