@@ -1,8 +1,7 @@
 // What a mailbox holds, and the changes that bring a copy of it up to date.
-import json { Json }
 
 // All that's known of a message without reading it. As in IMAP, a size has 32 bits.
-pub data Message is Json { folder: Text, is_read: Bool, size: u32, sha256: Text }
+pub data Message { folder: Text, is_read: Bool, size: u32, sha256: Text }
 
 // Messages are listed by their ids, which stay the same when they move to another folder.
 pub data Mailbox { folders: Set<Text>, messages: Map<Text, Message> }
@@ -23,6 +22,16 @@ pub fn Change.stage(self) -> Stage {
     :add_folder(_) | :remove_message(_) => :prepare
     :copy_message(_, _) | :refile_message(_, _) => :fill
     :remove_folder(_) => :tidy
+  }
+}
+
+pub fn Change.description(self) -> Text {
+  match self {
+    :add_folder(name) => "add folder {name}"
+    :copy_message(id, _) => "store message {id}"
+    :refile_message(id, _) => "refile message {id}"
+    :remove_message(id) => "remove message {id}"
+    :remove_folder(name) => "remove folder {name}"
   }
 }
 

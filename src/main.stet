@@ -1,21 +1,30 @@
 // mailmove COMMAND
 //
-// OLD_MAIL_URL and OLD_MAIL_TOKEN say how to reach the old mail system.
+// OLD_MAIL_URL and OLD_MAIL_TOKEN say how to reach the old mail system, and NEW_MAIL_URL and
+// NEW_MAIL_TOKEN the new one.
 import cli
 import client
 import io
+import tasks
+import ./copier { Copier }
+import ./groups { Group }
+import ./new_system { NewSystem }
 import ./old_system { OldSystem }
 import ./report
 
 // Moves mailboxes to a new mail system while people keep using them.
 data Options {
-  timeout: Span = 60s,  // how long to wait for the answer to one call
+  parallel: Count = 8,     // work on N groups at once
+  connections: Count = 4,  // make N calls at once for each group
+  timeout: Span = 60s,     // how long to wait for the answer to one call
   command: Command,
 }
 
 type Command =
-  | groups  // list the groups that switch together, and change nothing
+  | groups   // list the groups that switch together, and change nothing
+  | preload  // copy the mail once, ahead of the move, and freeze nobody
 
+type Count = Int where it >= 1
 type Span = Duration where it >= 1ms, "must be at least 1ms"
 
 Options is cli.Cli { command as "COMMAND" }
@@ -26,16 +35,36 @@ fn print(text: Str) {
   io.write_stdout(text) catch e { fail Failure.no_report("can't write the report: {e}") }
 }
 
-fn list_groups(source: OldSystem) -> u8 {
+fn read_groups(source: OldSystem) -> List<Group> {
   directory = source.directory() catch e { fail Failure.no_report("can't read the directory: {e}") }
-  print(report.standings(directory.groups()))
+  directory.groups()
+}
+
+fn list_groups(source: OldSystem) -> u8 {
+  print(report.standings(read_groups(source)))
   0
+}
+
+fn preload(worker: Copier, parallel: Count) -> u8 {
+  waiting = read_groups(worker.source).filter(group => group.standing is :waiting)
+  problems = tasks.map(waiting, max_tasks: parallel, group => worker.preload(group.members))
+  for at, group in waiting {
+    print(report.line(group.members, problems[at] else "copied"))
+  }
+
+  if problems.all(problem => problem is none) { 0 } else { 1 }
+}
+
+fn new_copier(take source: OldSystem, options: Options) -> Copier {
+  target = NewSystem.from_env(options.timeout) catch e { fail Failure.bad_setting("{e}") }
+  Copier { source, target, connections: options.connections }
 }
 
 fn run(options: Options) -> u8 {
   source = OldSystem.from_env(options.timeout) catch e { fail Failure.bad_setting("{e}") }
   match options.command {
     :groups => list_groups(source)
+    :preload => preload(new_copier(source, options), options.parallel)
   }
 }
 

@@ -9,10 +9,21 @@ with Peers = Campus.new()
 
 // Bo manages Ann's mail, and Cy works alone.
 fn on_campus(scene: fn()) {
-  for name in ["ann", "bo", "cy"] { Peers.hire(name) }
+  for name in ["ann", "bo", "cy"] {
+    Peers.hire(name)
+    for id in ["1", "2"] {
+      Peers.act(name, :receive(id, "letter {id} for {name}".bytes))
+    }
+  }
+
   Peers.share("ann", "bo")
 
-  variables: [Str] = ["OLD_MAIL_URL={peer_address("old")}", "OLD_MAIL_TOKEN=old-token"]
+  variables: [Str] = [
+    "OLD_MAIL_URL={peer_address("old")}",
+    "OLD_MAIL_TOKEN=old-token",
+    "NEW_MAIL_URL={peer_address("new")}",
+    "NEW_MAIL_TOKEN=new-token",
+  ]
   scenarios.run(main, autostart: false, settings: variables, scene)
 }
 
@@ -52,5 +63,67 @@ test "a missing setting is named" {
   scenarios.run(main, autostart: false, () => {
     run = run_command("groups")
     expect run.exit_code == 2 and run.stderr.contains("OLD_MAIL_URL")
+  })
+}
+
+// ## Copying
+
+test "a second pass copies only what happened since the first" {
+  on_campus(() => {
+    Peers.act("ann", :file("1", "Drafts"))
+    expect run_command("preload") == CommandResult { stdout: "ann, bo: copied\ncy: copied\n" }
+    expect Peers.uploads == 6
+
+    Peers.act("ann", :file("1", "Grants"))
+    Peers.act("ann", :delete_folder("Drafts"))
+    Peers.act("bo", :toggle_read("2"))
+    Peers.act("cy", :delete("1"))
+    Peers.act("cy", :receive("3", "news".bytes))
+    expect run_command("preload").exit_code == 0
+    expect ["ann", "bo", "cy"].all(name => Peers.is_copied(name)) and Peers.uploads == 7
+  })
+}
+
+test "odd names and bytes arrive as they are" {
+  on_campus(() => {
+    for odd in ["..", "a/b", "50% & more?=#+", "Entwürfe", ""] {
+      Peers.hire(odd)
+      Peers.act(odd, :receive(odd, [0, 255, 13, 10]))
+      Peers.act(odd, :receive("empty", []))
+      Peers.act(odd, :file(odd, odd))
+    }
+
+    expect run_command("preload").exit_code == 0
+    expect Peers.people.keys().all(name => Peers.is_copied(name))
+  })
+}
+
+test "a rejected message is named, and the rest are still copied" {
+  on_campus(() => {
+    Peers.act("ann", :receive("1", "a virus".bytes))
+    run = run_command("--connections 1 preload")
+    expect run.exit_code == 1
+    expect run.stdout.starts_with("ann, bo: can't store message 1 for ann on the new system: ")
+    expect Peers.people["ann"].on_new.letters.has("2") and Peers.is_copied("bo")
+  })
+}
+
+test "a message that's deleted before it can be read is passed over" {
+  on_campus(() => {
+    set_peer_behavior("old", Behavior { path: "/message", response: :status(404) })
+    expect run_command("preload").exit_code == 0 and Peers.uploads == 0
+  })
+}
+
+test "a listing that makes no sense is refused" {
+  row = `{"id": "1", "folder": "Inbox", "is_read": false, "size": 1, "sha256": "00"}`
+  (body, reason) = each(
+    ("\{\"folders\": [\"Inbox\"], \"messages\": [{row}, {row}]}", "two messages have the id"),
+    ("\{\"folders\": [], \"messages\": [{row}]}", "is in an unlisted folder"),
+  )
+  on_campus(() => {
+    set_peer_behavior("old", Behavior { path: "/mailbox", body })
+    run = run_command("preload")
+    expect run.exit_code == 1 and run.stdout.contains(reason) and Peers.uploads == 0
   })
 }

@@ -1,5 +1,8 @@
 // What the calls to both mail systems have in common.
+import error
+import json { Json }
 import web
+import ./mailbox { Mailbox, Message }
 
 // A listing is as long as the mailbox or the directory makes it.
 pub const any_size = Int.max_value()
@@ -7,4 +10,28 @@ pub const any_size = Int.max_value()
 // Every call in API.md is safe to repeat, so it's tried again after any sign of a passing fault.
 pub fn with_retries(take api: web.Client, timeout: Duration) -> web.Client {
   web.Client { ..api, timeout, retry: web.Retry { statuses: [408, 429, 500, 502, 503, 504] } }
+}
+
+// A call went wrong. It may still have been carried out, or be carried out later.
+pub data Fault { reason: Text }
+
+pub fn fault(action: Str, cause: error.Error) -> Fault {
+  Fault { reason: "can't {action}: {cause.operator_message()}" }
+}
+
+pub data Listed is Json { id: Text, folder: Text, is_read: Bool, size: u32, sha256: Text }
+pub data Listing is Json { folders: List<Text>, messages: List<Listed> }
+
+pub fn Listing.to_mailbox(take self) -> Mailbox {
+  var found = Mailbox { folders: Set.of(@folders), messages: Map() }
+  for listed in take @messages {
+    Listed { id, folder, is_read, size, sha256 } = take listed
+
+    // Keeping just one of the two would leave the other behind without anyone noticing.
+    if found.messages.has(id) { fail error.other("two messages have the id {id}") }
+    if not found.folders.has(folder) { fail error.other("message {id} is in an unlisted folder") }
+    found.messages[id] = Message { folder, is_read, size, sha256 }
+  }
+
+  found
 }

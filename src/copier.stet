@@ -1,0 +1,68 @@
+// Finds what a group's mailboxes lack on the new system, and copies it there.
+import tasks
+import ./mailbox { Change, Mailbox, Stage }
+import ./new_system { NewSystem, Rejection }
+import ./old_system { OldSystem }
+
+pub type Connections = Int where it >= 1
+pub data Copier { source: OldSystem, target: NewSystem, connections: Connections }
+
+data Sides { import_id: Text, on_old: Mailbox, on_new: Mailbox }
+pub data Job { name: Text, import_id: Text, change: Change }
+
+// A message has `vanished` if its owner deleted it before it could be copied.
+pub type JobResult = done | vanished | rejected(reason: Text)
+
+// The order matters. If another run switches this mailbox, either its last check ends this import,
+// or the old side is read after that check, when it's frozen or gone. The other way round, this run
+// could write an old listing over mail that's already in use.
+fn Copier.read_sides(self, name: Str) -> Sides {
+  opened = @target.open_import(name)
+  on_old = @source.list(name)
+  Sides { import_id: opened.id, on_old, on_new: opened.contents }
+}
+
+pub fn Copier.survey(self, members: [Text]) -> List<Job> {
+  jobs = tasks.map(members, max_tasks: @connections, name => {
+    sides = @read_sides(name)
+    changes = mailbox.changes(sides.on_old, sides.on_new)
+    changes.map(change => Job { name, import_id: sides.import_id, change })
+  })
+
+  jobs.join([])
+}
+
+pub fn Copier.work_through(self, jobs: [Job]) -> List<JobResult> {
+  var results = List<JobResult>()
+  for stage in Stage.all {
+    due = jobs.filter(job => job.change.stage() == stage)
+    results.append(tasks.map(due, max_tasks: @connections, job => @carry_out(job)))
+  }
+
+  results
+}
+
+// One change that the new system rejects doesn't hold up the others.
+fn Copier.carry_out(self, job: Job) -> JobResult {
+  var content = List<u8>()
+  if job.change is :copy_message(id, _) {
+    content = @source.fetch(job.name, id) else return :vanished
+  }
+
+  @target.write(job.name, job.import_id, job.change, content) catch Rejection(rejection) {
+    return :rejected(rejection.reason)
+  }
+
+  :done
+}
+
+pub fn rejections(results: [JobResult]) -> Text? {
+  reasons = results.filter_map(each => if each is :rejected(reason) { reason } else { none })
+  first = try reasons.first()
+  if reasons.size == 1 { first } else { "{first} (and {reasons.size - 1} more)" }
+}
+
+// Makes one pass, and returns what went wrong, if anything did.
+pub fn Copier.preload(self, members: [Text]) -> Text? {
+  rejections(@work_through(@survey(members))) catch fault { fault.reason }
+}
