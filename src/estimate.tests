@@ -1,0 +1,41 @@
+fn copy_of(size: u32) -> Change {
+  :copy_message("1", mailbox.Message { folder: "Inbox", is_read: false, size, sha256: "" })
+}
+
+// A message of 1,000 bytes has taken a second.
+const measured = Pace { calls: 2, bytes: 1000, time: 1s }
+
+test "with nothing left to copy, a freeze takes two listings" {
+  expect Pace {}.freeze_time([], 3s, 4) == 6s
+}
+
+test "work that's unlike any so far has no estimate" {
+  expect Pace {}.freeze_time([:remove_message("1")], 0s, 4) is none
+  expect Pace { calls: 5, time: 1s }.freeze_time([copy_of(1)], 0s, 4) is none
+}
+
+test "connections share out many changes, but not a single large one" {
+  expect measured.freeze_time(List.filled(9, copy_of(1000)), 0s, 1) == 9s
+  expect measured.freeze_time(List.filled(9, copy_of(1000)), 0s, 4) == 3s
+  expect measured.freeze_time([copy_of(9000)], 0s, 4) == 9s
+}
+
+test "a steady link is never taken for faster than it is" (
+  per_call: u16,
+  per_byte: u8,
+  earlier: List<u16>,
+  next: u32,
+) {
+  var pace = Pace {}
+  for size in earlier + [1] {
+    pace.record(copy_of(size), 2ms * per_call + 1us * per_byte * size)
+  }
+
+  expect pace.time_for(copy_of(next)) is some(time)
+    and time >= 2ms * per_call + 1us * per_byte * next
+}
+
+test fits {
+  20s, 30s     => true
+  20.001s, 30s => false
+}
