@@ -14,6 +14,16 @@ Each system has a URL and a bearer token. Bodies are JSON, except for a message'
 
 **`GET /message?mailbox=ann&id=17`** returns the message's bytes, or 404 if it has been deleted.
 
+**`PUT /freezes/ID`**, with `{"mailboxes": ["ann", "bo"], "limit_ms": 30000}`, freezes all of those mailboxes or none. Nothing about a frozen mailbox may change, including its shares, and its incoming mail is held. The answer has every share that involves one of them:
+
+    {"shares": [{"owner": "ann", "delegate": "bo"}]}
+
+It's 409 if one has switched or is in another freeze, or if this freeze has ended. **The old system lifts the freeze by itself after `limit_ms`,** and a repeated call doesn't extend that.
+
+**`POST /freezes/ID/switch`** ends the freeze by putting the new system in charge of all its mailboxes, in one durable step. **`POST /freezes/ID/lift`** ends it with the old system in charge. A freeze ends only once, so neither call does anything to one that has ended. An unknown ID counts as lifted from then on, in case its `PUT` is still on the way. Both answer 200 with how the freeze ended:
+
+    {"is_switched": true}
+
 ## The new system
 It mustn't deliver to a mailbox, or let anyone use it, until the old system says that it has switched.
 

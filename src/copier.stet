@@ -32,6 +32,17 @@ pub fn Copier.survey(self, members: [Text]) -> List<Job> {
   jobs.join([])
 }
 
+// This reads both sides afresh, and takes no earlier write on trust.
+pub fn Copier.first_that_differs(self, members: [Text]) -> Text? {
+  matches = tasks.map(members, max_tasks: @connections, name => @is_identical(name))
+  members[try matches.find(false)]
+}
+
+fn Copier.is_identical(self, name: Str) -> Bool {
+  sides = @read_sides(name)
+  sides.on_old == sides.on_new
+}
+
 pub fn Copier.work_through(self, jobs: [Job]) -> List<JobResult> {
   var results = List<JobResult>()
   for stage in Stage.all {

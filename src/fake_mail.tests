@@ -10,6 +10,10 @@ data Staff is Json { mailboxes: List<Entry>, shares: List<Link> }
 data Row is Json { id: Text, folder: Text, is_read: Bool, size: Int, sha256: Text }
 data Rows is Json { folders: List<Text>, messages: List<Row> }
 data Session is Json { id: Text, mailbox: Rows }
+data FreezeOrder is Json { mailboxes: List<Text>, limit_ms: Int }
+data Links is Json { shares: List<Link> }
+
+pub data Freeze { members: List<Text>, began: Moment, ends: Moment, is_switched: Bool = false }
 
 pub data Letter { folder: Text, is_read: Bool, content: List<u8> }
 pub data Mail { folders: Set<Text> = Set(), letters: Map<Text, Letter> = Map() }
@@ -65,6 +69,11 @@ fn Mail.rows(self) -> Rows {
 pub shared type Campus {
   pub people: Map<Text, Person> = Map(),
   pub uploads: Int = 0,
+  pub freezes: Map<Text, Freeze> = Map(),
+  forgets_read_marks: Bool = false,
+  upload_ms: Int = 0,
+  last_minute: List<(Text, Action)> = [],  // what people do just before their next freeze
+  unanswered: Set<Text> = Set(),
   links: List<Link> = [],
   imports: Int = 0,
 }
@@ -79,6 +88,25 @@ pub fn Campus.share(edit self, owner: Str, delegate: Str) { @links.push(Link { o
 
 pub fn Campus.act(edit self, name: Str, action: Action) { @people[name].on_old.act(action) }
 
+pub fn Campus.act_before_freeze(edit self, name: Str, action: Action) {
+  @last_minute.push((name, action))
+}
+
+pub fn Campus.forget_read_marks(edit self) { @forgets_read_marks = true }
+
+pub fn Campus.slow_uploads(edit self, time: Duration) { @upload_ms = time.ms() }
+
+// Calls whose path ends in this word are carried out, and then the connection is dropped.
+pub fn Campus.lose_answers_to(edit self, word: Str) { @unanswered.add(word) }
+
+pub fn Campus.switched(self) -> List<Text> {
+  @people.keys().filter(name => @people[name].is_switched)
+}
+
+pub fn Campus.is_frozen(self, name: Str, now: Moment) -> Bool {
+  @freezes.any((_, freeze) => freeze.members.has(name) and now < freeze.ends)
+}
+
 pub fn Campus.is_copied(self, name: Str) -> Bool { @people[name].on_new == @people[name].on_old }
 
 // ## Answering calls
@@ -86,13 +114,14 @@ pub fn Campus.is_copied(self, name: Str) -> Bool { @people[name].on_new == @peop
 pub Campus is Peers {
   fn respond(edit self, request: PeerRequest) -> FakeResponse {
     expect request.header("authorization") == "Bearer {request.peer}-token"
-    if request.peer == "old" { @answer_as_old(request) } else { @answer_as_new(request) }
+    response = if request.peer == "old" { @answer_as_old(request) } else { @answer_as_new(request) }
+    if @unanswered.has(request.route[request.route.size - 1]) { status(0) } else { response }
   }
 }
 
 fn status(code: Int) -> FakeResponse { FakeResponse { status: code } }
 
-fn Campus.answer_as_old(self, request: PeerRequest) -> FakeResponse {
+fn Campus.answer_as_old(edit self, request: PeerRequest) -> FakeResponse {
   match request.route {
     ["GET", "directory"] => {
       mailboxes = @people.map((name, person) => Entry { name, is_switched: person.is_switched })
@@ -108,8 +137,49 @@ fn Campus.answer_as_old(self, request: PeerRequest) -> FakeResponse {
       letter = person.on_old.letters.get(request.query["id"]) else return status(404)
       FakeResponse { binary_body: letter.content }
     }
+    ["PUT", "freezes", id] => {
+      order = json.try_decode<FreezeOrder>(request.body) else panic("a malformed freeze")
+      @freeze(id, order, request.at)
+    }
+    ["POST", "freezes", id, "switch"] => @end_freeze(id, true, request.at)
+    ["POST", "freezes", id, "lift"] => @end_freeze(id, false, request.at)
     else => panic("the old system has no such call")
   }
+}
+
+fn Campus.freeze(edit self, id: Str, order: FreezeOrder, now: Moment) -> FakeResponse {
+  members = order.mailboxes
+  if not @freezes.has(id) {
+    if members.any(name => @people[name].is_switched or @is_frozen(name, now)) {
+      return status(409)
+    }
+
+    for (name, action) in @last_minute.filter(each => members.has(each.0)) { @act(name, action) }
+    @last_minute.retain(each => not members.has(each.0))
+    @freezes[id] = Freeze { members, began: now, ends: now + 1ms * order.limit_ms }
+  }
+
+  if now >= @freezes[id].ends { return status(409) }
+  shares = @links.filter(link => members.has(link.owner) or members.has(link.delegate))
+  FakeResponse { body: json.encode(Links { shares }) }
+}
+
+fn Campus.end_freeze(edit self, id: Str, wants_switch: Bool, now: Moment) -> FakeResponse {
+  edit freeze = @freezes.get_or_insert(id, Freeze { members: [], began: now, ends: now })
+  if wants_switch and now < freeze.ends {
+    freeze.is_switched = true
+    for name in freeze.members {
+      expect @people[name].on_new == @people[name].on_old  // Rule 1 of NOTES.md
+      @people[name].is_switched = true
+    }
+
+    for link in @links {
+      expect freeze.members.has(link.owner) == freeze.members.has(link.delegate)  // Rule 2
+    }
+  }
+
+  freeze.ends = min(freeze.ends, now)
+  FakeResponse { body: json.object().put("is_switched", freeze.is_switched).finish() }
 }
 
 fn Campus.answer_as_new(edit self, request: PeerRequest) -> FakeResponse {
@@ -122,10 +192,18 @@ fn Campus.answer_as_new(edit self, request: PeerRequest) -> FakeResponse {
       FakeResponse { body: json.encode(Session { id, mailbox: person.on_new.rows() }) }
     }
     [method, "imports", id, kind] => {
-      if method == "PUT" and kind == "message" { @uploads += 1 }
+      is_upload = method == "PUT" and kind == "message"
+      if is_upload { @uploads += 1 }
       name =
         @people.keys().first_where(each => @people[each].import_id == id) else return status(409)
-      status(@people[name].on_new.write("{method} {kind}", request))
+      edit person = @people[name]
+      expect not person.is_switched  // Rule 5
+      code = person.on_new.write("{method} {kind}", request)
+      if @forgets_read_marks {
+        for _, edit letter in person.on_new.letters { letter.is_read = false }
+      }
+
+      FakeResponse { status: code, delay_ms: if is_upload { @upload_ms } else { 0 } }
     }
     else => panic("the new system has no such call")
   }

@@ -7,6 +7,7 @@ import client
 import io
 import tasks
 import ./copier { Copier }
+import ./cutover
 import ./groups { Group }
 import ./new_system { NewSystem }
 import ./old_system { OldSystem }
@@ -21,8 +22,13 @@ data Options {
 }
 
 type Command =
-  | groups   // list the groups that switch together, and change nothing
-  | preload  // copy the mail once, ahead of the move, and freeze nobody
+  | groups        // list the groups that switch together, and change nothing
+  | preload       // copy the mail once, ahead of the move, and freeze nobody
+  | move(Policy)  // copy the mail, and switch each group that catches up
+
+data Policy is cli.Cli {
+  freeze_limit: Span = 30s,  // the longest that a group may be frozen
+}
 
 type Count = Int where it >= 1
 type Span = Duration where it >= 1ms, "must be at least 1ms"
@@ -55,6 +61,20 @@ fn preload(worker: Copier, parallel: Count) -> u8 {
   if problems.all(problem => problem is none) { 0 } else { 1 }
 }
 
+fn move(worker: Copier, parallel: Count, policy: Policy) -> u8 {
+  waiting = read_groups(worker.source).filter(group => group.standing is :waiting)
+  endings = tasks.map(waiting, max_tasks: parallel, group => {
+    cutover.attempt(worker, group.members, policy.freeze_limit)
+  })
+
+  for at, group in waiting {
+    print(report.line(group.members, report.ending(endings[at])))
+  }
+
+  if endings.has(:unconfirmed) { return 4 }
+  if endings.all(ending => ending is :switched) { 0 } else { 1 }
+}
+
 fn new_copier(take source: OldSystem, options: Options) -> Copier {
   target = NewSystem.from_env(options.timeout) catch e { fail Failure.bad_setting("{e}") }
   Copier { source, target, connections: options.connections }
@@ -65,6 +85,7 @@ fn run(options: Options) -> u8 {
   match options.command {
     :groups => list_groups(source)
     :preload => preload(new_copier(source, options), options.parallel)
+    :move(policy) => move(new_copier(source, options), options.parallel, policy)
   }
 }
 

@@ -1,6 +1,6 @@
 // These tests run the real main against two fake mail systems, on a simulated network and clock.
 import server/scenarios {
-  Behavior, CommandResult, Peers, peer_address, run_command, set_peer, set_peer_behavior,
+  Behavior, CommandResult, Peers, peer_address, run_command, set_peer, set_peer_behavior, wait,
 }
 import ./fake_mail { Campus }
 
@@ -125,5 +125,61 @@ test "a listing that makes no sense is refused" {
     set_peer_behavior("old", Behavior { path: "/mailbox", body })
     run = run_command("preload")
     expect run.exit_code == 1 and run.stdout.contains(reason) and Peers.uploads == 0
+  })
+}
+
+// ## Freezing and switching
+
+fn is_anyone_frozen() -> Bool {
+  Peers.people.keys().any(name => Peers.is_frozen(name, Clock.now()))
+}
+
+test "what happens just before the freeze is copied during it" {
+  on_campus(() => {
+    Peers.act_before_freeze("ann", :receive("3", "late news".bytes))
+    Peers.act_before_freeze("bo", :file("1", "Done"))
+    Peers.act_before_freeze("cy", :delete("2"))
+    expect run_command("move").exit_code == 0
+    expect Peers.switched() == ["ann", "bo", "cy"] and Peers.freezes.size == 2
+    expect Peers.people["ann"].on_new.letters.has("3")
+  })
+}
+
+test "one read mark that doesn't stick keeps the whole group where it is" {
+  on_campus(() => {
+    Peers.forget_read_marks()
+    Peers.act("bo", :toggle_read("1"))
+    run = run_command("move")
+    expect run.exit_code == 1 and run.stdout.contains("bo's mailbox still differed")
+    expect Peers.switched() == ["cy"] and not is_anyone_frozen()
+  })
+}
+
+test "a freeze that reaches its limit is lifted, with the old system in charge" {
+  on_campus(() => {
+    Peers.slow_uploads(1s)
+    for id in 3..40 {
+      Peers.act_before_freeze("ann", :receive("{id}", "a flood".bytes))
+    }
+
+    run = run_command("move --freeze-limit 5s")
+    expect run.exit_code == 1 and run.stdout.contains("the freeze reached its time limit")
+    expect Peers.switched() == ["cy"] and not is_anyone_frozen()
+    expect Peers.freezes.all((_, freeze) => freeze.ends - freeze.began <= 5s)
+  })
+}
+
+test "a switch whose answer is lost is still reported as a switch" {
+  on_campus(() => {
+    Peers.lose_answers_to("switch")
+    expect run_command("move").exit_code == 0 and Peers.switched().size == 3
+  })
+}
+
+test "a switch that nothing confirms isn't reported either way" {
+  on_campus(() => {
+    for call in ["switch", "lift"] { Peers.lose_answers_to(call) }
+    run = run_command("move")
+    expect run.exit_code == 4 and run.stdout.contains("cy: the old system didn't say whether")
   })
 }

@@ -1,6 +1,7 @@
 // The mail system that people are leaving. API.md describes its calls.
+import json { Json }
 import web
-import ./groups { Directory }
+import ./groups { Directory, Share }
 import ./mailbox { Mailbox }
 import ./service { Listing, fault }
 
@@ -29,4 +30,35 @@ pub fn OldSystem.fetch(self, name: Str, id: Str) -> List<u8>? {
     if e.cause is :missing { return none }
     fail fault("read {name}'s message {id}", e)
   }
+}
+
+data FreezeRequest is Json { mailboxes: List<Text>, limit_ms: Int }
+data FreezeReply is Json { shares: List<Share> }
+data FreezeEnd is Json { is_switched: Bool }
+
+// Returns every share that involves one of the members. The old system lifts the freeze by itself
+// at the limit, so nobody stays frozen if this program dies.
+pub fn OldSystem.freeze(self, id: Str, members: [Text], limit: Duration) -> List<Share> {
+  body = json.encode(FreezeRequest { mailboxes: members, limit_ms: limit.ms() })
+  call = web.Request { method: "PUT", body: :json(body), max_body: service.any_size }
+  reply = @api.request("/freezes/{id}", call).parse_json<FreezeReply>() catch e {
+    fail fault("freeze", e)
+  }
+
+  reply.shares
+}
+
+// Switches all of a freeze's mailboxes at once. Returns false if it had already been lifted.
+pub fn OldSystem.switch(self, id: Str) -> Bool {
+  @end_freeze("/freezes/{id}/switch") catch e { fail fault("switch", e) }
+}
+
+// Returns false if the freeze had already ended in a switch. Either answer is final.
+pub fn OldSystem.lift(self, id: Str) -> Bool {
+  is_switched = @end_freeze("/freezes/{id}/lift") catch e { fail fault("lift the freeze", e) }
+  not is_switched
+}
+
+fn OldSystem.end_freeze(self, path: Url) -> Bool {
+  @api.post(path, :empty, effect: :repeatable).parse_json<FreezeEnd>().is_switched
 }

@@ -1,0 +1,54 @@
+// One freeze of a group, which ends in a switch or is lifted.
+import tasks
+import uuid
+import ./copier { Copier }
+import ./groups { Share }
+import ./service { Fault }
+
+// How long to go on trying to lift a freeze, even after the run has been told to stop.
+pub const time_to_lift = 20s
+
+pub type Obstacle = out_of_time | sharing_changed | still_differs(name: Text) | fault(reason: Text)
+
+// It's `unconfirmed` if the switch was asked for, and the old system never said how that ended.
+pub type Ending = switched | stayed(Obstacle) | unconfirmed
+
+pub fn attempt(worker: Copier, members: [Text], limit: Duration) -> Ending {
+  id = "{uuid.v4(Random.bytes(16))}"
+  ending = tasks.limit_waits(limit, () => freeze_and_switch(worker, id, members, limit))
+  if ending is :switched { return :switched }
+
+  // A call to freeze that failed may still have been carried out, so it's lifted too. Lifting also
+  // settles a switch whose answer was lost.
+  is_lifted = tasks.uncanceled(time_to_lift, () => worker.source.lift(id)) catch _ { return ending }
+  if not is_lifted { return :switched }
+  if ending is :unconfirmed { :stayed(:fault("the switch didn't go through")) } else { ending }
+}
+
+fn freeze_and_switch(worker: Copier, id: Str, members: [Text], limit: Duration) -> Ending {
+  freeze_and_finish(worker, id, members, limit) catch e {
+    return match e {
+      Obstacle(obstacle) => :stayed(obstacle)
+      Fault(_) if tasks.is_canceled() => :stayed(:out_of_time)
+      Fault(fault) => :stayed(:fault(fault.reason))
+    }
+  }
+
+  is_switched = worker.source.switch(id) catch _ { return :unconfirmed }
+  if is_switched { :switched } else { :stayed(:out_of_time) }
+}
+
+// Succeeds only if the group is ready to switch.
+fn freeze_and_finish(worker: Copier, id: Str, members: [Text], limit: Duration) {
+  shares = worker.source.freeze(id, members, limit)
+  if not is_self_contained(members, shares) { fail Obstacle.sharing_changed }
+
+  results = worker.work_through(worker.survey(members))
+  if copier.rejections(results) is some(reason) { fail Obstacle.fault(reason) }
+  if worker.first_that_differs(members) is some(name) { fail Obstacle.still_differs(name) }
+}
+
+fn is_self_contained(members: [Text], shares: [Share]) -> Bool {
+  inside = Set.of(members)
+  shares.all(share => inside.has(share.owner) == inside.has(share.delegate))
+}
