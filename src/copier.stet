@@ -3,15 +3,15 @@ import tasks
 import ./mailbox { Change, Mailbox, Stage }
 import ./new_system { NewSystem, Rejection }
 import ./old_system { OldSystem }
+import ./ranges { Count }
 
-pub type Connections = Int where it >= 1
-pub data Copier { source: OldSystem, target: NewSystem, connections: Connections }
+pub data Copier { source: OldSystem, target: NewSystem, connections: Count }
 
 data Sides { import_id: Text, on_old: Mailbox, on_new: Mailbox }
 pub data Job { name: Text, import_id: Text, change: Change }
 
 // A message has `vanished` if its owner deleted it before it could be copied.
-pub type JobResult = done | vanished | rejected(reason: Text)
+pub type JobResult = done(change: Change, took: Duration) | vanished | rejected(reason: Text)
 
 // The order matters. If another run switches this mailbox, either its last check ends this import,
 // or the old side is read after that check, when it's frozen or gone. The other way round, this run
@@ -55,6 +55,7 @@ pub fn Copier.work_through(self, jobs: [Job]) -> List<JobResult> {
 
 // One change that the new system rejects doesn't hold up the others.
 fn Copier.carry_out(self, job: Job) -> JobResult {
+  began = Clock.monotonic()
   var content = List<u8>()
   if job.change is :copy_message(id, _) {
     content = @source.fetch(job.name, id) else return :vanished
@@ -64,7 +65,7 @@ fn Copier.carry_out(self, job: Job) -> JobResult {
     return :rejected(rejection.reason)
   }
 
-  :done
+  :done(job.change, Clock.monotonic() - began)
 }
 
 pub fn rejections(results: [JobResult]) -> Text? {

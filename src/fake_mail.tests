@@ -66,6 +66,9 @@ fn Mail.rows(self) -> Rows {
   Rows { folders: @folders.keys(), messages }
 }
 
+// A steady flow of new mail to one person.
+data Stream { name: Text, next: Moment, gap: Duration }
+
 pub shared type Campus {
   pub people: Map<Text, Person> = Map(),
   pub uploads: Int = 0,
@@ -74,6 +77,7 @@ pub shared type Campus {
   upload_ms: Int = 0,
   last_minute: List<(Text, Action)> = [],  // what people do just before their next freeze
   unanswered: Set<Text> = Set(),
+  streams: List<Stream> = [],
   links: List<Link> = [],
   imports: Int = 0,
 }
@@ -86,10 +90,17 @@ pub fn Campus.hire(edit self, name: Str) { @people[name] = Person {} }
 
 pub fn Campus.share(edit self, owner: Str, delegate: Str) { @links.push(Link { owner, delegate }) }
 
-pub fn Campus.act(edit self, name: Str, action: Action) { @people[name].on_old.act(action) }
+pub fn Campus.act(edit self, name: Str, action: Action) {
+  edit person = @people[name]
+  if person.is_switched { person.on_new.act(action) } else { person.on_old.act(action) }
+}
 
 pub fn Campus.act_before_freeze(edit self, name: Str, action: Action) {
   @last_minute.push((name, action))
+}
+
+pub fn Campus.send_mail_every(edit self, gap: Duration, name: Str, start: Moment) {
+  @streams.push(Stream { name, next: start, gap })
 }
 
 pub fn Campus.forget_read_marks(edit self) { @forgets_read_marks = true }
@@ -114,8 +125,20 @@ pub fn Campus.is_copied(self, name: Str) -> Bool { @people[name].on_new == @peop
 pub Campus is Peers {
   fn respond(edit self, request: PeerRequest) -> FakeResponse {
     expect request.header("authorization") == "Bearer {request.peer}-token"
+    @deliver_until(request.at)
     response = if request.peer == "old" { @answer_as_old(request) } else { @answer_as_new(request) }
     if @unanswered.has(request.route[request.route.size - 1]) { status(0) } else { response }
+  }
+}
+
+// Mail is held during a freeze, and then goes to whichever system is in charge.
+fn Campus.deliver_until(edit self, now: Moment) {
+  for at in 0..@streams.size {
+    name = @streams[at].name
+    while @streams[at].next <= now and not @is_frozen(name, now) {
+      @act(name, :receive("{@streams[at].next}", "a steady stream".bytes))
+      @streams[at].next += @streams[at].gap
+    }
   }
 }
 

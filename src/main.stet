@@ -6,11 +6,12 @@ import cli
 import client
 import io
 import tasks
+import ./catch_up { Policy }
 import ./copier { Copier }
-import ./cutover
 import ./groups { Group }
 import ./new_system { NewSystem }
 import ./old_system { OldSystem }
+import ./ranges { Count, Span }
 import ./report
 
 // Moves mailboxes to a new mail system while people keep using them.
@@ -25,13 +26,6 @@ type Command =
   | groups        // list the groups that switch together, and change nothing
   | preload       // copy the mail once, ahead of the move, and freeze nobody
   | move(Policy)  // copy the mail, and switch each group that catches up
-
-data Policy is cli.Cli {
-  freeze_limit: Span = 30s,  // the longest that a group may be frozen
-}
-
-type Count = Int where it >= 1
-type Span = Duration where it >= 1ms, "must be at least 1ms"
 
 Options is cli.Cli { command as "COMMAND" }
 
@@ -63,16 +57,17 @@ fn preload(worker: Copier, parallel: Count) -> u8 {
 
 fn move(worker: Copier, parallel: Count, policy: Policy) -> u8 {
   waiting = read_groups(worker.source).filter(group => group.standing is :waiting)
-  endings = tasks.map(waiting, max_tasks: parallel, group => {
-    cutover.attempt(worker, group.members, policy.freeze_limit)
-  })
-
+  states = tasks.map(
+    waiting,
+    max_tasks: parallel,
+    group => catch_up.move_group(worker, group.members, policy).state,
+  )
   for at, group in waiting {
-    print(report.line(group.members, report.ending(endings[at])))
+    print(report.line(group.members, report.describe(states[at])))
   }
 
-  if endings.has(:unconfirmed) { return 4 }
-  if endings.all(ending => ending is :switched) { 0 } else { 1 }
+  if states.any(state => state is :was_frozen(:unconfirmed, _)) { return 4 }
+  if states.all(state => state is :was_frozen(:switched, _)) { 0 } else { 1 }
 }
 
 fn new_copier(take source: OldSystem, options: Options) -> Copier {

@@ -134,6 +134,8 @@ fn is_anyone_frozen() -> Bool {
   Peers.people.keys().any(name => Peers.is_frozen(name, Clock.now()))
 }
 
+fn freezes_of(name: Str) -> Int { Peers.freezes.count((_, freeze) => freeze.members.has(name)) }
+
 test "what happens just before the freeze is copied during it" {
   on_campus(() => {
     Peers.act_before_freeze("ann", :receive("3", "late news".bytes))
@@ -152,6 +154,7 @@ test "one read mark that doesn't stick keeps the whole group where it is" {
     run = run_command("move")
     expect run.exit_code == 1 and run.stdout.contains("bo's mailbox still differed")
     expect Peers.switched() == ["cy"] and not is_anyone_frozen()
+    expect freezes_of("bo") == 3
   })
 }
 
@@ -162,7 +165,7 @@ test "a freeze that reaches its limit is lifted, with the old system in charge" 
       Peers.act_before_freeze("ann", :receive("{id}", "a flood".bytes))
     }
 
-    run = run_command("move --freeze-limit 5s")
+    run = run_command("move --freeze-limit 5s --freezes 1")
     expect run.exit_code == 1 and run.stdout.contains("the freeze reached its time limit")
     expect Peers.switched() == ["cy"] and not is_anyone_frozen()
     expect Peers.freezes.all((_, freeze) => freeze.ends - freeze.began <= 5s)
@@ -182,4 +185,64 @@ test "a switch that nothing confirms isn't reported either way" {
     run = run_command("move")
     expect run.exit_code == 4 and run.stdout.contains("cy: the old system didn't say whether")
   })
+}
+
+// ## Catching up
+
+// Each upload takes a second, and Ann has 20 more messages than the others.
+fn with_busy_ann(gap: Duration) {
+  Peers.slow_uploads(1s)
+  for id in 3..23 { Peers.act("ann", :receive("{id}", "an older letter".bytes)) }
+  Peers.send_mail_every(gap, "ann", Clock.now())
+}
+
+test "a busy group is frozen once, when its passes have caught up" {
+  on_campus(() => {
+    with_busy_ann(2s)
+    run = run_command("--connections 1 move --freeze-limit 5s --pause 1ms")
+    expect run.exit_code == 0 and freezes_of("ann") == 1
+    expect run.stderr.count("behind, and a freeze would take about") >= 2
+  })
+}
+
+test "a group that never catches up is never frozen, and doesn't hold up the others" {
+  on_campus(() => {
+    with_busy_ann(900ms)
+    run = run_command("--connections 1 move --freeze-limit 5s --passes 3")
+    expect run.exit_code == 1 and Peers.switched() == ["cy"] and freezes_of("bo") == 0
+    expect run.stderr.starts_with("cy: pass 1: switched in ")
+    expect run.stderr.count("ann, bo: pass ") == 3
+  })
+}
+
+test "a group whose freeze was lifted switches after another pass" {
+  on_campus(() => {
+    Peers.slow_uploads(1s)
+    for id in 3..40 {
+      Peers.act_before_freeze("ann", :receive("{id}", "a flood".bytes))
+    }
+
+    expect run_command("move --freeze-limit 5s").exit_code == 0 and freezes_of("ann") == 2
+  })
+}
+
+test "a group isn't frozen if the listings alone would take too long" {
+  on_campus(() => {
+    set_peer_behavior("old", Behavior { path: "/mailbox", delay: 3s })
+    expect run_command("move --freeze-limit 5s").exit_code == 1 and Peers.freezes.is_empty()
+  })
+}
+
+test "a group isn't frozen while the new system rejects one of its messages" {
+  on_campus(() => {
+    Peers.act("ann", :receive("3", "a virus".bytes))
+    run = run_command("move")
+    expect run.exit_code == 1 and run.stdout.contains("can't store message 3 for ann")
+    expect Peers.switched() == ["cy"] and freezes_of("ann") == 0
+  })
+}
+
+test "a number that's out of range is refused" {
+  arguments = each("move --passes 0", "move --freeze-limit 0s", "--connections 0 move")
+  on_campus(() => { expect run_command(arguments).exit_code == 2 })
 }

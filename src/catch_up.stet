@@ -1,0 +1,64 @@
+// Takes one group through catch-up passes, until it switches or runs out of tries.
+import cli
+import io
+import tasks
+import ./copier { Copier }
+import ./cutover { Ending }
+import ./estimate { Pace }
+import ./ranges { Count, Span }
+import ./report
+
+pub data Policy is cli.Cli {
+  freeze_limit: Span = 30s,  // the longest that a freeze may last
+  passes: Count = 10,        // give up on a group after N passes
+  freezes: Count = 3,        // or after N freezes that had to be lifted
+  pause: Span = 10s,         // how long to wait between a group's passes
+}
+
+// How a group's latest pass ended.
+pub type State =
+  | behind(changes: Size, needed: Duration?)
+  | failed(reason: Text)
+  | was_frozen(ending: Ending, time: Duration)
+
+pub data Outcome { state: State, passes: Int, freezes: Int }
+
+pub fn move_group(worker: Copier, members: [Text], policy: Policy) -> Outcome {
+  var pace = Pace {}, passes = 0, freezes = 0
+  loop {
+    state = make_pass(worker, members, policy.freeze_limit, edit pace) catch fault {
+      :failed(fault.reason)
+    }
+
+    passes += 1
+    if state is :was_frozen(_, _) { freezes += 1 }
+    io.print_error(report.progress(members, passes, state))
+
+    is_over = state is :was_frozen(:switched | :unconfirmed, _)
+    if is_over
+        or passes == policy.passes
+        or freezes == policy.freezes
+        or tasks.sleep(policy.pause) is not :woke {
+      return Outcome { state, passes, freezes }
+    }
+  }
+}
+
+// Copies what's outstanding, and freezes the group if what happened meanwhile fits the limit.
+fn make_pass(worker: Copier, members: [Text], limit: Duration, edit pace: Pace) -> State {
+  results = worker.work_through(worker.survey(members))
+  for each in results {
+    if each is :done(change, took) { pace.record(change, took) }
+  }
+
+  if copier.rejections(results) is some(reason) { return :failed(reason) }
+
+  listing_began = Clock.monotonic()
+  left = worker.survey(members).map(job => job.change)
+  needed = pace.freeze_time(left, Clock.monotonic() - listing_began, worker.connections)
+  if not (needed is some(time) and estimate.fits(time, limit)) { return :behind(left.size, needed) }
+
+  freeze_began = Clock.monotonic()
+  ending = cutover.attempt(worker, members, limit)
+  :was_frozen(ending, Clock.monotonic() - freeze_began)
+}
