@@ -34,7 +34,8 @@ pub fn move_group(worker: Copier, members: [Text], policy: Policy) -> Outcome {
     if state is :was_frozen(_, _) { freezes += 1 }
     io.print_error(report.progress(members, passes, state))
 
-    is_over = state is :was_frozen(:switched | :unconfirmed, _)
+    // A group whose sharing has changed is about to become part of another.
+    is_over = state is :was_frozen(:switched | :unconfirmed | :stayed(:sharing_changed), _)
     if is_over
         or passes == policy.passes
         or freezes == policy.freezes

@@ -79,6 +79,7 @@ pub shared type Campus {
   unanswered: Set<Text> = Set(),
   streams: List<Stream> = [],
   links: List<Link> = [],
+  late_links: List<Link> = [],
   imports: Int = 0,
 }
 
@@ -89,6 +90,10 @@ pub fn Campus.new() -> Campus { Campus {} }
 pub fn Campus.hire(edit self, name: Str) { @people[name] = Person {} }
 
 pub fn Campus.share(edit self, owner: Str, delegate: Str) { @links.push(Link { owner, delegate }) }
+
+pub fn Campus.share_before_freeze(edit self, owner: Str, delegate: Str) {
+  @late_links.push(Link { owner, delegate })
+}
 
 pub fn Campus.act(edit self, name: Str, action: Action) {
   edit person = @people[name]
@@ -179,6 +184,7 @@ fn Campus.freeze(edit self, id: Str, order: FreezeOrder, now: Moment) -> FakeRes
 
     for (name, action) in @last_minute.filter(each => members.has(each.0)) { @act(name, action) }
     @last_minute.retain(each => not members.has(each.0))
+    @links.append(replace(edit @late_links, []))
     @freezes[id] = Freeze { members, began: now, ends: now + 1ms * order.limit_ms }
   }
 

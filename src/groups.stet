@@ -10,7 +10,7 @@ pub data Directory is Json { mailboxes: List<Account>, shares: List<Share> }
 // Where the directory has a group's members. It's `incomplete` if it has no mailbox for one.
 pub table Standing | description: Str {
   waiting          | "on the old system"
-  switched         | "switched"
+  switched         | "on the new system"
   split            | "partly switched already"
   incomplete       | "linked to a mailbox that isn't in the directory"
 }

@@ -9,6 +9,7 @@ import tasks
 import ./catch_up { Policy }
 import ./copier { Copier }
 import ./groups { Group }
+import ./migration
 import ./new_system { NewSystem }
 import ./old_system { OldSystem }
 import ./ranges { Count, Span }
@@ -56,18 +57,9 @@ fn preload(worker: Copier, parallel: Count) -> u8 {
 }
 
 fn move(worker: Copier, parallel: Count, policy: Policy) -> u8 {
-  waiting = read_groups(worker.source).filter(group => group.standing is :waiting)
-  states = tasks.map(
-    waiting,
-    max_tasks: parallel,
-    group => catch_up.move_group(worker, group.members, policy).state,
-  )
-  for at, group in waiting {
-    print(report.line(group.members, report.describe(states[at])))
-  }
-
-  if states.any(state => state is :was_frozen(:unconfirmed, _)) { return 4 }
-  if states.all(state => state is :was_frozen(:switched, _)) { 0 } else { 1 }
+  entries = migration.move_all(worker, read_groups(worker.source), policy, parallel)
+  print(report.summary(entries))
+  migration.exit_code(entries)
 }
 
 fn new_copier(take source: OldSystem, options: Options) -> Copier {

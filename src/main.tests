@@ -1,6 +1,7 @@
 // These tests run the real main against two fake mail systems, on a simulated network and clock.
 import server/scenarios {
-  Behavior, CommandResult, Peers, peer_address, run_command, set_peer, set_peer_behavior, wait,
+  Behavior, CommandResult, Peers, peer_address, run_command, set_peer, set_peer_behavior,
+  start_command, wait_for,
 }
 import ./fake_mail { Campus }
 
@@ -179,11 +180,21 @@ test "a switch whose answer is lost is still reported as a switch" {
   })
 }
 
+test "the directory confirms a switch if the answer to lifting is lost too" {
+  on_campus(() => {
+    for call in ["switch", "lift"] { Peers.lose_answers_to(call) }
+    expect run_command("move").exit_code == 0 and Peers.switched().size == 3
+  })
+}
+
 test "a switch that nothing confirms isn't reported either way" {
   on_campus(() => {
     for call in ["switch", "lift"] { Peers.lose_answers_to(call) }
-    run = run_command("move")
-    expect run.exit_code == 4 and run.stdout.contains("cy: the old system didn't say whether")
+    run = start_command("move")
+    wait_for(1m, () => not Peers.freezes.is_empty())
+    Peers.lose_answers_to("directory")
+    expect run.wait_for_exit(10m) == 4
+    expect run.stdout().contains("cy: the old system didn't say whether")
   })
 }
 
@@ -210,7 +221,7 @@ test "a group that never catches up is never frozen, and doesn't hold up the oth
     with_busy_ann(900ms)
     run = run_command("--connections 1 move --freeze-limit 5s --passes 3")
     expect run.exit_code == 1 and Peers.switched() == ["cy"] and freezes_of("bo") == 0
-    expect run.stderr.starts_with("cy: pass 1: switched in ")
+    expect run.stderr.starts_with("cy: pass 1: switched after a freeze of ")
     expect run.stderr.count("ann, bo: pass ") == 3
   })
 }
@@ -245,4 +256,89 @@ test "a group isn't frozen while the new system rejects one of its messages" {
 test "a number that's out of range is refused" {
   arguments = each("move --passes 0", "move --freeze-limit 0s", "--connections 0 move")
   on_campus(() => { expect run_command(arguments).exit_code == 2 })
+}
+
+// ## The whole move
+
+// The report, with each measured time replaced by a T.
+fn without_times(text: Str) -> Text {
+  text.split(' ')
+    .map(word => if word.trim_suffix("s").to_float() is not none and word.ends_with("s") {
+      "T"
+    } else {
+      word
+    })
+    .join(" ")
+}
+
+test "the report has the groups that switched, and those that never caught up" {
+  on_campus(() => {
+    Peers.slow_uploads(1s)
+    for id in 3..40 {
+      Peers.act_before_freeze("ann", :receive("{id}", "a flood".bytes))
+    }
+
+    Peers.hire("di")
+    Peers.share("di", "ghost")
+    expect without_times(run_command("move --freeze-limit 5s --freezes 1").stdout) == """
+      Switched: 1 group, 1 mailbox
+        cy: switched after a freeze of T (1 pass, 1 freeze)
+      Never caught up: 1 group, 2 mailboxes
+        ann, bo: the freeze reached its time limit (1 pass, 1 freeze)
+      Not tried: 1 group, 2 mailboxes
+        di, ghost: linked to a mailbox that isn't in the directory
+
+      """
+  })
+}
+
+test "people who become linked during the move switch together" {
+  on_campus(() => {
+    Peers.share_before_freeze("cy", "bo")
+    run = run_command("move")
+    expect run.exit_code == 0 and run.stdout.starts_with("Switched: 1 group, 3 mailboxes\n")
+    expect Peers.freezes.count((_, freeze) => freeze.is_switched) == 1
+  })
+}
+
+test "somebody who's hired during the move is moved too" {
+  on_campus(() => {
+    Peers.slow_uploads(1s)
+    run = start_command("move")
+    wait_for(1m, () => Peers.uploads > 0)
+    Peers.hire("di")
+    expect run.wait_for_exit(1m) == 0 and Peers.switched().has("di")
+  })
+}
+
+test "running again leaves switched mail alone" {
+  on_campus(() => {
+    expect run_command("move").exit_code == 0
+    Peers.act("cy", :receive("3", "welcome".bytes))
+    expect run_command("move").stdout.contains("  cy: on the new system\n")
+    expect run_command("preload") == CommandResult {}
+    expect Peers.people["cy"].on_new.letters.has("3")
+  })
+}
+
+test "a group that's found partly switched stays put" {
+  on_campus(() => {
+    expect run_command("move").exit_code == 0
+    Peers.hire("di")
+    Peers.share("cy", "di")
+    run = run_command("move")
+    expect run.exit_code == 1 and run.stdout.contains("  cy, di: partly switched already\n")
+    expect freezes_of("di") == 0
+  })
+}
+
+test "groups and their messages are copied at the same time, up to the limits" {
+  (limits, rounds) =
+    each(("", 1), ("--parallel 1", 2), ("--connections 1", 4), ("--parallel 1 --connections 1", 6))
+  on_campus(() => {
+    Peers.slow_uploads(10s)
+    began = Clock.now()
+    expect run_command("{limits} move").exit_code == 0
+    expect (Clock.now() - began) / 10s == rounds
+  })
 }

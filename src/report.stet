@@ -3,6 +3,7 @@ import printf
 import ./catch_up { State }
 import ./cutover { Obstacle }
 import ./groups { Group }
+import ./migration { Entry, Verdict }
 
 // Names come from the mail systems, so they mustn't be able to add a line to the report.
 fn about(members: [Text], news: Str) -> Text {
@@ -19,14 +20,43 @@ pub fn progress(members: [Text], pass: Int, state: State) -> Text {
   about(members, "pass {pass}: {describe(state)}")
 }
 
-pub fn describe(state: State) -> Text {
+pub fn summary(entries: [Entry]) -> Text {
+  var text = ""
+  for verdict in Verdict.all {
+    listed = entries.filter(entry => entry.verdict() == verdict)
+    if listed.is_empty() and verdict is :not_tried | :unconfirmed { continue }
+
+    mailboxes = listed.sum(entry => entry.group.members.size).with_noun("mailbox", "mailboxes")
+    text.add("{verdict.heading}: {listed.size.with_noun("group", "groups")}, {mailboxes}\n")
+    for entry in listed {
+      text.add("  " + line(entry.group.members, describe_entry(entry)))
+    }
+  }
+
+  text
+}
+
+fn describe_entry(entry: Entry) -> Text {
+  standing = entry.group.standing
+  outcome = entry.outcome else return standing.description
+
+  // Either another run switched it, or the directory has settled an unconfirmed switch.
+  if standing is :switched and outcome.state is not :was_frozen(:switched, _) {
+    return standing.description
+  }
+
+  passes = outcome.passes.with_noun("pass", "passes")
+  "{describe(outcome.state)} ({passes}, {outcome.freezes.with_noun("freeze", "freezes")})"
+}
+
+fn describe(state: State) -> Text {
   match state {
     :behind(changes, needed) => {
       time = if needed is some(known) { "about {seconds(known)}" } else { "an unknown time" }
       "{changes.with_noun("change", "changes")} behind, and a freeze would take {time}"
     }
     :failed(reason) => reason
-    :was_frozen(:switched, time) => "switched in {seconds(time)}"
+    :was_frozen(:switched, time) => "switched after a freeze of {seconds(time)}"
     :was_frozen(:stayed(obstacle), _) => describe_obstacle(obstacle)
     :was_frozen(:unconfirmed, _) => "the old system didn't say whether the switch went through"
   }
