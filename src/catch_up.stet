@@ -13,12 +13,14 @@ pub data Policy is cli.Cli {
   passes: Count = 10,        // give up on a group after N passes
   freezes: Count = 3,        // or after N freezes that had to be lifted
   pause: Span = 10s,         // how long to wait between a group's passes
+  stop_after: Span?,         // stop the whole move after this long
 }
 
 // How a group's latest pass ended.
 pub type State =
   | behind(changes: Size, needed: Duration?)
   | failed(reason: Text)
+  | stopped
   | was_frozen(ending: Ending, time: Duration)
 
 pub data Outcome { state: State, passes: Int, freezes: Int }
@@ -27,7 +29,7 @@ pub fn move_group(worker: Copier, members: [Text], policy: Policy) -> Outcome {
   var pace = Pace {}, passes = 0, freezes = 0
   loop {
     state = make_pass(worker, members, policy.freeze_limit, edit pace) catch fault {
-      :failed(fault.reason)
+      if tasks.is_canceled() { :stopped } else { :failed(fault.reason) }
     }
 
     passes += 1

@@ -8,7 +8,12 @@ import ./service { Fault }
 // How long to go on trying to lift a freeze, even after the run has been told to stop.
 pub const time_to_lift = 20s
 
-pub type Obstacle = out_of_time | sharing_changed | still_differs(name: Text) | fault(reason: Text)
+pub type Obstacle =
+  | out_of_time
+  | stopped
+  | sharing_changed
+  | still_differs(name: Text)
+  | fault(reason: Text)
 
 // It's `unconfirmed` if the switch was asked for, and the old system never said how that ended.
 pub type Ending = switched | stayed(Obstacle) | unconfirmed
@@ -22,7 +27,11 @@ pub fn attempt(worker: Copier, members: [Text], limit: Duration) -> Ending {
   // settles a switch whose answer was lost.
   is_lifted = tasks.uncanceled(time_to_lift, () => worker.source.lift(id)) catch _ { return ending }
   if not is_lifted { return :switched }
-  if ending is :unconfirmed { :stayed(:fault("the switch didn't go through")) } else { ending }
+  match ending {
+    :unconfirmed => :stayed(:fault("the switch didn't go through"))
+    :stayed(:out_of_time) if tasks.is_canceled() => :stayed(:stopped)
+    else => ending
+  }
 }
 
 fn freeze_and_switch(worker: Copier, id: Str, members: [Text], limit: Duration) -> Ending {

@@ -5,6 +5,7 @@
 import cli
 import client
 import io
+import sockets
 import tasks
 import ./catch_up { Policy }
 import ./copier { Copier }
@@ -14,6 +15,7 @@ import ./new_system { NewSystem }
 import ./old_system { OldSystem }
 import ./ranges { Count, Span }
 import ./report
+import ./cutover
 
 // Moves mailboxes to a new mail system while people keep using them.
 data Options {
@@ -57,8 +59,18 @@ fn preload(worker: Copier, parallel: Count) -> u8 {
 }
 
 fn move(worker: Copier, parallel: Count, policy: Policy) -> u8 {
-  entries = migration.move_all(worker, read_groups(worker.source), policy, parallel)
+  found = read_groups(worker.source)
+
+  // However the work is stopped, it lifts its freezes and there's a report.
+  (entries, received) = sockets.until_signal([:int, :term, :hup], cutover.time_to_lift + 5s, () => {
+    tasks.limit_waits(
+      policy.stop_after else forever,
+      () => migration.move_all(worker, found, policy, parallel),
+    )
+  })
+
   print(report.summary(entries))
+  if received is some(signal) { Signals.exit_with_signal(signal) }
   migration.exit_code(entries)
 }
 

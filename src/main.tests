@@ -342,3 +342,52 @@ test "groups and their messages are copied at the same time, up to the limits" {
     expect (Clock.now() - began) / 10s == rounds
   })
 }
+
+// ## Stopping
+
+// Returns a move that has switched Cy, and is in the middle of a long freeze of Ann and Bo.
+fn start_long_freeze(options: Str = "") -> scenarios.HostProcess {
+  Peers.slow_uploads(1s)
+  for id in 3..60 {
+    Peers.act_before_freeze("ann", :receive("{id}", "a flood".bytes))
+  }
+
+  run = start_command("move {options}")
+  wait_for(1m, () => Peers.switched() == ["cy"] and is_anyone_frozen())
+  run
+}
+
+test "Ctrl-C lifts the freeze and prints the report" {
+  on_campus(() => {
+    run = start_long_freeze()
+    run.signal(:int)
+    expect run.wait_for_exit(1s) == 130 and not is_anyone_frozen()
+    expect run.stdout().contains("  ann, bo: the move was stopped during its freeze")
+    expect run.stdout().contains("  cy: switched")
+  })
+}
+
+test "if the worker is killed, the freeze ends at its limit, and the next run carries on" {
+  on_campus(() => {
+    start_long_freeze("--freeze-limit 20s").signal(:kill)
+    scenarios.wait(20s)
+    expect Peers.switched() == ["cy"] and not is_anyone_frozen()
+    expect run_command("move").exit_code == 0
+  })
+}
+
+test "the move stops when its time is up, and says what it didn't get to" {
+  on_campus(() => {
+    Peers.slow_uploads(10s)
+    run = run_command("--parallel 1 move --stop-after 5s")
+    expect run.exit_code == 1 and Peers.freezes.is_empty()
+    expect run.stdout == """
+      Switched: 0 groups, 0 mailboxes
+      Never caught up: 1 group, 2 mailboxes
+        ann, bo: the move was stopped (1 pass, 0 freezes)
+      Not tried: 1 group, 1 mailbox
+        cy: on the old system
+
+      """
+  })
+}

@@ -28,12 +28,17 @@ pub fn move_all(
     due = found.filter(group => group.standing is :waiting and not outcomes.has(group.members))
     if due.is_empty() { break }
 
-    results = tasks.map(
-      due,
-      max_tasks: parallel,
-      group => catch_up.move_group(worker, group.members, policy),
-    )
-    for at, group in due { outcomes[group.members] = results[at] }
+    results = tasks.map(due, max_tasks: parallel, group => if tasks.is_canceled() {
+      none
+    } else {
+      catch_up.move_group(worker, group.members, policy)
+    })
+
+    for at, group in due {
+      if results[at] is some(outcome) { outcomes[group.members] = outcome }
+    }
+
+    if tasks.is_canceled() { break }
 
     found = worker.source.directory().groups() catch e {
       Log.line("mailmove: can't read the directory again, so new mailboxes may be missed: {e}")
@@ -50,7 +55,7 @@ pub fn Entry.verdict(self) -> Verdict {
   match outcome.state {
     :was_frozen(:switched, _) => :switched
     :was_frozen(:unconfirmed, _) => :unconfirmed
-    :was_frozen(:stayed(_), _) | :behind(_, _) | :failed(_) => :never_caught_up
+    :was_frozen(:stayed(_), _) | :behind(_, _) | :failed(_) | :stopped => :never_caught_up
   }
 }
 

@@ -56,6 +56,7 @@ fn describe(state: State) -> Text {
       "{changes.with_noun("change", "changes")} behind, and a freeze would take {time}"
     }
     :failed(reason) => reason
+    :stopped => "the move was stopped"
     :was_frozen(:switched, time) => "switched after a freeze of {seconds(time)}"
     :was_frozen(:stayed(obstacle), _) => describe_obstacle(obstacle)
     :was_frozen(:unconfirmed, _) => "the old system didn't say whether the switch went through"
@@ -65,6 +66,7 @@ fn describe(state: State) -> Text {
 fn describe_obstacle(obstacle: Obstacle) -> Text {
   match obstacle {
     :out_of_time => "the freeze reached its time limit"
+    :stopped => "the move was stopped during its freeze"
     :sharing_changed => "it became linked to another mailbox"
     :still_differs(name) => "{name}'s mailbox still differed after it was copied"
     :fault(reason) => reason
