@@ -21,7 +21,7 @@ pub type State =
   | behind(changes: Size, needed: Duration?)
   | failed(reason: Text)
   | stopped
-  | was_frozen(ending: Ending, time: Duration)
+  | tried_freeze(ending: Ending, time: Duration)
 
 pub data Outcome { state: State, passes: Int, freezes: Int }
 
@@ -33,11 +33,11 @@ pub fn move_group(worker: Copier, members: [Text], policy: Policy) -> Outcome {
     }
 
     passes += 1
-    if state is :was_frozen(_, _) { freezes += 1 }
+    if state is :tried_freeze(ending, _) and ending is not :stayed(:unavailable) { freezes += 1 }
     io.print_error(report.progress(members, passes, state))
 
     // A group whose sharing has changed is about to become part of another.
-    is_over = state is :was_frozen(:switched | :unconfirmed | :stayed(:sharing_changed), _)
+    is_over = state is :tried_freeze(:switched | :unconfirmed | :stayed(:sharing_changed), _)
     if is_over
         or passes == policy.passes
         or freezes == policy.freezes
@@ -63,5 +63,5 @@ fn make_pass(worker: Copier, members: [Text], limit: Duration, edit pace: Pace) 
 
   freeze_began = Clock.monotonic()
   ending = cutover.attempt(worker, members, limit)
-  :was_frozen(ending, Clock.monotonic() - freeze_began)
+  :tried_freeze(ending, Clock.monotonic() - freeze_began)
 }

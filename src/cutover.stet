@@ -3,6 +3,7 @@ import tasks
 import uuid
 import ./copier { Copier }
 import ./groups { Share }
+import ./old_system { OldSystem }
 import ./service { Fault }
 
 // How long to go on trying to lift a freeze, even after the run has been told to stop.
@@ -11,6 +12,7 @@ pub const time_to_lift = 20s
 pub type Obstacle =
   | out_of_time
   | stopped
+  | unavailable
   | sharing_changed
   | still_differs(name: Text)
   | fault(reason: Text)
@@ -25,12 +27,25 @@ pub fn attempt(worker: Copier, members: [Text], limit: Duration) -> Ending {
 
   // A call to freeze that failed may still have been carried out, so it's lifted too. Lifting also
   // settles a switch whose answer was lost.
-  is_lifted = tasks.uncanceled(time_to_lift, () => worker.source.lift(id)) catch _ { return ending }
+  is_lifted = tasks.uncanceled(time_to_lift, () => keep_lifting(worker.source, id)) catch _ {
+    return ending
+  }
+
   if not is_lifted { return :switched }
   match ending {
     :unconfirmed => :stayed(:fault("the switch didn't go through"))
     :stayed(:out_of_time) if tasks.is_canceled() => :stayed(:stopped)
     else => ending
+  }
+}
+
+// People are waiting, so this outlasts the usual retries, until its caller's deadline.
+fn keep_lifting(source: OldSystem, id: Str) -> Bool {
+  loop {
+    return source.lift(id) catch fault {
+      if tasks.sleep(500ms) is not :woke { fail fault }
+      continue
+    }
   }
 }
 
@@ -49,7 +64,7 @@ fn freeze_and_switch(worker: Copier, id: Str, members: [Text], limit: Duration) 
 
 // Succeeds only if the group is ready to switch.
 fn freeze_and_finish(worker: Copier, id: Str, members: [Text], limit: Duration) {
-  shares = worker.source.freeze(id, members, limit)
+  shares = worker.source.freeze(id, members, limit) else fail Obstacle.unavailable
   if not is_self_contained(members, shares) { fail Obstacle.sharing_changed }
 
   results = worker.work_through(worker.survey(members))

@@ -33,7 +33,7 @@ pub type Action =
   | delete(id: Text)
   | delete_folder(folder: Text)
 
-fn Mail.act(edit self, action: Action) {
+pub fn Mail.act(edit self, action: Action) {
   match action {
     :receive(id, content) => {
       @folders.add("Inbox")

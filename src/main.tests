@@ -1,9 +1,10 @@
 // These tests run the real main against two fake mail systems, on a simulated network and clock.
+import tasks
 import server/scenarios {
-  Behavior, CommandResult, Peers, peer_address, run_command, set_peer, set_peer_behavior,
-  start_command, wait_for,
+  Behavior, CommandResult, HostProcess, Peers, peer_address, run_command, set_peer,
+  set_peer_behavior, start_command, wait, wait_for,
 }
-import ./fake_mail { Campus }
+import ./fake_mail { Action, Campus, Mail }
 
 with scenarios
 with Peers = Campus.new()
@@ -346,7 +347,7 @@ test "groups and their messages are copied at the same time, up to the limits" {
 // ## Stopping
 
 // Returns a move that has switched Cy, and is in the middle of a long freeze of Ann and Bo.
-fn start_long_freeze(options: Str = "") -> scenarios.HostProcess {
+fn start_long_freeze(options: Str = "") -> HostProcess {
   Peers.slow_uploads(1s)
   for id in 3..60 {
     Peers.act_before_freeze("ann", :receive("{id}", "a flood".bytes))
@@ -370,9 +371,27 @@ test "Ctrl-C lifts the freeze and prints the report" {
 test "if the worker is killed, the freeze ends at its limit, and the next run carries on" {
   on_campus(() => {
     start_long_freeze("--freeze-limit 20s").signal(:kill)
-    scenarios.wait(20s)
+    wait(20s)
     expect Peers.switched() == ["cy"] and not is_anyone_frozen()
     expect run_command("move").exit_code == 0
+  })
+}
+
+test "a run that starts straight after a kill waits out the freeze that was left" {
+  on_campus(() => {
+    start_long_freeze("--freeze-limit 80s").signal(:kill)
+    expect run_command("move").exit_code == 0
+  })
+}
+
+test "a freeze is lifted as soon as the old system is back" {
+  on_campus(() => {
+    run = start_long_freeze()
+    set_peer("old", :down)
+    run.signal(:term)
+    wait(5s)
+    set_peer("old", :ok)
+    expect run.wait_for_exit(2s) == 143 and not is_anyone_frozen()
   })
 }
 
@@ -389,5 +408,104 @@ test "the move stops when its time is up, and says what it didn't get to" {
         cy: on the old system
 
       """
+  })
+}
+
+// ## Faults and races
+// The fake systems check rules 1, 2 and 5 of NOTES.md at every switch and write.
+
+// Returns the heading that the report lists a person under, who has to be there exactly once.
+fn heading_of(name: Str, report_text: Str) -> Text {
+  var heading = "", found = List<Text>()
+  for line in report_text.lines() {
+    (subject, _) = line.cut(':')
+    if not line.starts_with(" ") { heading = subject }
+    if subject.trim().split_text(", ").has(name) { found.push(heading) }
+  }
+
+  expect found.size == 1
+  found[0]
+}
+
+test "whichever call goes wrong, the report is true and the next run finishes" {
+  on_campus(() => {
+    Peers.act_before_freeze("ann", :file("1", "Done"))
+    Peers.act_before_freeze("bo", :delete("2"))
+    run = simulate(() => run_command("move --passes 2"))
+
+    // There's no report if it was killed, or couldn't read the directory.
+    for name in if run.stdout == "" { [] } else { Peers.people.keys() } {
+      heading = heading_of(name, run.stdout)
+      expect heading == "Unconfirmed" or (heading == "Switched") == Peers.switched().has(name)
+    }
+
+    expect run_command("move").exit_code == 0 and Peers.switched().size == 3
+  })
+}
+
+test "a write that's held up can't land after the switch" {
+  on_campus(() => {
+    set_peer_behavior("new", Behavior { path: "/imports/", response: :late(25s) })
+    run = start_command("move")
+    wait(5s)
+    set_peer_behavior("new", Behavior { path: "/imports/" })
+    expect run.wait_for_exit(15s) == 0
+
+    Peers.act("cy", :delete_folder("Inbox"))
+    wait(1m)
+    expect Peers.people["cy"].on_new.folders.is_empty()
+  })
+}
+
+type Who = ann | bo | cy
+type Habit = receive | read | file | delete | delete_folder
+type Activity = List<(Who, Habit, u8)> where it.size <= 12
+
+// Plays the people, who wait out any freeze. Returns what each of them should have at the end.
+fn use_mail(activity: Activity) -> Map<Text, Mail> {
+  var expected = Map.of(Peers.people.keys(), name => (name, Peers.people[name].on_old))
+  for (who, habit, number) in activity {
+    _ = tasks.sleep(1ms * number)
+    while Peers.is_frozen(who.name, Clock.now()) and tasks.sleep(20ms) is :woke {}
+
+    id = "{number % 4}"
+    action: Action = match habit {
+      :receive => :receive(id, [number])
+      :read => :toggle_read(id)
+      :file => :file(id, "Done")
+      :delete => :delete(id)
+      :delete_folder => :delete_folder("Done")
+    }
+
+    Peers.act(who.name, action)
+    expected[who.name].act(action)
+  }
+
+  expected
+}
+
+test "nothing that people do is lost, with two workers at once on flaky systems" (
+  activity: Activity,
+  head_start: u8,
+  is_flaky: Bool,
+) {
+  on_campus(() => {
+    for peer in ["old", "new"] {
+      set_peer(peer, if is_flaky { :flaky(15) } else { :ok })
+    }
+
+    (expected, _, _) = tasks.all(
+      () => use_mail(activity),
+      () => run_command("move --pause 50ms"),
+      () => {
+        _ = tasks.sleep(1ms * head_start)
+        run_command("move --pause 70ms")
+      },
+    )
+
+    for peer in ["old", "new"] { set_peer(peer, :ok) }
+    wait(1m)
+    expect run_command("move").exit_code == 0
+    for name, mail in expected { expect Peers.people[name].on_new == mail }
   })
 }

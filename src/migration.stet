@@ -53,9 +53,9 @@ pub fn Entry.verdict(self) -> Verdict {
   if @group.standing is :switched { return :switched }
   outcome = @outcome else return :not_tried
   match outcome.state {
-    :was_frozen(:switched, _) => :switched
-    :was_frozen(:unconfirmed, _) => :unconfirmed
-    :was_frozen(:stayed(_), _) | :behind(_, _) | :failed(_) | :stopped => :never_caught_up
+    :tried_freeze(:switched, _) => :switched
+    :tried_freeze(:unconfirmed, _) => :unconfirmed
+    :tried_freeze(:stayed(_), _) | :behind(_, _) | :failed(_) | :stopped => :never_caught_up
   }
 }
 

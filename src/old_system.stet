@@ -36,12 +36,14 @@ data FreezeRequest is Json { mailboxes: List<Text>, limit_ms: Int }
 data FreezeReply is Json { shares: List<Share> }
 data FreezeEnd is Json { is_switched: Bool }
 
-// Returns every share that involves one of the members. The old system lifts the freeze by itself
-// at the limit, so nobody stays frozen if this program dies.
-pub fn OldSystem.freeze(self, id: Str, members: [Text], limit: Duration) -> List<Share> {
+// Returns every share that involves one of the members, or none if one of them has switched or is
+// already frozen. The old system lifts the freeze by itself at the limit, so nobody stays frozen if
+// this program dies.
+pub fn OldSystem.freeze(self, id: Str, members: [Text], limit: Duration) -> List<Share>? {
   body = json.encode(FreezeRequest { mailboxes: members, limit_ms: limit.ms() })
   call = web.Request { method: "PUT", body: :json(body), max_body: service.any_size }
   reply = @api.request("/freezes/{id}", call).parse_json<FreezeReply>() catch e {
+    if e.code == "409" { return none }
     fail fault("freeze", e)
   }
 

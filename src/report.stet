@@ -41,7 +41,7 @@ fn describe_entry(entry: Entry) -> Text {
   outcome = entry.outcome else return standing.description
 
   // Either another run switched it, or the directory has settled an unconfirmed switch.
-  if standing is :switched and outcome.state is not :was_frozen(:switched, _) {
+  if standing is :switched and outcome.state is not :tried_freeze(:switched, _) {
     return standing.description
   }
 
@@ -57,9 +57,9 @@ fn describe(state: State) -> Text {
     }
     :failed(reason) => reason
     :stopped => "the move was stopped"
-    :was_frozen(:switched, time) => "switched after a freeze of {seconds(time)}"
-    :was_frozen(:stayed(obstacle), _) => describe_obstacle(obstacle)
-    :was_frozen(:unconfirmed, _) => "the old system didn't say whether the switch went through"
+    :tried_freeze(:switched, time) => "switched after a freeze of {seconds(time)}"
+    :tried_freeze(:stayed(obstacle), _) => describe_obstacle(obstacle)
+    :tried_freeze(:unconfirmed, _) => "the old system didn't say whether the switch went through"
   }
 }
 
@@ -67,6 +67,7 @@ fn describe_obstacle(obstacle: Obstacle) -> Text {
   match obstacle {
     :out_of_time => "the freeze reached its time limit"
     :stopped => "the move was stopped during its freeze"
+    :unavailable => "another run has frozen or switched it"
     :sharing_changed => "it became linked to another mailbox"
     :still_differs(name) => "{name}'s mailbox still differed after it was copied"
     :fault(reason) => reason
