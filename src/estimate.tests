@@ -31,8 +31,14 @@ test "a steady link is never taken for faster than it is" (
     pace.record(copy_of(size), 2ms * per_call + 1us * per_byte * size)
   }
 
-  expect pace.time_for(copy_of(next)) is some(time)
-    and time >= 2ms * per_call + 1us * per_byte * next
+  match pace.time_for(copy_of(next)) {
+    some(time) => expect time >= 2ms * per_call + 1us * per_byte * next
+    none => expect i128(pace.time.micros()) * next > i128(1 << 60) * pace.bytes
+  }
+}
+
+test "there's no estimate if it would be too long for a Duration" {
+  expect Pace { calls: 12, bytes: 1, time: 319s }.time_for(copy_of(3_621_849_137)) is none
 }
 
 test fits {
