@@ -48,7 +48,11 @@ pub fn move_group(worker: Copier, members: [Text], policy: Policy) -> Outcome {
 }
 
 // Copies what's outstanding, and freezes the group if what happened meanwhile fits the limit.
-fn make_pass(worker: Copier, members: [Text], limit: Duration, edit pace: Pace) -> State {
+fn make_pass(worker: Copier, members: [Text], limit: Span, edit pace: Pace) -> State {
+  claim before cutover.attempt(_, _, allowed) {
+    allowed == limit and last Pace.freeze_time returned some(time) and time <= limit
+  }
+
   results = worker.work_through(worker.survey(members))
   for each in results {
     if each is :done(change, took) { pace.record(change, took) }

@@ -17,6 +17,8 @@ pub type JobResult = done(change: Change, took: Duration) | vanished | rejected(
 // or the old side is read after that check, when it's frozen or gone. The other way round, this run
 // could write an old listing over mail that's already in use.
 fn Copier.read_sides(self, name: Str) -> Sides {
+  claim before OldSystem.list(_, listed) { NewSystem.open_import(name: listed) returned _ }
+
   opened = @target.open_import(name)
   on_old = @source.list(name)
   Sides { import_id: opened.id, on_old, on_new: opened.contents }
@@ -34,11 +36,22 @@ pub fn Copier.survey(self, members: [Text]) -> List<Job> {
 
 // This reads both sides afresh, and takes no earlier write on trust.
 pub fn Copier.first_that_differs(self, members: [Text]) -> Text? {
+  claim if succeeds and result is none {
+    every member in members { Copier.is_identical(name: member) returned true }
+  }
+
   matches = tasks.map(members, max_tasks: @connections, name => @is_identical(name))
   members[try matches.find(false)]
 }
 
 fn Copier.is_identical(self, name: Str) -> Bool {
+  claim if succeeds and result {
+    last OldSystem.list(name: name) returned on_old
+      and last NewSystem.open_import(name: name) returned on_new
+      and on_old.folders == on_new.contents.folders
+      and on_old.messages == on_new.contents.messages
+  }
+
   sides = @read_sides(name)
   sides.on_old == sides.on_new
 }

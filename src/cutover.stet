@@ -3,6 +3,7 @@ import tasks
 import uuid
 import ./copier { Copier }
 import ./groups { Share }
+import ./new_system { NewSystem }
 import ./old_system { OldSystem }
 import ./service { Fault }
 
@@ -20,7 +21,33 @@ pub type Obstacle =
 // It's `unconfirmed` if the switch was asked for, and the old system never said how that ended.
 pub type Ending = switched | stayed(Obstacle) | unconfirmed
 
+spec fn is_ended(frozen_id: Str) -> Bool {
+  OldSystem.switch(id: frozen_id) returned true or OldSystem.lift(id: frozen_id) called
+}
+
 pub fn attempt(worker: Copier, members: [Text], limit: Duration) -> Ending {
+  // A switch needs a check that found no difference, and that was made under the same freeze.
+  claim before OldSystem.switch(_, switched_id) {
+    last Copier.first_that_differs(members: members) returned none
+      and last OldSystem.freeze(id: switched_id, members: members) returned some(shares)
+      and every share in shares { members.has(share.owner) == members.has(share.delegate) }
+  }
+
+  claim before Copier.first_that_differs(_, _) { OldSystem.freeze returned some(_) }
+  claim before NewSystem.write { Copier.first_that_differs never called }
+
+  // There's one freeze, which has the limit, and is never just left.
+  claim OldSystem.freeze.calls.size <= 1
+  claim before OldSystem.freeze(_, _, _, asked) { asked == limit }
+  claim after OldSystem.freeze(_, frozen_id) returned _ { is_ended(frozen_id) }
+  claim after OldSystem.freeze(_, frozen_id) failed _ { is_ended(frozen_id) }
+
+  // Nobody is told that they've switched, or stayed, without the old system's word for it.
+  claim (result is :switched) == (OldSystem.switch returned true or OldSystem.lift returned false)
+  claim if result is :stayed(_) {
+    OldSystem.switch never called or OldSystem.switch returned false or OldSystem.lift returned true
+  }
+
   id = "{uuid.v4(Random.bytes(16))}"
   ending = tasks.limit_waits(limit, () => freeze_and_switch(worker, id, members, limit))
   if ending is :switched { return :switched }

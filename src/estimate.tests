@@ -31,9 +31,9 @@ test "a steady link is never taken for faster than it is" (
     pace.record(copy_of(size), 2ms * per_call + 1us * per_byte * size)
   }
 
-  match pace.time_for(copy_of(next)) {
-    some(time) => expect time >= 2ms * per_call + 1us * per_byte * next
-    none => expect i128(pace.time.micros()) * next > i128(1 << 60) * pace.bytes
+  expect match pace.time_for(copy_of(next)) {
+    some(time) => time >= 2ms * per_call + 1us * per_byte * next
+    none => i128(pace.time.micros()) * next > i128(1 << 60) * pace.bytes
   }
 }
 

@@ -37,6 +37,24 @@ pub fn Change.description(self) -> Text {
 
 // Returns the changes that make `target` identical to `source`.
 pub fn changes(source: Mailbox, target: Mailbox) -> List<Change> {
+  // Nothing that the owner still has is ever removed.
+  claim every change in result {
+    match change {
+      :remove_message(id) => not source.messages.has(id)
+      :remove_folder(name) => not source.folders.has(name)
+      :add_folder(name) => source.folders.has(name)
+      :copy_message(id, message) | :refile_message(id, message) =>
+        source.messages.get(id) == message
+    }
+  }
+
+  // No message is left behind.
+  claim every id, message in source.messages {
+    target.messages.get(id) == message
+      or result.has(:copy_message(id, message))
+      or result.has(:refile_message(id, message))
+  }
+
   var found = List<Change>()
   for name in source.folders {
     if not target.folders.has(name) { found.push(:add_folder(name)) }

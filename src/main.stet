@@ -32,6 +32,11 @@ type Command =
 
 Options is cli.Cli { command as "COMMAND" }
 
+// There's no way to freeze or switch a group that goes around the claims of these two.
+claim never uses OldSystem.freeze except [cutover.attempt]
+claim never uses OldSystem.switch except [cutover.attempt]
+claim never uses cutover.attempt except [catch_up.make_pass]
+
 type Failure = bad_setting(LogLine) | no_report(LogLine)
 
 fn print(text: Str) {
