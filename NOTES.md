@@ -1,7 +1,7 @@
 # Notes
 
 ## Open questions about the spec
-- **Which mail systems?** The spec names none, and IMAP can neither freeze a mailbox nor switch one. So the worker calls a small HTTP API on each system, and a real one needs an adapter for it.
+- **Which mail systems?** The spec names none, and IMAP can neither freeze a mailbox nor switch one. So the worker calls a small HTTP API on each system (API.md), and a real one needs an adapter for it.
 - **Who lifts a freeze if the worker dies?** Only the old system can. So it is given the time limit, and it alone records which mailboxes have switched.
 - **May a mailbox have mail of its own on the new system before it switches?** Taken as no: both sides have to be identical, so whatever only the new side has is removed.
 - **Are the sharing rights copied too?** Taken as no, since the spec lists only messages, folders and read marks.
@@ -13,3 +13,16 @@
 4. I'm frozen only when what's left to copy is estimated to fit in the limit.
 5. The move never changes the mail that I'm using: not on the old system, and not on the new one once I've switched.
 6. The report lists everyone once, and is never wrong about whether the run switched me.
+
+## Other rules
+- Links run both ways and through any number of people: two assistants of one dean are in one group.
+- Messages are identical if their ids, sizes and SHA-256 digests match. Empty folders count too.
+- An estimate fits if it's at most two thirds of the limit. It includes listing both sides twice, so a group with a great deal of mail needs a longer limit even if it's idle.
+- A group isn't frozen for changes whose speed hasn't been measured yet. It gets another pass.
+- A change that the new system rejects doesn't stop the other copying, but its group isn't frozen. Any other failure ends that pass, which counts against `--passes`.
+- A freeze that the old system refuses, as when a killed run's is still on, doesn't count against `--freezes`.
+- A message that's gone by the time it's read is passed over. If the old system goes on listing it, its group can't switch.
+- A move reads the directory again when it has been through the groups. Any group that's new, or has other members now, gets its own passes and freezes. The report covers the last directory that was read.
+- A group that's found partly switched, or linked to a mailbox that isn't in the directory, stays put. `move` reports it under "Not tried", and `preload` leaves it out.
+- A group that an earlier run switched is reported as switched. One whose switch is unconfirmed gets no more passes.
+- The worker tries to lift a freeze for up to 20 seconds, even after Ctrl-C, and then leaves it to end at its limit.
