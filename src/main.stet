@@ -9,13 +9,13 @@ import sockets
 import tasks
 import ./catch_up { Policy }
 import ./copier { Copier }
+import ./cutover
 import ./groups { Group }
 import ./migration
 import ./new_system { NewSystem }
 import ./old_system { OldSystem }
 import ./ranges { Count, Span }
 import ./report
-import ./cutover
 
 // Moves mailboxes to a new mail system while people keep using them.
 data Options {
