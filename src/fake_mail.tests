@@ -66,6 +66,9 @@ fn Mail.rows(self) -> Rows {
   Rows { folders: @folders.keys(), messages }
 }
 
+// What can happen to the directory.
+pub type StaffChange = share(owner: Text, delegate: Text) | unshare(owner: Text, delegate: Text)
+
 // A steady flow of new mail to one person.
 data Stream { name: Text, next: Moment, gap: Duration }
 
@@ -79,7 +82,7 @@ pub shared type Campus {
   unanswered: Set<Text> = Set(),
   streams: List<Stream> = [],
   links: List<Link> = [],
-  late_links: List<Link> = [],
+  late_changes: List<(Text, StaffChange)> = [],  // each comes just before that person's next freeze
   imports: Int = 0,
 }
 
@@ -91,8 +94,15 @@ pub fn Campus.hire(edit self, name: Str) { @people[name] = Person {} }
 
 pub fn Campus.share(edit self, owner: Str, delegate: Str) { @links.push(Link { owner, delegate }) }
 
-pub fn Campus.share_before_freeze(edit self, owner: Str, delegate: Str) {
-  @late_links.push(Link { owner, delegate })
+pub fn Campus.change(edit self, change: StaffChange) {
+  match change {
+    :share(owner, delegate) => @share(owner, delegate)
+    :unshare(owner, delegate) => @links.retain(link => link != Link { owner, delegate })
+  }
+}
+
+pub fn Campus.change_before_freeze(edit self, name: Str, change: StaffChange) {
+  @late_changes.push((name, change))
 }
 
 pub fn Campus.act(edit self, name: Str, action: Action) {
@@ -184,7 +194,8 @@ fn Campus.freeze(edit self, id: Str, order: FreezeOrder, now: Moment) -> FakeRes
 
     for (name, action) in @last_minute.filter(each => members.has(each.0)) { @act(name, action) }
     @last_minute.retain(each => not members.has(each.0))
-    @links.append(replace(edit @late_links, []))
+    for (_, change) in @late_changes.filter(each => members.has(each.0)) { @change(change) }
+    @late_changes.retain(each => not members.has(each.0))
     @freezes[id] = Freeze { members, began: now, ends: now + 1ms * order.limit_ms }
   }
 

@@ -36,6 +36,10 @@ pub fn Directory.groups(self) -> List<Group> {
   linked.sorted().map(members => Group { members, standing: standing(members, on_old, on_new) })
 }
 
+pub fn Directory.switched_names(self) -> Set<Text> {
+  Set.of(@mailboxes.filter(account => account.is_switched).map(account => account.name))
+}
+
 fn standing(members: [Text], on_old: Set<Text>, on_new: Set<Text>) -> Standing {
   if members.any(name => not on_old.has(name) and not on_new.has(name)) { return :incomplete }
   if members.all(name => not on_new.has(name)) { return :waiting }

@@ -10,7 +10,7 @@ import tasks
 import ./catch_up { Policy }
 import ./copier { Copier }
 import ./cutover
-import ./groups { Group }
+import ./groups { Directory }
 import ./migration
 import ./new_system { NewSystem }
 import ./old_system { OldSystem }
@@ -43,18 +43,17 @@ fn print(text: Str) {
   io.write_stdout(text) catch e { fail Failure.no_report("can't write the report: {e}") }
 }
 
-fn read_groups(source: OldSystem) -> List<Group> {
-  directory = source.directory() catch e { fail Failure.no_report("can't read the directory: {e}") }
-  directory.groups()
+fn read_directory(source: OldSystem) -> Directory {
+  source.directory() catch e { fail Failure.no_report("can't read the directory: {e}") }
 }
 
 fn list_groups(source: OldSystem) -> u8 {
-  print(report.standings(read_groups(source)))
+  print(report.standings(read_directory(source).groups()))
   0
 }
 
 fn preload(worker: Copier, parallel: Count) -> u8 {
-  waiting = read_groups(worker.source).filter(group => group.standing is :waiting)
+  waiting = read_directory(worker.source).groups().filter(group => group.standing is :waiting)
   problems = tasks.map(waiting, max_tasks: parallel, group => worker.preload(group.members))
   for at, group in waiting {
     print(report.line(group.members, problems[at] else "copied"))
@@ -64,13 +63,13 @@ fn preload(worker: Copier, parallel: Count) -> u8 {
 }
 
 fn move(worker: Copier, parallel: Count, policy: Policy) -> u8 {
-  found = read_groups(worker.source)
+  directory = read_directory(worker.source)
 
   // However the work is stopped, it lifts its freezes and there's a report.
   (entries, received) = sockets.until_signal([:int, :term, :hup], cutover.time_to_lift + 5s, () => {
     tasks.limit_waits(
       policy.stop_after else forever,
-      () => migration.move_all(worker, found, policy, parallel),
+      () => migration.move_all(worker, directory, policy, parallel),
     )
   })
 

@@ -295,7 +295,7 @@ test "the report has the groups that switched, and those that never caught up" {
 
 test "people who become linked during the move switch together" {
   on_campus(() => {
-    Peers.share_before_freeze("cy", "bo")
+    for name in ["bo", "cy"] { Peers.change_before_freeze(name, :share("cy", "bo")) }
     run = run_command("move")
     expect run.exit_code == 0 and run.stdout.starts_with("Switched: 1 group, 3 mailboxes\n")
     expect Peers.freezes.count((_, freeze) => freeze.is_switched) == 1
@@ -341,6 +341,70 @@ test "groups and their messages are copied at the same time, up to the limits" {
     began = Clock.now()
     expect run_command("{limits} move").exit_code == 0
     expect (Clock.now() - began) / 10s == rounds
+  })
+}
+
+// ## Sharing that changes after a switch
+// With `--parallel 1`, the others have switched by the time that Di is frozen.
+
+test "somebody who's shared with after their switch is still reported as switched" {
+  on_campus(() => {
+    Peers.hire("di")
+    Peers.change_before_freeze("di", :share("di", "cy"))
+    run = run_command("--parallel 1 move")
+    expect run.exit_code == 1 and Peers.switched() == ["ann", "bo", "cy"]
+    expect without_times(run.stdout) == """
+      Switched: 2 groups, 3 mailboxes
+        ann, bo: switched after a freeze of T (1 pass, 1 freeze)
+        cy: switched after a freeze of T (1 pass, 1 freeze)
+      Never caught up: 0 groups, 0 mailboxes
+      Not tried: 1 group, 1 mailbox
+        di: its group (cy, di) is partly switched already
+
+      """
+  })
+}
+
+test "people are reported with those they switched with, whatever their sharing is now" {
+  on_campus(() => {
+    Peers.hire("di")
+    Peers.change_before_freeze("di", :unshare("ann", "bo"))
+    Peers.change_before_freeze("di", :share("bo", "ghost"))
+    expect without_times(run_command("--parallel 1 move").stdout) == """
+      Switched: 3 groups, 4 mailboxes
+        ann, bo: switched after a freeze of T (1 pass, 1 freeze)
+        cy: switched after a freeze of T (1 pass, 1 freeze)
+        di: switched after a freeze of T (1 pass, 1 freeze)
+      Never caught up: 0 groups, 0 mailboxes
+      Not tried: 1 group, 1 mailbox
+        ghost: its group (bo, ghost) is linked to a mailbox that isn't in the directory
+
+      """
+  })
+}
+
+test "the directory confirms a switch even if the group has grown since" {
+  on_campus(() => {
+    for call in ["switch", "lift"] { Peers.lose_answers_to(call) }
+    Peers.hire("di")
+    Peers.change_before_freeze("di", :share("di", "cy"))
+    run = run_command("--parallel 1 move")
+    expect run.exit_code == 1 and heading_of("cy", run.stdout) == "Switched"
+    expect heading_of("di", run.stdout) == "Not tried"
+  })
+}
+
+test "a switch that nothing confirms stays unconfirmed when the group grows" {
+  on_campus(() => {
+    Peers.slow_uploads(1s)
+    Peers.act_before_freeze("cy", :receive("3", "late news".bytes))
+    run = start_command("--parallel 1 move --freeze-limit 5s --passes 1")
+    wait_for(1m, () => Peers.uploads == 7)
+    set_peer_behavior("old", Behavior { path: "/freezes/", response: :drop })
+    wait_for(1m, () => not is_anyone_frozen())
+    Peers.hire("di")
+    Peers.share("di", "cy")
+    expect run.wait_for_exit(4m) == 4 and heading_of("cy", run.stdout()) == "Unconfirmed"
   })
 }
 

@@ -2,11 +2,12 @@
 import tasks
 import ./catch_up { Outcome, Policy }
 import ./copier { Copier }
-import ./groups { Group }
+import ./groups { Directory, Group }
 import ./ranges { Count }
 
-// There's no outcome if this run didn't work on the group.
-pub data Entry { group: Group, outcome: Outcome? }
+// One line of the report. `members` are those of the group whom no other line is about. There's no
+// outcome if this run didn't work on the group.
+pub data Entry { members: List<Text>, group: Group, outcome: Outcome? }
 
 pub table Verdict | heading: Str {
   switched        | "Switched"
@@ -16,15 +17,16 @@ pub table Verdict | heading: Str {
 }
 
 // Mailboxes and shares come and go during a move, so this reads the directory again until it has
-// no group that's new. It returns an entry for each group of the last directory that it read.
+// no group that's new.
 pub fn move_all(
   worker: Copier,
-  take first_found: List<Group>,
+  take first_read: Directory,
   policy: Policy,
   parallel: Count,
 ) -> List<Entry> {
-  var found = first_found, outcomes = Map<List<Text>, Outcome>()
+  var directory = first_read, outcomes = Map<List<Text>, Outcome>()
   loop {
+    found = directory.groups()
     due = found.filter(group => group.standing is :waiting and not outcomes.has(group.members))
     if due.is_empty() { break }
 
@@ -40,13 +42,51 @@ pub fn move_all(
 
     if tasks.is_canceled() { break }
 
-    found = worker.source.directory().groups() catch e {
+    directory = worker.source.directory() catch e {
       Log.line("mailmove: can't read the directory again, so new mailboxes may be missed: {e}")
       break
     }
   }
 
-  found.map(group => Entry { group, outcome: outcomes.get(group.members) })
+  entries_for(directory, outcomes)
+}
+
+// Sharing can change after a switch, so the last directory's groups may not be those that switched.
+// The groups that this run switched come first, then those that it may have, and then the rest.
+fn entries_for(directory: Directory, outcomes: Map<List<Text>, Outcome>) -> List<Entry> {
+  var roll = Roll {}
+  for members, outcome in outcomes {
+    if outcome.state is :tried_freeze(:switched, _) {
+      roll.add(Group { members, standing: :switched }, outcome)
+    }
+  }
+
+  on_new = directory.switched_names()
+  for members, outcome in outcomes {
+    if outcome.state is :tried_freeze(:unconfirmed, _) {
+      is_confirmed = members.all(name => on_new.has(name))
+      roll.add(
+        Group { members, standing: if is_confirmed { :switched } else { :waiting } },
+        outcome,
+      )
+    }
+  }
+
+  for group in directory.groups() { roll.add(group, outcomes.get(group.members)) }
+  roll.entries.sorted_by(entry => entry.members)
+}
+
+// The entries so far, and everyone that they're about.
+type Roll { entries: List<Entry> = [], names: Set<Text> = Set() }
+
+// Adds an entry for those of the group who have none yet.
+fn Roll.add(edit self, take group: Group, take outcome: Outcome?) {
+  var members = List<Text>()
+  for name in group.members {
+    if @names.add(name) { members.push(name) }
+  }
+
+  if not members.is_empty() { @entries.push(Entry { members, group, outcome }) }
 }
 
 pub fn Entry.verdict(self) -> Verdict {

@@ -26,11 +26,9 @@ pub fn summary(entries: [Entry]) -> Text {
     listed = entries.filter(entry => entry.verdict() == verdict)
     if listed.is_empty() and verdict is :not_tried | :unconfirmed { continue }
 
-    mailboxes = listed.sum(entry => entry.group.members.size).with_noun("mailbox", "mailboxes")
+    mailboxes = listed.sum(entry => entry.members.size).with_noun("mailbox", "mailboxes")
     text.add("{verdict.heading}: {listed.size.with_noun("group", "groups")}, {mailboxes}\n")
-    for entry in listed {
-      text.add("  " + line(entry.group.members, describe_entry(entry)))
-    }
+    for entry in listed { text.add("  " + line(entry.members, describe_entry(entry))) }
   }
 
   text
@@ -38,7 +36,10 @@ pub fn summary(entries: [Entry]) -> Text {
 
 fn describe_entry(entry: Entry) -> Text {
   standing = entry.group.standing
-  outcome = entry.outcome else return standing.description
+  outcome = entry.outcome else {
+    if entry.members == entry.group.members { return standing.description }
+    return "its group ({entry.group.members.join(", ")}) is {standing.description}"
+  }
 
   // Either another run switched it, or the directory has settled an unconfirmed switch.
   if standing is :switched and outcome.state is not :tried_freeze(:switched, _) {
