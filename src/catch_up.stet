@@ -25,6 +25,11 @@ pub type State =
 
 pub data Outcome { state: State, passes: Int, freezes: Int }
 
+// It's none if the last pass didn't get as far as a freeze.
+pub fn Outcome.ending(self) -> Ending? {
+  if @state is :tried_freeze(ending, _) { ending } else { none }
+}
+
 pub fn move_group(worker: Copier, members: [Text], policy: Policy) -> Outcome {
   var pace = Pace {}, passes = 0, freezes = 0
   loop {

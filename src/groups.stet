@@ -17,11 +17,23 @@ pub table Standing | description: Str {
 
 pub data Group { members: List<Text>, standing: Standing }
 
+pub spec fn Directory.has_switched(self, name: Str) -> Bool {
+  any account in @mailboxes { account.name == name and account.is_switched }
+}
+
 // Returns the groups that shared access links, in either direction and through any number of
 // people. They're sorted, and so are the members of each.
 pub fn Directory.groups(self) -> List<Group> {
+  claim every group in result {
+    if group.standing is :switched {
+      every name in group.members { @has_switched(name) }
+    }
+  }
+
   var on_old = Set<Text>(), on_new = Set<Text>(), names = Set<Text>()
   for account in @mailboxes {
+    invariant every name in on_new { @has_switched(name) }
+
     names.add(account.name)
     if account.is_switched { on_new.add(account.name) } else { on_old.add(account.name) }
   }
@@ -37,10 +49,16 @@ pub fn Directory.groups(self) -> List<Group> {
 }
 
 pub fn Directory.switched_names(self) -> Set<Text> {
+  claim every name in result { @has_switched(name) }
+
   Set.of(@mailboxes.filter(account => account.is_switched).map(account => account.name))
 }
 
 fn standing(members: [Text], on_old: Set<Text>, on_new: Set<Text>) -> Standing {
+  claim if result is :switched {
+    every name in members { on_new.has(name) }
+  }
+
   if members.any(name => not on_old.has(name) and not on_new.has(name)) { return :incomplete }
   if members.all(name => not on_new.has(name)) { return :waiting }
   if members.all(name => not on_old.has(name)) { :switched } else { :split }

@@ -16,6 +16,7 @@ import ./new_system { NewSystem }
 import ./old_system { OldSystem }
 import ./ranges { Count, Span }
 import ./report
+import ./verdicts
 
 // Moves mailboxes to a new mail system while people keep using them.
 data Options {
@@ -75,7 +76,7 @@ fn move(worker: Copier, parallel: Count, policy: Policy) -> u8 {
 
   print(report.summary(entries))
   if received is some(signal) { Signals.exit_with_signal(signal) }
-  migration.exit_code(entries)
+  verdicts.exit_code(entries)
 }
 
 fn new_copier(take source: OldSystem, options: Options) -> Copier {

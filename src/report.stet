@@ -3,7 +3,7 @@ import printf
 import ./catch_up { State }
 import ./cutover { Obstacle }
 import ./groups { Group }
-import ./migration { Entry, Verdict }
+import ./verdicts { Entry, Verdict }
 
 // Names come from the mail systems, so they mustn't be able to add a line to the report.
 fn about(members: [Text], news: Str) -> Text {
@@ -23,7 +23,7 @@ pub fn progress(members: [Text], pass: Int, state: State) -> Text {
 pub fn summary(entries: [Entry]) -> Text {
   var text = ""
   for verdict in Verdict.all {
-    listed = entries.filter(entry => entry.verdict() == verdict)
+    listed = entries.filter(entry => entry.verdict == verdict)
     if listed.is_empty() and verdict is :not_tried | :unconfirmed { continue }
 
     mailboxes = listed.sum(entry => entry.members.size).with_noun("mailbox", "mailboxes")
