@@ -31,6 +31,19 @@ pub fn Outcome.ending(self) -> Ending? {
 }
 
 pub fn move_group(worker: Copier, members: [Text], policy: Policy) -> Outcome {
+  claim before cutover.attempt(_, frozen, limit) {
+    frozen == members and limit == policy.freeze_limit
+  }
+
+  // A freeze that switched the group, or may have, is always the one in the outcome.
+  claim every cutover.attempt(_, frozen, _) returned ending {
+    frozen == members and (ending is :stayed(_) or result.ending() == ending)
+  }
+
+  claim if result.ending() is some(reported) {
+    any cutover.attempt(_, frozen, _) returned ending { frozen == members and ending == reported }
+  }
+
   var pace = Pace {}, passes = 0, freezes = 0
   loop {
     state = make_pass(worker, members, policy.freeze_limit, edit pace) catch fault {

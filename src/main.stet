@@ -64,6 +64,14 @@ fn preload(worker: Copier, parallel: Count) -> u8 {
 }
 
 fn move(worker: Copier, parallel: Count, policy: Policy) -> u8 {
+  // The report and the exit code are made from the very entries that `move_all` vouches for.
+  claim if succeeds {
+    last migration.move_all returned listed
+      and last report.summary(entries: listed) returned text
+      and io.printed() == text.bytes
+      and result == verdicts.exit_code(listed)
+  }
+
   directory = read_directory(worker.source)
 
   // However the work is stopped, it lifts its freezes and there's a report.

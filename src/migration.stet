@@ -2,9 +2,15 @@
 import tasks
 import ./catch_up { Outcome, Policy }
 import ./copier { Copier }
+import ./cutover { Ending }
 import ./groups { Directory }
+import ./old_system { OldSystem }
 import ./ranges { Count }
-import ./verdicts { Entry }
+import ./verdicts { Entry, is_listed_as, times_listed }
+
+spec fn had_freeze_end(name: Text, wanted: Ending) -> Bool {
+  any cutover.attempt(_, members, _) returned ending { members.has(name) and ending == wanted }
+}
 
 // Mailboxes and shares come and go during a move, so this reads the directory again until it has
 // no group that's new.
@@ -14,22 +20,53 @@ pub fn move_all(
   policy: Policy,
   parallel: Count,
 ) -> List<Entry> {
+  claim every name: Text { times_listed(result, name) <= 1 }
+
+  // Nobody whom this run switched, or may have, is told that they're still on the old system.
+  claim every name: Text {
+    if had_freeze_end(name, :switched) { is_listed_as(result, name, :switched) }
+  }
+
+  claim every name: Text {
+    if had_freeze_end(name, :unconfirmed) {
+      is_listed_as(result, name, :switched) or is_listed_as(result, name, :unconfirmed)
+    }
+  }
+
+  // And nobody is told that they've switched, or may have, without cause.
+  claim every name: Text {
+    if is_listed_as(result, name, :switched) {
+      had_freeze_end(name, :switched)
+        or first_read.has_switched(name)
+        or any OldSystem.directory returned later { later.has_switched(name) }
+    }
+  }
+
+  claim every name: Text {
+    if is_listed_as(result, name, :unconfirmed) { had_freeze_end(name, :unconfirmed) }
+  }
+
   var directory = first_read, outcomes = Map<List<Text>, Outcome>()
   loop {
-    found = directory.groups()
-    due = found.filter(group => group.standing is :waiting and not outcomes.has(group.members))
-    if due.is_empty() { break }
-
-    results = tasks.map(due, max_tasks: parallel, group => if tasks.is_canceled() {
-      none
-    } else {
-      catch_up.move_group(worker, group.members, policy)
-    })
-
-    for at, group in due {
-      if results[at] is some(outcome) { outcomes[group.members] = outcome }
+    invariant every cutover.attempt(_, members, _) returned ending {
+      ending is :stayed(_)
+        or (outcomes.get(members) is some(outcome) and outcome.ending() == ending)
     }
 
+    invariant every members, outcome in outcomes {
+      if outcome.ending() is some(ending) { was_attempted(members, ending) }
+    }
+
+    invariant directory == old first_read
+      or any OldSystem.directory returned later { later == directory }
+
+    waiting = directory.groups().filter(group => group.standing is :waiting)
+    due = Set.of(waiting.map(group => group.members))
+      .keys()
+      .filter(members => not outcomes.has(members))
+    if due.is_empty() { break }
+
+    record(edit outcomes, due, move_each(worker, due, policy, parallel))
     if tasks.is_canceled() { break }
 
     directory = worker.source.directory() catch e {
@@ -39,4 +76,51 @@ pub fn move_all(
   }
 
   verdicts.entries_for(directory, outcomes)
+}
+
+// There's no outcome for a group whose turn came after the move was stopped.
+fn move_each(worker: Copier, due: [List<Text>], policy: Policy, parallel: Count) -> List<Outcome?> {
+  claim result.size == due.size
+  claim every cutover.attempt(_, members, _) returned ending {
+    ending is :stayed(_) or any at in 0..due.size {
+      due[at] == members and result[at] is some(outcome) and outcome.ending() == ending
+    }
+  }
+
+  claim every at in 0..due.size {
+    if result[at] is some(outcome) and outcome.ending() is some(ending) {
+      was_attempted(due[at], ending)
+    }
+  }
+
+  tasks.map(due, max_tasks: parallel, members => if tasks.is_canceled() {
+    none
+  } else {
+    catch_up.move_group(worker, members, policy)
+  })
+}
+
+spec fn was_attempted(members: [Text], wanted: Ending) -> Bool {
+  any cutover.attempt(_, frozen, _) returned ending { frozen == members and ending == wanted }
+}
+
+fn record(edit outcomes: Map<List<Text>, Outcome>, due: [List<Text>], results: [Outcome?]) {
+  // No group is moved twice, or its second outcome could hide a switch.
+  proved require results.size == due.size
+  proved require every at in 0..due.size {
+    not outcomes.has(due[at]) and not due[..at].has(due[at])
+  }
+
+  claim every members, outcome in old outcomes { outcomes.get(members) == outcome }
+  claim every at in 0..due.size { outcomes.get(due[at]) == results[at] }
+  claim every members, _ in outcomes { (old outcomes).has(members) or due.has(members) }
+
+  for at, members in due {
+    invariant every done in 0..at { outcomes.get(due[done]) == results[done] }
+    invariant every other: List<Text> {
+      due[..at].has(other) or outcomes.get(other) == (old outcomes).get(other)
+    }
+
+    if results[at] is some(outcome) { outcomes[members] = outcome }
+  }
 }
