@@ -35,6 +35,10 @@ pub fn Change.description(self) -> Text {
   }
 }
 
+pub spec fn Mailbox.holds_bytes_of(self, id: Text, message: Message) -> Bool {
+  @messages.get(id) is some(held) and held.size == message.size and held.sha256 == message.sha256
+}
+
 // Returns the changes that make `target` identical to `source`.
 pub fn changes(source: Mailbox, target: Mailbox) -> List<Change> {
   // Nothing that the owner still has is ever removed.
@@ -53,6 +57,28 @@ pub fn changes(source: Mailbox, target: Mailbox) -> List<Change> {
     target.messages.get(id) == message
       or result.has(:copy_message(id, message))
       or result.has(:refile_message(id, message))
+  }
+
+  // Nor is a folder, and nothing that the owner has deleted comes back.
+  claim every name in source.folders { target.folders.has(name) or result.has(:add_folder(name)) }
+  claim every name in target.folders {
+    source.folders.has(name) or result.has(:remove_folder(name))
+  }
+
+  claim every id, _ in target.messages {
+    source.messages.has(id) or result.has(:remove_message(id))
+  }
+
+  // Every change is needed, and refiling is never taken for a cure when the bytes differ.
+  claim every change in result {
+    match change {
+      :add_folder(name) => not target.folders.has(name)
+      :remove_folder(name) => target.folders.has(name)
+      :remove_message(id) => target.messages.has(id)
+      :copy_message(id, message) => not target.holds_bytes_of(id, message)
+      :refile_message(id, message) =>
+        target.holds_bytes_of(id, message) and target.messages.get(id) != message
+    }
   }
 
   var found = List<Change>()

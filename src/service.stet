@@ -23,6 +23,20 @@ pub data Listed is Json { id: Text, folder: Text, is_read: Bool, size: u32, sha2
 pub data Listing is Json { folders: List<Text>, messages: List<Listed> }
 
 pub fn Listing.to_mailbox(take self) -> Mailbox {
+  // Both sides are read by this, so what it dropped would be missed by the comparison too.
+  claim if succeeds {
+    result.folders == Set.of(@folders)
+      and result.messages.size == @messages.size
+      and every listed in @messages {
+        result.messages.get(listed.id) == Message {
+          folder: listed.folder,
+          is_read: listed.is_read,
+          size: listed.size,
+          sha256: listed.sha256,
+        }
+      }
+  }
+
   var found = Mailbox { folders: Set.of(@folders), messages: Map() }
   for listed in take @messages {
     Listed { id, folder, is_read, size, sha256 } = take listed
