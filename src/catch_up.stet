@@ -67,8 +67,19 @@ pub fn move_group(worker: Copier, members: [Text], policy: Policy) -> Outcome {
 
 // Copies what's outstanding, and freezes the group if what happened meanwhile fits the limit.
 fn make_pass(worker: Copier, members: [Text], limit: Span, edit pace: Pace) -> State {
-  claim before cutover.attempt(_, _, allowed) {
-    allowed == limit and last Pace.freeze_time returned some(time) and time <= limit
+  // The estimate is of all that's left once the copying is over, and is at most 2/3 of the limit.
+  claim before cutover.attempt(_, frozen, allowed) {
+    allowed == limit
+      and last Copier.survey(members: frozen) returned jobs
+      and last Pace.freeze_time(changes: estimated, connections: worker.connections) returned some(
+        time
+      )
+      and estimated == jobs.map(job => job.change)
+      and time.micros() * 3 <= limit.micros() * 2
+  }
+
+  claim before Pace.freeze_time {
+    after Copier.work_through returned _ { Copier.survey returned _ }
   }
 
   results = worker.work_through(worker.survey(members))

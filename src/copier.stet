@@ -18,6 +18,15 @@ pub type JobResult = done(change: Change, took: Duration) | vanished | rejected(
 // could write an old listing over mail that's already in use.
 fn Copier.read_sides(self, name: Str) -> Sides {
   claim before OldSystem.list(_, listed) { NewSystem.open_import(name: listed) returned _ }
+  claim if succeeds {
+    last OldSystem.list(name: name) returned listing
+      and last NewSystem.open_import(name: name) returned latest
+      and identical(result, Sides {
+        import_id: latest.id,
+        on_old: listing,
+        on_new: latest.contents,
+      })
+  }
 
   opened = @target.open_import(name)
   on_old = @source.list(name)
@@ -25,13 +34,36 @@ fn Copier.read_sides(self, name: Str) -> Sides {
 }
 
 pub fn Copier.survey(self, members: [Text]) -> List<Job> {
-  jobs = tasks.map(members, max_tasks: @connections, name => {
-    sides = @read_sides(name)
-    changes = mailbox.changes(sides.on_old, sides.on_new)
-    changes.map(change => Job { name, import_id: sides.import_id, change })
-  })
+  claim if succeeds {
+    every member in members {
+      any Copier.jobs_for(_, name) returned own {
+        name == member and every job in own { result.has(job) }
+      }
+    }
+  }
 
-  jobs.join([])
+  jobs = tasks.map(members, max_tasks: @connections, name => @jobs_for(name))
+  prove every at in 0..members.size {
+    any Copier.jobs_for(_, name) returned own { name == members[at] and own == jobs[at] }
+  }
+
+  prove every own in jobs {
+    every job in own { jobs.flat_map(each => each).has(job) }
+  }
+
+  jobs.flat_map(each => each)
+}
+
+fn Copier.jobs_for(self, name: Str) -> List<Job> {
+  claim if succeeds {
+    last Copier.read_sides(name: name) returned seen
+      and result.map(job => job.change) == mailbox.changes(seen.on_old, seen.on_new)
+      and every job in result { job.name == name and job.import_id == seen.import_id }
+  }
+
+  sides = @read_sides(name)
+  changes = mailbox.changes(sides.on_old, sides.on_new)
+  changes.map(change => Job { name, import_id: sides.import_id, change })
 }
 
 // This reads both sides afresh, and takes no earlier write on trust.

@@ -17,14 +17,30 @@ fn bytes_for(change: Change) -> Total {
 }
 
 pub fn Pace.record(edit self, change: Change, took: Duration) {
+  claim @time == old @time + took
+  claim match change {
+    :copy_message(_, message) => @calls == old @calls + 2 and @bytes == old @bytes + message.size
+    else => @calls == old @calls + 1 and @bytes == old @bytes
+  }
+
   @calls += calls_for(change)
   @bytes += bytes_for(change)
   @time += took
 }
 
+// Whether `time` is enough for the change, both at the measured rate of calls and at that of bytes.
+spec fn Pace.is_enough(self, time: Duration, change: Change) -> Bool {
+  (calls, bytes) = if change is :copy_message(_, message) { (2, Int(message.size)) } else { (1, 0) }
+  @calls > 0
+    and time.micros() * @calls >= @time.micros() * calls
+    and (bytes == 0 or (@bytes > 0 and time.micros() * @bytes >= @time.micros() * bytes))
+}
+
 // We can't tell how much of the time went on calls and how much on bytes, so this supposes
 // whichever is worse for this change. It's none if there's nothing to judge by.
 fn Pace.time_for(self, change: Change) -> Duration? {
+  claim if result is some(time) { @is_enough(time, change) }
+
   by_calls = try portion(@time, calls_for(change), @calls)
   by_bytes = try portion(@time, bytes_for(change), @bytes)
   max(by_calls, by_bytes)
@@ -35,6 +51,8 @@ fn portion(time: Duration, part: Total, whole: Total) -> Duration? {
   Duration.checked_from_micros(try time.micros().mul_div(part, whole, :ceiling))
 }
 
+spec fn Pace.micros_for(self, change: Change) -> Int { (@time_for(change) else 0s).micros() }
+
 // Estimates a freeze, which lists both sides, makes the changes, and lists both sides again.
 pub fn Pace.freeze_time(
   self,
@@ -44,8 +62,26 @@ pub fn Pace.freeze_time(
 ) -> Duration? {
   require connections >= 1
 
+  // There's no estimate unless every change has one. It allows for the longest change, and for each
+  // connection's share of them all, to within a microsecond. A Duration stops at 36,000 years.
+  claim (result is not none) == changes.all(change => @time_for(change) is not none)
+  claim if result is some(time) and @time >= 0s and listing_time >= 0s and time.micros() < 1 << 60 {
+    for_changes = time.micros() - 2 * listing_time.micros()
+    for_changes >= 0
+      and (for_changes + 1) * connections > min(changes.sum(change => @micros_for(change)), 1 << 60)
+      and every change in changes { @micros_for(change) <= for_changes }
+  }
+
   var total = 0s, longest = 0s
-  for change in changes {
+  for at, change in changes {
+    invariant changes[..at].all(done => @time_for(done) is not none)
+    invariant if @time >= 0s {
+      0s <= longest <= total
+        and total.micros() == min(changes[..at].sum(done => @micros_for(done)), 1 << 60)
+    }
+
+    invariant every done in changes[..at] { @micros_for(done) <= longest.micros() }
+
     time = try @time_for(change)
     total += time
     longest = max(longest, time)
@@ -56,4 +92,4 @@ pub fn Pace.freeze_time(
 }
 
 // Half as much again is kept spare, for freezing, for switching and for mail that's yet to arrive.
-pub fn fits(needed: Duration, limit: Duration) -> Bool { needed + needed / 2 <= limit }
+pub fn fits(needed: Duration, limit: Duration) -> Bool { needed.micros() * 3 <= limit.micros() * 2 }

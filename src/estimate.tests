@@ -44,4 +44,6 @@ test "there's no estimate if it would be too long for a Duration" {
 test fits {
   20s, 30s     => true
   20.001s, 30s => false
+  666us, 1ms   => true
+  667us, 1ms   => false
 }

@@ -245,6 +245,32 @@ test "a group isn't frozen if the listings alone would take too long" {
   })
 }
 
+test "a group is frozen only if its estimate is within two thirds of the limit" {
+  // Two listings take 6s, or a few milliseconds more.
+  (limit, freezes) = each(("8.99s", 0), ("9.1s", 2))
+  on_campus(() => {
+    set_peer_behavior("old", Behavior { path: "/mailbox", delay: 3s })
+    _ = run_command("move --freeze-limit {limit}")
+    expect Peers.freezes.size == freezes
+  })
+}
+
+test "the estimate has every member's changes, at the speed that was measured" {
+  on_campus(() => {
+    Peers.slow_uploads(1s)
+    run = start_command("--connections 1 move --freeze-limit 5s --passes 1")
+    wait(500ms)
+    for name in ["ann", "bo"] {
+      for id in ["3", "4"] {
+        Peers.act(name, :receive(id, "letter {id} for {name}".bytes))
+      }
+    }
+
+    expect run.wait_for_exit(1m) == 1 and freezes_of("ann") == 0
+    expect run.stdout().contains("ann, bo: 4 changes behind, and a freeze would take about 4.0")
+  })
+}
+
 test "a group isn't frozen while the new system rejects one of its messages" {
   on_campus(() => {
     Peers.act("ann", :receive("3", "a virus".bytes))
