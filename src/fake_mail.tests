@@ -74,12 +74,14 @@ data Stream { name: Text, next: Moment, gap: Duration }
 
 pub shared type Campus {
   pub people: Map<Text, Person> = Map(),
+  pub calls: Int = 0,
   pub uploads: Int = 0,
   pub freezes: Map<Text, Freeze> = Map(),
   forgets_read_marks: Bool = false,
   upload_ms: Int = 0,
   last_minute: List<(Text, Action)> = [],  // what people do just before their next freeze
   unanswered: Set<Text> = Set(),
+  held_answers: Map<Int, Duration> = Map(),
   streams: List<Stream> = [],
   links: List<Link> = [],
   late_changes: List<(Text, StaffChange)> = [],  // each comes just before that person's next freeze
@@ -125,6 +127,9 @@ pub fn Campus.slow_uploads(edit self, time: Duration) { @upload_ms = time.ms() }
 // Calls whose path ends in this word are carried out, and then the connection is dropped.
 pub fn Campus.lose_answers_to(edit self, word: Str) { @unanswered.add(word) }
 
+// The call with this number, counting from 1, is carried out at once and answered late.
+pub fn Campus.hold_answer(edit self, call: Int, time: Duration) { @held_answers[call] = time }
+
 pub fn Campus.switched(self) -> List<Text> {
   @people.keys().filter(name => @people[name].is_switched)
 }
@@ -141,7 +146,14 @@ pub Campus is Peers {
   fn respond(edit self, request: PeerRequest) -> FakeResponse {
     expect request.header("authorization") == "Bearer {request.peer}-token"
     @deliver_until(request.at)
-    response = if request.peer == "old" { @answer_as_old(request) } else { @answer_as_new(request) }
+    var response = if request.peer == "old" {
+      @answer_as_old(request)
+    } else {
+      @answer_as_new(request)
+    }
+
+    @calls += 1
+    if @held_answers.get(@calls) is some(time) { response.delay_ms = time.ms() }
     if @unanswered.has(request.route[request.route.size - 1]) { status(0) } else { response }
   }
 }

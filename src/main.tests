@@ -547,6 +547,73 @@ test "a write that's held up can't land after the switch" {
   })
 }
 
+// Everyone changes their mail in ways that an old listing would undo.
+fn change_all_mail(new_id: Str) {
+  for name in Peers.people.keys() {
+    Peers.act(name, :delete("1"))
+    Peers.act(name, :file("2", "Folder {new_id}"))
+    Peers.act(name, :receive(new_id, "news".bytes))
+  }
+}
+
+// Switches everyone while a preload is held up, and then lets it go on.
+fn overtake(preloading: HostProcess) {
+  change_all_mail("3")
+  expect run_command("move").exit_code == 0 and preloading.exit_code() is none
+
+  change_all_mail("4")
+  in_use = Peers.people.map((_, person) => person.on_new)
+  expect preloading.wait_for_exit(5m) is not none
+  expect Peers.people.map((_, person) => person.on_new) == in_use
+}
+
+// The directory, and for each person an import, a listing, a folder, two reads and two uploads.
+const calls_in_preload = 1 + 3 * 7
+
+test "a preload leaves switched mail alone, whichever answer a move overtakes" {
+  call = each(1..=calls_in_preload)
+  on_campus(() => {
+    Peers.hold_answer(call, 20s)
+    preloading = start_command("--parallel 1 --connections 1 preload")
+    wait(5s)
+    expect Peers.calls == call
+    expect Peers.is_copied("cy") == (call == calls_in_preload)
+    overtake(preloading)
+  })
+}
+
+test "a preload leaves switched mail alone, whichever request a move overtakes" {
+  (peer, path) =
+    each(("new", "/imports"), ("old", "/mailbox"), ("old", "/message"), ("new", "/imports/"))
+  on_campus(() => {
+    set_peer_behavior(peer, Behavior { path, response: :slow(20s) })
+    preloading = start_command("preload")
+    wait(5s)
+    set_peer_behavior(peer, Behavior { path })
+    overtake(preloading)
+    expect preloading.exit_code() == 1
+  })
+}
+
+test "a preload between a move's last check and its switch writes nothing" {
+  on_campus(() => {
+    set_peer_behavior("old", Behavior { path: "/freezes/", response: :slow(10s) })
+    moving = start_command("move")
+    wait(15s)
+    expect run_command("preload").exit_code == 0 and Peers.switched().is_empty()
+    expect moving.wait_for_exit(1m) == 0 and Peers.uploads == 6 and Peers.freezes.size == 2
+  })
+}
+
+test "a preload that takes over the copying costs a move its freeze, and nothing else" {
+  on_campus(() => {
+    moving = start_long_freeze()
+    preloading = start_command("preload")
+    expect moving.wait_for_exit(5m) == 0 and freezes_of("ann") == 2
+    expect preloading.wait_for_exit(1m) == 1 and Peers.is_copied("ann")
+  })
+}
+
 type Who = ann | bo | cy
 type Habit = receive | read | file | delete | delete_folder
 type Activity = List<(Who, Habit, u8)> where it.size <= 12
