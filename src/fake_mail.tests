@@ -13,7 +13,13 @@ data Session is Json { id: Text, mailbox: Rows }
 data FreezeOrder is Json { mailboxes: List<Text>, limit_ms: Int }
 data Links is Json { shares: List<Link> }
 
-pub data Freeze { members: List<Text>, began: Moment, ends: Moment, is_switched: Bool = false }
+pub data Freeze {
+  members: List<Text>,
+  began: Moment,
+  ends: Moment,
+  limit: Duration = 0s,
+  is_switched: Bool = false,
+}
 
 pub data Letter { folder: Text, is_read: Bool, content: List<u8> }
 pub data Mail { folders: Set<Text> = Set(), letters: Map<Text, Letter> = Map() }
@@ -76,6 +82,7 @@ pub shared type Campus {
   pub people: Map<Text, Person> = Map(),
   pub calls: Int = 0,
   pub uploads: Int = 0,
+  pub directories: List<Set<Text>> = [],  // the names in each directory that has been sent
   pub freezes: Map<Text, Freeze> = Map(),
   forgets_read_marks: Bool = false,
   upload_ms: Int = 0,
@@ -175,6 +182,9 @@ fn Campus.answer_as_old(edit self, request: PeerRequest) -> FakeResponse {
   match request.route {
     ["GET", "directory"] => {
       mailboxes = @people.map((name, person) => Entry { name, is_switched: person.is_switched })
+      var names = Set.of(mailboxes.map(entry => entry.name))
+      for link in @links { names.extend([link.owner, link.delegate]) }
+      @directories.push(names)
       FakeResponse { body: json.encode(Staff { mailboxes, shares: @links }) }
     }
     ["GET", "mailbox"] => {
@@ -208,7 +218,8 @@ fn Campus.freeze(edit self, id: Str, order: FreezeOrder, now: Moment) -> FakeRes
     @last_minute.retain(each => not members.has(each.0))
     for (_, change) in @late_changes.filter(each => members.has(each.0)) { @change(change) }
     @late_changes.retain(each => not members.has(each.0))
-    @freezes[id] = Freeze { members, began: now, ends: now + 1ms * order.limit_ms }
+    limit = 1ms * order.limit_ms
+    @freezes[id] = Freeze { members, began: now, ends: now + limit, limit }
   }
 
   if now >= @freezes[id].ends { return status(409) }

@@ -5,6 +5,7 @@ import server/scenarios {
   set_peer_behavior, start_command, wait, wait_for,
 }
 import ./fake_mail { Action, Campus, Mail }
+import ./report_reader { mentions }
 
 with scenarios
 with Peers = Campus.new()
@@ -504,26 +505,51 @@ test "the move stops when its time is up, and says what it didn't get to" {
 // ## Faults and races
 // The fake systems check rules 1, 2 and 5 of NOTES.md at every switch and write.
 
-// Returns the heading that the report lists a person under, who has to be there exactly once.
-fn heading_of(name: Str, report_text: Str) -> Text {
-  var heading = "", found = List<Text>()
-  for line in report_text.lines() {
-    (subject, _) = line.cut(':')
-    if not line.starts_with(" ") { heading = subject }
-    if subject.trim().split_text(", ").has(name) { found.push(heading) }
+fn heading_of(name: Str, report_text: Str) -> Text { mentions(report_text)[name].heading }
+
+// Runs a move, and checks its report and exit code against what really happened (rule 6). Workers
+// that run at once need different limits, which is how their freezes are told apart.
+fn checked_move(command: Str, limit: Duration, gets_signals: Bool = false) -> CommandResult {
+  run = run_command("{command} --freeze-limit {limit}")
+  own = Peers.freezes.values().filter(freeze => freeze.limit == limit)
+  own_switched = own.filter(freeze => freeze.is_switched).flat_map(freeze => freeze.members)
+  was_signaled = gets_signals and run.exit_code is 137 | 143
+
+  // There's no report if it was killed, couldn't write one, or couldn't even begin.
+  if run.stdout == "" {
+    never_began = run.stderr.starts_with("mailmove: can't read the directory: ") and own.is_empty()
+    is_lost = run.stderr.contains("mailmove: can't write the report: ")
+    expect was_signaled or (run.exit_code == 3 and (never_began or is_lost))
+    return run
   }
 
-  expect found.size == 1
-  found[0]
+  said = mentions(run.stdout)
+  for name in own_switched { expect said[name].heading is "Switched" | "Unconfirmed" }
+  for name, mention in said {
+    if mention.heading == "Switched" { expect Peers.switched().has(name) }
+    if mention.news.starts_with("switched after") { expect own_switched.has(name) }
+  }
+
+  // It covers a whole directory, and nobody else unless they switched or may have.
+  expect Peers.directories.any(names => {
+    names.all(name => said.has(name))
+      and said.all(
+        (name, mention) => names.has(name) or mention.heading is "Switched" | "Unconfirmed"
+      )
+  })
+
+  headings = said.map((_, mention) => mention.heading)
+  is_finished = headings.all(heading => heading == "Switched")
+  code = if headings.has("Unconfirmed") { 4 } else if is_finished { 0 } else { 1 }
+  expect was_signaled or run.exit_code == code
+  run
 }
 
 test "whichever call goes wrong, the report is true and the next run finishes" {
   on_campus(() => {
     Peers.act_before_freeze("ann", :file("1", "Done"))
     Peers.act_before_freeze("bo", :delete("2"))
-    run = simulate(() => run_command("move --passes 2"))
-
-    // There's no report if it was killed, or couldn't read the directory.
+    run = simulate(() => checked_move("move --passes 2", 30s, gets_signals: true))
     for name in if run.stdout == "" { [] } else { Peers.people.keys() } {
       heading = heading_of(name, run.stdout)
       expect heading == "Unconfirmed" or (heading == "Switched") == Peers.switched().has(name)
@@ -653,10 +679,10 @@ test "nothing that people do is lost, with two workers at once on flaky systems"
 
     (expected, _, _) = tasks.all(
       () => use_mail(activity),
-      () => run_command("move --pause 50ms"),
+      () => checked_move("move --pause 50ms", 30s),
       () => {
         _ = tasks.sleep(1ms * head_start)
-        run_command("move --pause 70ms")
+        checked_move("move --pause 70ms", 31s)
       },
     )
 
