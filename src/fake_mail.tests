@@ -28,6 +28,7 @@ pub data Person {
   on_old: Mail = Mail {},
   on_new: Mail = Mail {},
   is_switched: Bool = false,
+  has_left: Bool = false,  // the old system no longer has their mailbox
   import_id: Text = "",
 }
 
@@ -73,7 +74,18 @@ fn Mail.rows(self) -> Rows {
 }
 
 // What can happen to the directory.
-pub type StaffChange = share(owner: Text, delegate: Text) | unshare(owner: Text, delegate: Text)
+pub type StaffChange =
+  | share(owner: Text, delegate: Text)
+  | unshare(owner: Text, delegate: Text)
+  | hire(name: Text)
+  | leave(name: Text)  // any shares are left behind
+
+fn StaffChange.names(self) -> List<Text> {
+  match self {
+    :share(owner, delegate) | :unshare(owner, delegate) => [owner, delegate]
+    :hire(name) | :leave(name) => [name]
+  }
+}
 
 // A steady flow of new mail to one person.
 data Stream { name: Text, next: Moment, gap: Duration }
@@ -92,6 +104,7 @@ pub shared type Campus {
   streams: List<Stream> = [],
   links: List<Link> = [],
   late_changes: List<(Text, StaffChange)> = [],  // each comes just before that person's next freeze
+  timed_changes: List<(Int, StaffChange)> = [],
   imports: Int = 0,
 }
 
@@ -99,7 +112,8 @@ pub shared type Campus {
 
 pub fn Campus.new() -> Campus { Campus {} }
 
-pub fn Campus.hire(edit self, name: Str) { @people[name] = Person {} }
+// Somebody who comes back has the mail that they left.
+pub fn Campus.hire(edit self, name: Str) { @people.get_or_insert(name, Person {}).has_left = false }
 
 pub fn Campus.share(edit self, owner: Str, delegate: Str) { @links.push(Link { owner, delegate }) }
 
@@ -107,11 +121,23 @@ pub fn Campus.change(edit self, change: StaffChange) {
   match change {
     :share(owner, delegate) => @share(owner, delegate)
     :unshare(owner, delegate) => @links.retain(link => link != Link { owner, delegate })
+    :hire(name) => @hire(name)
+    :leave(name) => if edit @people.get(name) is some(person) { person.has_left = true }
   }
 }
 
 pub fn Campus.change_before_freeze(edit self, name: Str, change: StaffChange) {
   @late_changes.push((name, change))
+}
+
+// The change comes once this many calls have been answered, and nobody that it involves is frozen.
+pub fn Campus.change_after_call(edit self, call: Int, change: StaffChange) {
+  @timed_changes.push((call, change))
+}
+
+pub fn Campus.cancel_changes(edit self) {
+  @late_changes.clear()
+  @timed_changes.clear()
 }
 
 pub fn Campus.act(edit self, name: Str, action: Action) {
@@ -153,6 +179,7 @@ pub Campus is Peers {
   fn respond(edit self, request: PeerRequest) -> FakeResponse {
     expect request.header("authorization") == "Bearer {request.peer}-token"
     @deliver_until(request.at)
+    @make_due_changes(request.at)
     var response = if request.peer == "old" {
       @answer_as_old(request)
     } else {
@@ -176,12 +203,23 @@ fn Campus.deliver_until(edit self, now: Moment) {
   }
 }
 
+fn Campus.make_due_changes(edit self, now: Moment) {
+  for (call, change) in replace(edit @timed_changes, []) {
+    if call <= @calls and not change.names().any(name => @is_frozen(name, now)) {
+      @change(change)
+    } else {
+      @change_after_call(call, change)
+    }
+  }
+}
+
 fn status(code: Int) -> FakeResponse { FakeResponse { status: code } }
 
 fn Campus.answer_as_old(edit self, request: PeerRequest) -> FakeResponse {
   match request.route {
     ["GET", "directory"] => {
-      mailboxes = @people.map((name, person) => Entry { name, is_switched: person.is_switched })
+      staff = @people.filter((_, person) => not person.has_left)
+      mailboxes = staff.map((name, person) => Entry { name, is_switched: person.is_switched })
       var names = Set.of(mailboxes.map(entry => entry.name))
       for link in @links { names.extend([link.owner, link.delegate]) }
       @directories.push(names)
@@ -190,6 +228,7 @@ fn Campus.answer_as_old(edit self, request: PeerRequest) -> FakeResponse {
     ["GET", "mailbox"] => {
       person = @people.get(request.query["name"]) else return status(404)
       if person.is_switched { return status(410) }
+      if person.has_left { return status(404) }
       FakeResponse { body: json.encode(person.on_old.rows()) }
     }
     ["GET", "message"] => {
@@ -216,8 +255,12 @@ fn Campus.freeze(edit self, id: Str, order: FreezeOrder, now: Moment) -> FakeRes
 
     for (name, action) in @last_minute.filter(each => members.has(each.0)) { @act(name, action) }
     @last_minute.retain(each => not members.has(each.0))
-    for (_, change) in @late_changes.filter(each => members.has(each.0)) { @change(change) }
+    for (_, change) in @late_changes.filter(each => members.has(each.0)) {
+      @change_after_call(@calls, change)
+    }
+
     @late_changes.retain(each => not members.has(each.0))
+    @make_due_changes(now)
     limit = 1ms * order.limit_ms
     @freezes[id] = Freeze { members, began: now, ends: now + limit, limit }
   }

@@ -4,7 +4,7 @@ import server/scenarios {
   Behavior, CommandResult, HostProcess, Peers, peer_address, run_command, set_peer,
   set_peer_behavior, start_command, wait, wait_for,
 }
-import ./fake_mail { Action, Campus, Mail }
+import ./fake_mail { Action, Campus, Mail, StaffChange }
 import ./report_reader { mentions }
 
 with scenarios
@@ -336,6 +336,15 @@ test "somebody who's hired during the move is moved too" {
     wait_for(1m, () => Peers.uploads > 0)
     Peers.hire("di")
     expect run.wait_for_exit(1m) == 0 and Peers.switched().has("di")
+  })
+}
+
+test "somebody who leaves during the move isn't switched or reported" {
+  on_campus(() => {
+    Peers.change_before_freeze("cy", :leave("cy"))
+    run = checked_move("move", 30s)
+    expect run.exit_code == 0 and Peers.switched() == ["ann", "bo"]
+    expect mentions(run.stdout).keys() == ["ann", "bo"]
   })
 }
 
@@ -689,6 +698,101 @@ test "nothing that people do is lost, with two workers at once on flaky systems"
     for peer in ["old", "new"] { set_peer(peer, :ok) }
     wait(1m)
     expect run_command("move").exit_code == 0
+    for name, mail in expected { expect Peers.people[name].on_new == mail }
+  })
+}
+
+// ## A directory that keeps changing
+
+test "whichever call goes wrong while the directory changes, groups and reports stay right" {
+  on_campus(() => {
+    Peers.hire("di")
+    Peers.change_before_freeze("cy", :unshare("ann", "bo"))
+    Peers.change_before_freeze("cy", :leave("ann"))
+    Peers.change_before_freeze("cy", :hire("ed"))
+    Peers.change_before_freeze("di", :share("di", "cy"))
+    _ = simulate(() => checked_move("--parallel 1 move --passes 2", 30s, gets_signals: true))
+    finish_move()
+  })
+}
+
+// Di has a mailbox from the start, and Ed has none until he's hired.
+type Staff = ann | bo | cy | di | ed
+type Event = share(Staff, Staff) | unshare(Staff, Staff) | hire(Staff) | leave(Staff)
+type CallNumber = Int where 0 <= it <= 100
+type Cue = after_call(CallNumber) | before_freeze(Staff)
+type Events = List<(Cue, Event)> where it.size <= 10
+
+fn plan(events: Events) {
+  Peers.hire("di")
+  for (cue, event) in events {
+    change: StaffChange = match event {
+      :share(owner, delegate) => :share(owner.name, delegate.name)
+      :unshare(owner, delegate) => :unshare(owner.name, delegate.name)
+      :hire(who) => :hire(who.name)
+      :leave(who) => :leave(who.name)
+    }
+
+    match cue {
+      :after_call(call) => Peers.change_after_call(call, change)
+      :before_freeze(who) => Peers.change_before_freeze(who.name, change)
+    }
+  }
+}
+
+// Once the directory is tidied up, nothing that happened earlier keeps anyone from switching.
+fn finish_move() {
+  wait(1m)
+  Peers.cancel_changes()
+  for owner in Staff.all {
+    Peers.hire(owner.name)
+    for delegate in Staff.all { Peers.change(:unshare(owner.name, delegate.name)) }
+  }
+
+  expect checked_move("move", 40s).exit_code == 0 and Peers.switched().size == Staff.all.size
+}
+
+test "as shares and mailboxes come and go, the report has just those who switched as switched" (
+  events: Events,
+  is_one_at_a_time: Bool,
+) {
+  on_campus(() => {
+    plan(events)
+    run = checked_move(if is_one_at_a_time { "--parallel 1 move" } else { "move" }, 30s)
+    switched = mentions(run.stdout).filter((_, mention) => mention.heading == "Switched")
+    expect Set.of(switched.keys()) == Set.of(Peers.switched())
+    expect run.exit_code != 4 and not is_anyone_frozen()
+    finish_move()
+  })
+}
+
+test "as shares and mailboxes come and go, two moves and a preload lose nothing and report truly" (
+  events: Events,
+  activity: Activity,
+  head_starts: (u8, u8),
+  is_flaky: Bool,
+) {
+  on_campus(() => {
+    plan(events)
+    for peer in ["old", "new"] {
+      set_peer(peer, if is_flaky { :flaky(15) } else { :ok }, optional: true)
+    }
+
+    (expected, _, _, _) = tasks.all(
+      () => use_mail(activity),
+      () => checked_move("--parallel 1 move --pause 50ms", 30s),
+      () => {
+        _ = tasks.sleep(1ms * head_starts.0)
+        checked_move("move --pause 70ms", 31s)
+      },
+      () => {
+        _ = tasks.sleep(1ms * head_starts.1)
+        run_command("preload")
+      },
+    )
+
+    for peer in ["old", "new"] { set_peer(peer, :ok) }
+    finish_move()
     for name, mail in expected { expect Peers.people[name].on_new == mail }
   })
 }
