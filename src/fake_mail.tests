@@ -163,6 +163,11 @@ pub fn Campus.lose_answers_to(edit self, word: Str) { @unanswered.add(word) }
 // The call with this number, counting from 1, is carried out at once and answered late.
 pub fn Campus.hold_answer(edit self, call: Int, time: Duration) { @held_answers[call] = time }
 
+// As if the old system's clock ran ahead of the worker's.
+pub fn Campus.expire_freezes(edit self, now: Moment) {
+  for _, edit freeze in @freezes { freeze.ends = min(freeze.ends, now) }
+}
+
 pub fn Campus.switched(self) -> List<Text> {
   @people.keys().filter(name => @people[name].is_switched)
 }

@@ -93,6 +93,11 @@ fn new_copier(take source: OldSystem, options: Options) -> Copier {
 }
 
 fn run(options: Options) -> u8 {
+  // Only `move` freezes anyone, and always with the limit that it was given.
+  claim before OldSystem.freeze(_, _, _, limit) {
+    options.command is :move(given) and limit == given.freeze_limit
+  }
+
   source = OldSystem.from_env(options.timeout) catch e { fail Failure.bad_setting("{e}") }
   match options.command {
     :groups => list_groups(source)

@@ -175,6 +175,27 @@ test "a freeze that reaches its limit is lifted, with the old system in charge" 
   })
 }
 
+test "a switch that arrives after the limit leaves the old system in charge" {
+  on_campus(() => {
+    Peers.slow_uploads(1s)
+    Peers.act_before_freeze("cy", :receive("3", "late news".bytes))
+    run = start_command("move --freezes 1")
+    wait_for(1m, () => Peers.uploads == 7 and Peers.switched() == ["ann", "bo"])
+    Peers.expire_freezes(Clock.now())
+    expect run.wait_for_exit(1m) == 1 and Peers.switched() == ["ann", "bo"]
+    expect run.stdout().contains("  cy: the freeze reached its time limit")
+  })
+}
+
+test "a message that's rejected during the freeze has it lifted" {
+  on_campus(() => {
+    Peers.act_before_freeze("bo", :receive("3", "a virus".bytes))
+    run = checked_move("move --freezes 1", 30s)
+    expect Peers.switched() == ["cy"] and not is_anyone_frozen()
+    expect run.stdout.contains("  ann, bo: can't store message 3 for bo")
+  })
+}
+
 test "a switch whose answer is lost is still reported as a switch" {
   on_campus(() => {
     Peers.lose_answers_to("switch")
@@ -326,6 +347,18 @@ test "people who become linked during the move switch together" {
     run = run_command("move")
     expect run.exit_code == 0 and run.stdout.starts_with("Switched: 1 group, 3 mailboxes\n")
     expect Peers.freezes.count((_, freeze) => freeze.is_switched) == 1
+  })
+}
+
+test "a share that's gone again by the next directory leaves its group for the next run" {
+  on_campus(() => {
+    Peers.hire("di")
+    Peers.change_before_freeze("cy", :share("cy", "di"))
+    Peers.change_before_freeze("di", :unshare("cy", "di"))
+    run = checked_move("--parallel 1 move", 30s)
+    expect heading_of("cy", run.stdout) == "Never caught up"
+    expect run.stdout.contains("  cy: it became linked to another mailbox")
+    expect run_command("move").exit_code == 0
   })
 }
 
