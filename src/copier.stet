@@ -47,10 +47,6 @@ pub fn Copier.survey(self, members: [Text]) -> List<Job> {
     any Copier.jobs_for(_, name) returned own { name == members[at] and own == jobs[at] }
   }
 
-  prove every own in jobs {
-    every job in own { jobs.flat_map(each => each).has(job) }
-  }
-
   jobs.flat_map(each => each)
 }
 

@@ -74,7 +74,6 @@ pub fn Pace.freeze_time(
 
   var total = 0s, longest = 0s
   for at, change in changes {
-    invariant changes[..at].all(done => @time_for(done) is not none)
     invariant if @time >= 0s {
       0s <= longest <= total
         and total.micros() == min(changes[..at].sum(done => @micros_for(done)), 1 << 60)

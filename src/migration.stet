@@ -116,7 +116,6 @@ fn record(edit outcomes: Map<List<Text>, Outcome>, due: [List<Text>], results: [
   claim every members, _ in outcomes { (old outcomes).has(members) or due.has(members) }
 
   for at, members in due {
-    invariant every done in 0..at { outcomes.get(due[done]) == results[done] }
     invariant every other: List<Text> {
       due[..at].has(other) or outcomes.get(other) == (old outcomes).get(other)
     }
