@@ -45,16 +45,36 @@ Ctrl-C during a move lifts its freezes and prints the report. The worker saves n
 | 2 | An option or a setting is wrong |
 | 3 | The directory couldn't be read, or the report couldn't be written |
 | 4 | The old system never said whether a switch went through. Once the freeze limit has passed, `groups` tells you |
+| 128 + N | Signal N stopped it |
 
 ## What's proved, and what isn't
-**Proved,** whatever the systems answer:
-- A switch is only asked for after every member's messages, folders and read marks were listed on both sides during the freeze, and were identical. That freeze starts no write after the check has begun.
-- A switch is never asked for if the old system's answer to the freeze links a member to someone outside the group.
-- A group is only frozen if its latest estimate is within the limit.
-- Unless the switch is confirmed, the worker asks to lift the freeze, even if the call to freeze failed.
-- A freeze counts as a switch just when the old system says so. Once a switch has been asked for, it takes the old system's word to count the group as having stayed, too.
-- The list of changes covers every message that differs, and removes no message or folder that the old system listed.
+The numbers are those of the rules in [NOTES.md](NOTES.md). Each proof is about one worker, and holds whatever the systems answer.
 
-**Only tested,** against fake systems, with lost and late calls, kills, and two workers at once: the HTTP calls and the reading of their answers, finding the groups, the estimate itself, giving up at the time limit, leaving switched mail alone, the report, and that groups do switch in the end. It has never been run against a real mail system.
+1. **Identical mail**
+   - *Proved:* A switch is only asked for after every member's messages, folders and read marks were listed on both sides during the freeze, and were identical. That freeze starts no write after the check has begun. Once a listing's JSON has been read, nothing in it is left out of the comparison.
+   - *Proved:* The changes worked out from two listings cover every message to copy, refile or remove, and every folder to add or remove. None is needless, and none removes anything that the old system listed.
+   - *Only tested:* Carrying the changes out, and in a safe order.
+2. **Switching together**
+   - *Proved:* A switch is never asked for if the old system's answer to the freeze links a member to someone outside the group.
+   - *Only tested:* Finding the groups, and finding them again as shares and mailboxes come and go.
+3. **The time limit**
+   - *Proved:* Only `move` asks for a freeze, and always with `--freeze-limit`. Unless the switch is confirmed, the worker asks to lift the freeze, even if the call to freeze failed.
+   - *Only tested:* Giving up at the limit, and at Ctrl-C.
+4. **The estimate**
+   - *Proved:* A group is only frozen if its estimate is at most two thirds of the limit. That estimate is of all the changes that every member had left, by listings made after the pass's copying.
+   - *Proved:* An estimate has time for two listings, and for both the longest change and a connection's share of them all, at the recorded speed. That's to within a microsecond, for times from zero to 36,000 years.
+   - *Only tested:* Timing the calls and listings that it goes by, and that it isn't needlessly long.
+5. **Mail that's in use**
+   - *Proved:* In comparing a mailbox, its import is opened before the old side is listed.
+   - *Only tested:* The rule itself, which rests on that order. A `preload` is held up at each of its calls in turn while a `move` switches the same mailboxes.
+6. **The report**
+   - *Proved:* A freeze counts as a switch just when the old system says so. Once a switch has been asked for, it takes the old system's word to count the group as having stayed, too.
+   - *Proved:* However the directory changes, everyone whose switch was confirmed gets the verdict "Switched", and everyone whose switch wasn't settled gets that or "Unconfirmed". Nobody gets "Switched" without the old system's word, from a freeze or a directory. Nobody has two verdicts, and everyone in the groups that the report is made from has one.
+   - *Proved:* A move that prints its report and gets no signal exits with 0 just when every verdict is "Switched", with 4 just when one is "Unconfirmed", and otherwise with 1.
+   - *Only tested:* Turning the verdicts into text and totals, that those groups cover the last directory, and what `groups` and `preload` print.
+
+**Also only tested:** the HTTP calls and their JSON, and that groups do switch in the end. The tests run against fake systems, with lost and late calls, kills, a directory that keeps changing, and up to three workers at once. It has never been run against a real mail system.
+
+**Checked at run time:** a listing is refused if it repeats a message's id, or has a message in a folder that it doesn't list.
 
 **Taken on trust:** that the systems keep to API.md. In particular, the old one holds a frozen mailbox still, ends a freeze at its limit and switches a group in one step, and the new one refuses writes to an import that has ended.
