@@ -71,9 +71,7 @@ fn make_pass(worker: Copier, members: [Text], limit: Span, edit pace: Pace) -> S
   claim before cutover.attempt(_, frozen, allowed) {
     allowed == limit
       and last Copier.survey(members: frozen) returned jobs
-      and last Pace.freeze_time(changes: estimated, connections: worker.connections) returned some(
-        time
-      )
+      and last Pace.freeze_time(_, estimated, _, worker.connections) returned some(time)
       and estimated == jobs.map(job => job.change)
       and time.micros() * 3 <= limit.micros() * 2
   }

@@ -48,6 +48,8 @@ pub fn attempt(worker: Copier, members: [Text], limit: Duration) -> Ending {
     OldSystem.switch never called or OldSystem.switch returned false or OldSystem.lift returned true
   }
 
+  claim if result is :unconfirmed { OldSystem.switch called }
+
   id = "{uuid.v4(Random.bytes(16))}"
   ending = tasks.limit_waits(limit, () => freeze_and_switch(worker, id, members, limit))
   if ending is :switched { return :switched }
