@@ -97,6 +97,7 @@ pub shared type Campus {
   pub directories: List<Set<Text>> = [],  // the names in each directory that has been sent
   pub freezes: Map<Text, Freeze> = Map(),
   forgets_read_marks: Bool = false,
+  rejected: Set<Text> = Set(),
   upload_ms: Int = 0,
   last_minute: List<(Text, Action)> = [],  // what people do just before their next freeze
   unanswered: Set<Text> = Set(),
@@ -154,6 +155,9 @@ pub fn Campus.send_mail_every(edit self, gap: Duration, name: Str, start: Moment
 }
 
 pub fn Campus.forget_read_marks(edit self) { @forgets_read_marks = true }
+
+// The new system rejects every change to the folder with this name, or the message with this id.
+pub fn Campus.reject(edit self, subject: Str) { @rejected.add(subject) }
 
 pub fn Campus.slow_uploads(edit self, time: Duration) { @upload_ms = time.ms() }
 
@@ -309,6 +313,9 @@ fn Campus.answer_as_new(edit self, request: PeerRequest) -> FakeResponse {
         @people.keys().first_where(each => @people[each].import_id == id) else return status(409)
       edit person = @people[name]
       expect not person.is_switched  // Rule 5
+      subject = request.query[if kind == "folder" { "name" } else { "id" }]
+      if @rejected.has(subject) { return status(422) }
+
       code = person.on_new.write("{method} {kind}", request)
       if @forgets_read_marks {
         for _, edit letter in person.on_new.letters { letter.is_read = false }

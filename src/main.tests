@@ -111,6 +111,31 @@ test "a rejected message is named, and the rest are still copied" {
   })
 }
 
+test "a rejected folder is named, and the mail in other folders is still copied" {
+  on_campus(() => {
+    Peers.act("ann", :file("1", "Odd*name"))
+    Peers.reject("Odd*name")
+    run = run_command("--connections 1 preload")
+    expect run.exit_code == 1
+    expect run.stdout.starts_with("ann, bo: can't add folder Odd*name for ann on the new system: ")
+    expect Peers.people["ann"].on_new.letters.has("2") and Peers.is_copied("bo")
+  })
+}
+
+test "a message that can't leave its folder is named, and other folders are still removed" {
+  on_campus(() => {
+    for name in ["ann", "bo"] { Peers.act(name, :file("1", "Drafts")) }
+    Peers.act("ann", :file("2", "Drafts"))
+    expect run_command("preload").exit_code == 0
+
+    for name in ["ann", "bo"] { Peers.act(name, :delete_folder("Drafts")) }
+    Peers.reject("2")
+    run = run_command("--connections 1 preload")
+    expect run.stdout.starts_with("ann, bo: can't remove message 2 for ann on the new system: ")
+    expect run.exit_code == 1 and Peers.is_copied("bo")
+  })
+}
+
 test "a message that's deleted before it can be read is passed over" {
   on_campus(() => {
     set_peer_behavior("old", Behavior { path: "/message", response: :status(404) })
