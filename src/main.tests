@@ -156,6 +156,63 @@ test "a listing that makes no sense is refused" {
   })
 }
 
+// ## Changes that can't be made
+
+// Each of these is both a message's id and a folder's name.
+type Label = a | b | c
+
+// The folder that each label's message is in, if there's such a message.
+type Filing = [Label?; 3]
+
+fn replace_mail(name: Str, filing: Filing) {
+  for folder in Peers.people[name].on_old.folders.keys() { Peers.act(name, :delete_folder(folder)) }
+  for at, id in Label.all {
+    folder = filing[at] else continue
+    Peers.act(name, :receive(id.name, id.name.bytes))
+    Peers.act(name, :file(id.name, folder.name))
+  }
+}
+
+// Whatever still differs is either stuck itself, or waits for something that is.
+fn expect_copied_except(name: Str, stuck: [Text]) {
+  on_old = Peers.people[name].on_old
+  on_new = Peers.people[name].on_new
+  for folder in on_old.folders { expect on_new.folders.has(folder) or stuck.has(folder) }
+  for id, letter in on_old.letters {
+    expect on_new.letters.get(id) == letter
+      or stuck.has(id)
+      or not on_new.folders.has(letter.folder)
+  }
+
+  for id, _ in on_new.letters { expect on_old.letters.has(id) or stuck.has(id) }
+  for folder in on_new.folders.difference(on_old.folders) {
+    expect stuck.has(folder) or on_new.letters.any((_, letter) => letter.folder == folder)
+  }
+}
+
+test "whichever changes are stuck, a pass makes all the others and names a cause" (
+  earlier: (Filing, Filing),
+  later: (Filing, Filing),
+  rejected: Label,
+) {
+  on_campus(() => {
+    replace_mail("ann", earlier.0)
+    replace_mail("bo", earlier.1)
+    expect run_command("preload").exit_code == 0
+
+    replace_mail("ann", later.0)
+    replace_mail("bo", later.1)
+    Peers.reject(rejected.name)
+    run = run_command("--connections 1 preload")
+    for name in ["ann", "bo"] { expect_copied_except(name, [rejected.name]) }
+    if Peers.is_copied("ann") and Peers.is_copied("bo") {
+      expect run == CommandResult { stdout: "ann, bo: copied\ncy: copied\n" }
+    } else {
+      expect run.exit_code == 1 and run.stdout.words().has(rejected.name)
+    }
+  })
+}
+
 // ## Freezing and switching
 
 fn is_anyone_frozen() -> Bool {
