@@ -8,6 +8,7 @@ import ./ranges { Count }
 pub data Copier { source: OldSystem, target: NewSystem, connections: Count }
 
 data Sides { import_id: Text, on_old: Mailbox, on_new: Mailbox }
+data Folder { owner: Text, name: Text }
 pub data Job { name: Text, import_id: Text, change: Change }
 
 // A message has `vanished` if its owner deleted it before it could be copied.
@@ -84,14 +85,30 @@ fn Copier.is_identical(self, name: Str) -> Bool {
   sides.on_old == sides.on_new
 }
 
+// A message whose folder was rejected has nowhere to go, so its job is left out.
 pub fn Copier.work_through(self, jobs: [Job]) -> List<JobResult> {
-  var results = List<JobResult>()
+  var results = List<JobResult>(), rejected_folders = Set<Folder>()
   for stage in Stage.all {
-    due = jobs.filter(job => job.change.stage() == stage)
-    results.append(tasks.map(due, max_tasks: @connections, job => @carry_out(job)))
+    due = jobs.filter(job => job.change.stage() == stage and not job.files_into(rejected_folders))
+    ended = tasks.map(due, max_tasks: @connections, job => @carry_out(job))
+    for at, job in due {
+      if job.change is :add_folder(name) and ended[at] is :rejected(_) {
+        rejected_folders.add(Folder { owner: job.name, name })
+      }
+    }
+
+    results.append(ended)
   }
 
   results
+}
+
+fn Job.files_into(self, folders: Set<Folder>) -> Bool {
+  match @change {
+    :copy_message(_, message) | :refile_message(_, message) =>
+      folders.has(Folder { owner: @name, name: message.folder })
+    else => false
+  }
 }
 
 // One change that the new system rejects doesn't hold up the others.

@@ -42,7 +42,11 @@ pub fn NewSystem.write(self, name: Str, import_id: Str, change: Change, content:
 
   _ = @api.request(path, web.Request { method, body, effect: :repeatable }) catch e {
     problem = fault("{change.description()} for {name} on the new system", e)
-    if e.code == "413" or e.code == "422" { fail Rejection { reason: problem.reason } }
+    may_hold_mail = change is :remove_folder(_) and e.code == "409"
+    if e.code == "413" or e.code == "422" or may_hold_mail {
+      fail Rejection { reason: problem.reason }
+    }
+
     fail problem
   }
 }
