@@ -98,6 +98,7 @@ pub shared type Campus {
   pub freezes: Map<Text, Freeze> = Map(),
   forgets_read_marks: Bool = false,
   rejected: Set<Text> = Set(),
+  mislaid: Set<Text> = Set(),
   upload_ms: Int = 0,
   last_minute: List<(Text, Action)> = [],  // what people do just before their next freeze
   unanswered: Set<Text> = Set(),
@@ -158,6 +159,9 @@ pub fn Campus.forget_read_marks(edit self) { @forgets_read_marks = true }
 
 // The new system rejects every change to the folder with this name, or the message with this id.
 pub fn Campus.reject(edit self, subject: Str) { @rejected.add(subject) }
+
+// The old system goes on listing messages with this id, but can't find their bytes.
+pub fn Campus.mislay(edit self, id: Str) { @mislaid.add(id) }
 
 pub fn Campus.slow_uploads(edit self, time: Duration) { @upload_ms = time.ms() }
 
@@ -243,6 +247,7 @@ fn Campus.answer_as_old(edit self, request: PeerRequest) -> FakeResponse {
     ["GET", "message"] => {
       person = @people.get(request.query["mailbox"]) else return status(404)
       letter = person.on_old.letters.get(request.query["id"]) else return status(404)
+      if @mislaid.has(request.query["id"]) { return status(404) }
       FakeResponse { binary_body: letter.content }
     }
     ["PUT", "freezes", id] => {

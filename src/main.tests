@@ -138,8 +138,25 @@ test "a message that can't leave its folder is named, and other folders are stil
 
 test "a message that's deleted before it can be read is passed over" {
   on_campus(() => {
-    set_peer_behavior("old", Behavior { path: "/message", response: :status(404) })
-    expect run_command("preload").exit_code == 0 and Peers.uploads == 0
+    set_peer_behavior("old", Behavior { path: "/message", response: :slow(10s) })
+    run = start_command("preload")
+    wait(5s)
+    for name in ["ann", "bo", "cy"] {
+      for id in ["1", "2"] { Peers.act(name, :delete(id)) }
+    }
+
+    expect run.wait_for_exit(1m) == 0 and Peers.uploads == 0
+  })
+}
+
+test "a message that's still listed but can't be found is named, and its group isn't frozen" {
+  command = each("preload", "move")
+  on_campus(() => {
+    Peers.act("bo", :receive("3", "minutes".bytes))
+    Peers.mislay("3")
+    run = run_command(command)
+    expect run.exit_code == 1 and freezes_of("bo") == 0
+    expect run.stdout.contains("ann, bo: the old system lists bo's message 3 but can't find it")
   })
 }
 
