@@ -210,7 +210,8 @@ fn expect_copied_except(name: Str, stuck: [Text]) {
 test "whichever changes are stuck, a pass makes all the others and names a cause" (
   earlier: (Filing, Filing),
   later: (Filing, Filing),
-  rejected: Label,
+  rejected: Label?,
+  mislaid: Label?,
 ) {
   on_campus(() => {
     replace_mail("ann", earlier.0)
@@ -219,13 +220,15 @@ test "whichever changes are stuck, a pass makes all the others and names a cause
 
     replace_mail("ann", later.0)
     replace_mail("bo", later.1)
-    Peers.reject(rejected.name)
+    if rejected is some(label) { Peers.reject(label.name) }
+    if mislaid is some(label) { Peers.mislay(label.name) }
+    stuck = [rejected, mislaid].filter_map(label => "{(try label).name}")
     run = run_command("--connections 1 preload")
-    for name in ["ann", "bo"] { expect_copied_except(name, [rejected.name]) }
+    for name in ["ann", "bo"] { expect_copied_except(name, stuck) }
     if Peers.is_copied("ann") and Peers.is_copied("bo") {
       expect run == CommandResult { stdout: "ann, bo: copied\ncy: copied\n" }
     } else {
-      expect run.exit_code == 1 and run.stdout.words().has(rejected.name)
+      expect run.exit_code == 1 and run.stdout.words().any(word => stuck.has(word))
     }
   })
 }
