@@ -21,7 +21,7 @@
 - A group isn't frozen for changes whose speed hasn't been measured yet. It gets another pass.
 - A change that the new system rejects doesn't stop the other copying, but its group isn't frozen. Messages wait for a folder that was rejected, and a folder stays while a rejected message is in it. Any other failure ends that pass, which counts against `--passes`.
 - A freeze that the old system refuses, as when a killed run's is still on, doesn't count against `--freezes`.
-- A message that's gone by the time it's read is passed over. If the old system goes on listing it, its group can't switch.
+- A message that's gone by the time it's read is passed over. If the old system goes on listing it, it counts as a rejected change.
 - A move reads the directory again when it has been through the groups. Any group that's new, or has other members now, gets its own passes and freezes. One whose freeze was lifted for a share that has gone again by then is left for the next run.
 - The report covers the last directory that was read, and everyone whom the run switched or may have. Those are listed with the people they were frozen with, however their sharing has changed since. The rest of their new group get a line of their own.
 - A group that's found partly switched, or linked to a mailbox that isn't in the directory, stays put. `move` reports it under "Not tried", unless it had tried that group before, and `preload` leaves it out.

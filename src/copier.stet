@@ -11,8 +11,10 @@ data Sides { import_id: Text, on_old: Mailbox, on_new: Mailbox }
 data Folder { owner: Text, name: Text }
 pub data Job { name: Text, import_id: Text, change: Change }
 
-// A message has `vanished` if its owner deleted it before it could be copied.
-pub type JobResult = done(change: Change, took: Duration) | vanished | rejected(reason: Text)
+pub type JobResult =
+  | done(change: Change, took: Duration)
+  | vanished(name: Text, id: Text)  // the old system couldn't find the message
+  | rejected(reason: Text)
 
 // The order matters. If another run switches this mailbox, either its last check ends this import,
 // or the old side is read after that check, when it's frozen or gone. The other way round, this run
@@ -100,7 +102,26 @@ pub fn Copier.work_through(self, jobs: [Job]) -> List<JobResult> {
     results.append(ended)
   }
 
+  results.append(@reject_mislaid(results))
   results
+}
+
+// A message that has vanished was only deleted if the old system no longer lists it.
+fn Copier.reject_mislaid(self, results: [JobResult]) -> List<JobResult> {
+  var vanished = Map<Text, List<Text>>(), mislaid = List<JobResult>()
+  for each in results {
+    if each is :vanished(name, id) { vanished.get_or_insert(name, []).push(id) }
+  }
+
+  for name, ids in vanished {
+    listing = @source.list(name)
+    for id in ids {
+      if not listing.messages.has(id) { continue }
+      mislaid.push(:rejected("the old system lists {name}'s message {id} but can't find it"))
+    }
+  }
+
+  mislaid
 }
 
 fn Job.files_into(self, folders: Set<Folder>) -> Bool {
@@ -116,7 +137,7 @@ fn Copier.carry_out(self, job: Job) -> JobResult {
   began = Clock.monotonic()
   var content = List<u8>()
   if job.change is :copy_message(id, _) {
-    content = @source.fetch(job.name, id) else return :vanished
+    content = @source.fetch(job.name, id) else return :vanished(job.name, id)
   }
 
   @target.write(job.name, job.import_id, job.change, content) catch Rejection(rejection) {
