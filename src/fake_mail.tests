@@ -260,6 +260,11 @@ fn Campus.answer_as_old(edit self, request: PeerRequest) -> FakeResponse {
   }
 }
 
+// Like most mail systems, this one ignores case in a share's names.
+fn is_among(name: Str, members: [Text]) -> Bool {
+  members.any(member => member.equals_no_case_ascii(name))
+}
+
 fn Campus.freeze(edit self, id: Str, order: FreezeOrder, now: Moment) -> FakeResponse {
   members = order.mailboxes
   if not @freezes.has(id) {
@@ -280,7 +285,7 @@ fn Campus.freeze(edit self, id: Str, order: FreezeOrder, now: Moment) -> FakeRes
   }
 
   if now >= @freezes[id].ends { return status(409) }
-  shares = @links.filter(link => members.has(link.owner) or members.has(link.delegate))
+  shares = @links.filter(link => is_among(link.owner, members) or is_among(link.delegate, members))
   FakeResponse { body: json.encode(Links { shares }) }
 }
 
@@ -288,13 +293,14 @@ fn Campus.end_freeze(edit self, id: Str, wants_switch: Bool, now: Moment) -> Fak
   edit freeze = @freezes.get_or_insert(id, Freeze { members: [], began: now, ends: now })
   if wants_switch and now < freeze.ends {
     freeze.is_switched = true
-    for name in freeze.members {
+    members = freeze.members
+    for name in members {
       expect @people[name].on_new == @people[name].on_old  // Rule 1 of NOTES.md
       @people[name].is_switched = true
     }
 
     for link in @links {
-      expect freeze.members.has(link.owner) == freeze.members.has(link.delegate)  // Rule 2
+      expect is_among(link.owner, members) == is_among(link.delegate, members)  // Rule 2
     }
   }
 

@@ -464,6 +464,16 @@ test "a share that's gone again by the next directory leaves its group for the n
   })
 }
 
+test "a share that spells a member's name another way still keeps them from switching alone" {
+  on_campus(() => {
+    Peers.hire("di")
+    Peers.share("Cy", "di")
+    run = checked_move("move", 30s)
+    expect Peers.switched() == ["ann", "bo"]
+    expect run.stdout.contains("  cy: it became linked to another mailbox")
+  })
+}
+
 test "somebody who's hired during the move is moved too" {
   on_campus(() => {
     Peers.slow_uploads(1s)
