@@ -30,7 +30,7 @@ pub fn attempt(worker: Copier, members: [Text], limit: Duration) -> Ending {
   claim before OldSystem.switch(_, switched_id) {
     last Copier.first_that_differs(members: members) returned none
       and last OldSystem.freeze(id: switched_id, members: members) returned some(shares)
-      and every share in shares { members.has(share.owner) == members.has(share.delegate) }
+      and every share in shares { members.has(share.owner) and members.has(share.delegate) }
   }
 
   claim before Copier.first_that_differs(_, _) { OldSystem.freeze returned some(_) }
