@@ -14,7 +14,7 @@ Each system has a URL and a bearer token. Bodies are JSON, except for a message'
 
 **`GET /message?mailbox=ann&id=17`** returns the message's bytes, or 404 if it has been deleted.
 
-**`PUT /freezes/ID`**, with `{"mailboxes": ["ann", "bo"], "limit_ms": 30000}`, freezes all of those mailboxes or none. Nothing about a frozen mailbox may change, including its shares, and its incoming mail is held. The answer has every share that involves one of them:
+**`PUT /freezes/ID`**, with `{"mailboxes": ["ann", "bo"], "limit_ms": 30000}`, freezes all of those mailboxes or none. Nothing about a frozen mailbox may change, including its shares, and its incoming mail is held. The answer has every share that involves one of them, and no others:
 
     {"shares": [{"owner": "ann", "delegate": "bo"}]}
 

@@ -16,6 +16,7 @@
 
 ## Other rules
 - Links run both ways and through any number of people: two assistants of one dean are in one group.
+- Names are compared exactly. A share that spells one differently keeps both people where they are.
 - Messages are identical if their ids, sizes and SHA-256 digests match. Empty folders count too.
 - An estimate fits if it's at most two thirds of the limit. It includes listing both sides twice, so a group with a great deal of mail needs a longer limit even if it's idle.
 - A group isn't frozen for changes whose speed hasn't been measured yet. It gets another pass.

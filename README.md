@@ -55,7 +55,7 @@ The numbers are those of the rules in [NOTES.md](NOTES.md). Each proof is about 
    - *Proved:* The changes worked out from two listings cover every message to copy, refile or remove, and every folder to add or remove. None is needless, and none removes anything that the old system listed.
    - *Only tested:* Carrying the changes out, and in a safe order.
 2. **Switching together**
-   - *Proved:* A switch is never asked for if the old system's answer to the freeze links a member to someone outside the group.
+   - *Proved:* A switch is never asked for if the old system's answer to the freeze has a share that names anyone outside the group.
    - *Only tested:* Finding the groups, and finding them again as shares and mailboxes come and go.
 3. **The time limit**
    - *Proved:* Only `move` asks for a freeze, and always with `--freeze-limit`. Unless the switch is confirmed, the worker asks to lift the freeze, even if the call to freeze failed.

@@ -101,7 +101,8 @@ fn freeze_and_finish(worker: Copier, id: Str, members: [Text], limit: Duration) 
   if worker.first_that_differs(members) is some(name) { fail Obstacle.still_differs(name) }
 }
 
+// Each share involves a member, even if it spells their name in a way that we don't know.
 fn is_self_contained(members: [Text], shares: [Share]) -> Bool {
   inside = Set.of(members)
-  shares.all(share => inside.has(share.owner) == inside.has(share.delegate))
+  shares.all(share => inside.has(share.owner) and inside.has(share.delegate))
 }
