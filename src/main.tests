@@ -713,6 +713,21 @@ test "whichever call goes wrong, the report is true and the next run finishes" {
   })
 }
 
+test "an answer with an absurd length fails its call, and doesn't end the worker" {
+  (peer, path, exit_code) = each(
+    ("old", "/directory", 3),
+    ("old", "/mailbox", 1),
+    ("old", "/message", 1),
+    ("old", "/freezes/", 1),
+    ("new", "/imports", 1),
+  )
+  on_campus(() => {
+    set_peer_behavior(peer, Behavior { path, headers: [("content-length", "{1 << 46}")] })
+    run = checked_move("move --passes 1", 30s)
+    expect run.exit_code == exit_code and run.stderr.contains("the response was too large")
+  })
+}
+
 test "a write that's held up can't land after the switch" {
   on_campus(() => {
     set_peer_behavior("new", Behavior { path: "/imports/", response: :late(25s) })
