@@ -7,6 +7,7 @@ import client
 import io
 import sockets
 import tasks
+import web
 import ./catch_up { Policy }
 import ./copier { Copier }
 import ./cutover
@@ -37,6 +38,10 @@ Options is cli.Cli { command as "COMMAND" }
 claim never uses OldSystem.freeze except [cutover.attempt]
 claim never uses OldSystem.switch except [cutover.attempt]
 claim never uses cutover.attempt except [catch_up.make_pass]
+
+// Memory is reserved for the length that an answer gives, so none may be above the largest
+// message's.
+claim before web.Client.request(_, _, call) { call.max_body <= u32.max_value() }
 
 type Failure = bad_setting(LogLine) | no_report(LogLine)
 
