@@ -21,6 +21,7 @@
 - An estimate fits if it's at most two thirds of the limit. It includes listing both sides twice, so a group with a great deal of mail needs a longer limit even if it's idle.
 - A group isn't frozen for changes whose speed hasn't been measured yet. It gets another pass.
 - A change that the new system rejects doesn't stop the other copying, but its group isn't frozen. Messages wait for a folder that was rejected, and a folder stays while a rejected message is in it. Any other failure ends that pass, which counts against `--passes`.
+- A listing or a directory of over 1 GiB, which is some six million messages, is refused.
 - A freeze that the old system refuses, as when a killed run's is still on, doesn't count against `--freezes`.
 - A message that's gone by the time it's read is passed over. If the old system goes on listing it, it counts as a rejected change.
 - A move reads the directory again when it has been through the groups. Any group that's new, or has other members now, gets its own passes and freezes. One whose freeze was lifted for a share that has gone again by then is left for the next run.

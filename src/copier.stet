@@ -136,8 +136,8 @@ fn Job.files_into(self, folders: Set<Folder>) -> Bool {
 fn Copier.carry_out(self, job: Job) -> JobResult {
   began = Clock.monotonic()
   var content = List<u8>()
-  if job.change is :copy_message(id, _) {
-    content = @source.fetch(job.name, id) else return :vanished(job.name, id)
+  if job.change is :copy_message(id, message) {
+    content = @source.fetch(job.name, id, message.size) else return :vanished(job.name, id)
   }
 
   @target.write(job.name, job.import_id, job.change, content) catch Rejection(rejection) {

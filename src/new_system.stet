@@ -21,7 +21,7 @@ pub fn NewSystem.from_env(timeout: Duration) -> NewSystem {
 
 // This ends the mailbox's earlier imports, so a write that's still on its way can no longer land.
 pub fn NewSystem.open_import(self, name: Str) -> Import {
-  call = web.Request { method: "POST", effect: :repeatable, max_body: service.any_size }
+  call = web.Request { method: "POST", effect: :repeatable, max_body: service.max_answer_bytes }
   {
     Opened { id, mailbox: listing } =
       @api.request("/imports?mailbox={name}", call).parse_json<Opened>()

@@ -13,19 +13,21 @@ pub fn OldSystem.from_env(timeout: Duration) -> OldSystem {
 }
 
 pub fn OldSystem.directory(self) -> Directory {
-  @api.request("/directory", web.Request { max_body: service.any_size }).parse_json<Directory>()
+  @api.request("/directory", web.Request {
+    max_body: service.max_answer_bytes,
+  }).parse_json<Directory>()
 }
 
 pub fn OldSystem.list(self, name: Str) -> Mailbox {
-  call = web.Request { max_body: service.any_size }
+  call = web.Request { max_body: service.max_answer_bytes }
   @api.request("/mailbox?name={name}", call).parse_json<Listing>().to_mailbox() catch e {
     fail fault("list {name} on the old system", e)
   }
 }
 
-// Returns none if the message has been deleted since it was listed.
-pub fn OldSystem.fetch(self, name: Str, id: Str) -> List<u8>? {
-  call = web.Request { max_body: u32.max_value() }
+// Returns none if there's no such message, as when it has been deleted since it was listed.
+pub fn OldSystem.fetch(self, name: Str, id: Str, size: u32) -> List<u8>? {
+  call = web.Request { max_body: max(Int(size), service.max_answer_bytes) }
   (copy @api.request("/message?mailbox={name}&id={id}", call).full_body()) catch e {
     if e.cause is :missing { return none }
     fail fault("read {name}'s message {id}", e)
@@ -41,7 +43,7 @@ data FreezeEnd is Json { is_switched: Bool }
 // this program dies.
 pub fn OldSystem.freeze(self, id: Str, members: [Text], limit: Duration) -> List<Share>? {
   body = json.encode(FreezeRequest { mailboxes: members, limit_ms: limit.ms() })
-  call = web.Request { method: "PUT", body: :json(body), max_body: service.any_size }
+  call = web.Request { method: "PUT", body: :json(body), max_body: service.max_answer_bytes }
   reply = @api.request("/freezes/{id}", call).parse_json<FreezeReply>() catch e {
     if e.code == "409" { return none }
     fail fault("freeze", e)

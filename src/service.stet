@@ -4,8 +4,8 @@ import json { Json }
 import web
 import ./mailbox { Mailbox, Message }
 
-// A listing is as long as the mailbox or the directory makes it.
-pub const any_size = Int.max_value()
+// It's enough to list some six million messages, far more than a brief freeze has time for.
+pub const max_answer_bytes = 1 << 30
 
 // Every call in API.md is safe to repeat, so it's tried again after any sign of a passing fault.
 pub fn with_retries(take api: web.Client, timeout: Duration) -> web.Client {
