@@ -640,6 +640,16 @@ test "a freeze is lifted as soon as the old system is back" {
   })
 }
 
+test "the report says so if Ctrl-C couldn't lift a freeze" {
+  on_campus(() => {
+    run = start_long_freeze("--freeze-limit 5m")
+    set_peer("old", :down)
+    run.signal(:int)
+    expect run.wait_for_exit(21s) == 130 and is_anyone_frozen()
+    expect mentions(run.stdout())["ann"].news.starts_with("it may be frozen until the limit: ")
+  })
+}
+
 test "the move stops when its time is up, and says what it didn't get to" {
   on_campus(() => {
     Peers.slow_uploads(10s)
