@@ -17,6 +17,7 @@ pub type Obstacle =
   | sharing_changed
   | still_differs(name: Text)
   | fault(reason: Text)
+  | not_lifted(reason: Text)
 
 // It's `unconfirmed` if the switch was asked for, and the old system never said how that ended.
 pub type Ending = switched | stayed(Obstacle) | unconfirmed
@@ -49,6 +50,11 @@ pub fn attempt(worker: Copier, members: [Text], limit: Duration) -> Ending {
   }
 
   claim if result is :unconfirmed { OldSystem.switch called }
+
+  // If people may still be frozen, the operator is told.
+  claim if result is :stayed(obstacle) {
+    (obstacle is :not_lifted(_)) == (OldSystem.lift never returned _)
+  }
 
   id = "{uuid.v4(Random.bytes(16))}"
   ending = tasks.limit_waits(limit, () => freeze_and_switch(worker, id, members, limit))

@@ -72,6 +72,7 @@ fn describe_obstacle(obstacle: Obstacle) -> Text {
     :sharing_changed => "it became linked to another mailbox"
     :still_differs(name) => "{name}'s mailbox still differed after it was copied"
     :fault(reason) => reason
+    :not_lifted(reason) => "it may be frozen until the limit: {reason}"
   }
 }
 
