@@ -28,4 +28,4 @@
 - The report covers the last directory that was read, and everyone whom the run switched or may have. Those are listed with the people they were frozen with, however their sharing has changed since. The rest of their new group get a line of their own.
 - A group that's found partly switched, or linked to a mailbox that isn't in the directory, stays put. `move` reports it under "Not tried", unless it had tried that group before, and `preload` leaves it out.
 - A group that an earlier run switched is reported as switched. One whose switch is unconfirmed gets no more passes.
-- The worker tries to lift a freeze for up to 20 seconds, even after Ctrl-C, and then leaves it to end at its limit.
+- The worker tries to lift a freeze for up to 20 seconds, even after Ctrl-C, and then leaves it to end at its limit, and says so.

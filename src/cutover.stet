@@ -53,7 +53,8 @@ pub fn attempt(worker: Copier, members: [Text], limit: Duration) -> Ending {
 
   // If people may still be frozen, the operator is told.
   claim if result is :stayed(obstacle) {
-    (obstacle is :not_lifted(_)) == (OldSystem.lift never returned _)
+    (obstacle is :not_lifted(_))
+      == (OldSystem.lift never returned _ and OldSystem.freeze never returned none)
   }
 
   id = "{uuid.v4(Random.bytes(16))}"
@@ -62,8 +63,9 @@ pub fn attempt(worker: Copier, members: [Text], limit: Duration) -> Ending {
 
   // A call to freeze that failed may still have been carried out, so it's lifted too. Lifting also
   // settles a switch whose answer was lost.
-  is_lifted = tasks.uncanceled(time_to_lift, () => keep_lifting(worker.source, id)) catch _ {
-    return ending
+  is_lifted = tasks.uncanceled(time_to_lift, () => keep_lifting(worker.source, id)) catch fault {
+    if ending is :unconfirmed | :stayed(:unavailable) { return ending }
+    return :stayed(:not_lifted(fault.reason))
   }
 
   if not is_lifted { return :switched }
