@@ -640,6 +640,17 @@ test "a freeze is lifted as soon as the old system is back" {
   })
 }
 
+test "a freeze is lifted even if the first call to lift it hangs" {
+  on_campus(() => {
+    run = start_long_freeze("--freeze-limit 5m")
+    set_peer("old", :stall)
+    run.signal(:int)
+    wait(1s)
+    set_peer("old", :ok)
+    expect run.wait_for_exit(21s) == 130 and not is_anyone_frozen()
+  })
+}
+
 test "the report says so if Ctrl-C couldn't lift a freeze" {
   on_campus(() => {
     run = start_long_freeze("--freeze-limit 5m")
