@@ -1,7 +1,7 @@
 // These tests run the real main against two fake mail systems, on a simulated network and clock.
 import tasks
 import server/scenarios {
-  Behavior, CommandResult, HostProcess, Peers, peer_address, run_command, set_peer,
+  Behavior, CommandResult, HostProcess, PeerResponse, Peers, peer_address, run_command, set_peer,
   set_peer_behavior, start_command, wait, wait_for,
 }
 import ./fake_mail { Action, Campus, Mail, StaffChange }
@@ -648,6 +648,31 @@ test "a freeze is lifted even if the first call to lift it hangs" {
     wait(1s)
     set_peer("old", :ok)
     expect run.wait_for_exit(21s) == 130 and not is_anyone_frozen()
+  })
+}
+
+test "however the old system fails, a freeze is lifted if it's back in good time" {
+  trouble: PeerResponse =
+    each(:stall, :drop, :down, :status(401), :status(503), :slow(1m), :late(1m))
+  outage = each(1s, 7s, 14s)
+  on_campus(() => {
+    run = start_long_freeze("--freeze-limit 5m")
+    set_peer("old", trouble)
+    run.signal(:int)
+    wait(outage)
+    set_peer("old", :ok)
+    expect run.wait_for_exit(5s) == 130 and not is_anyone_frozen()
+    expect run.stdout().contains("  ann, bo: the move was stopped during its freeze")
+  })
+}
+
+test "a slow answer to a call to lift is waited for" {
+  on_campus(() => {
+    run = start_long_freeze("--freeze-limit 5m")
+    set_peer("old", :slow(19s))
+    run.signal(:int)
+    expect run.wait_for_exit(21s) == 130
+    expect run.stdout().contains("  ann, bo: the move was stopped during its freeze")
   })
 }
 
