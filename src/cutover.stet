@@ -63,7 +63,7 @@ pub fn attempt(worker: Copier, members: [Text], limit: Duration) -> Ending {
 
   // A call to freeze that failed may still have been carried out, so it's lifted too. Lifting also
   // settles a switch whose answer was lost.
-  is_lifted = tasks.uncanceled(time_to_lift, () => keep_lifting(worker.source, id)) catch fault {
+  is_lifted = tasks.uncanceled(time_to_lift, () => lift(worker.source, id)) catch fault {
     if ending is :unconfirmed | :stayed(:unavailable) { return ending }
     return :stayed(:not_lifted(fault.reason))
   }
@@ -76,13 +76,41 @@ pub fn attempt(worker: Copier, members: [Text], limit: Duration) -> Ending {
   }
 }
 
+type LiftResult = lifted | switched | failed(Fault)
+
+// Returns false if the freeze had already ended in a switch. A call may hang for all the time that
+// there is, so every few seconds another starts beside it.
+fn lift(source: OldSystem, id: Str) -> Bool {
+  claim OldSystem.lift(id: id) called
+  claim succeeds == (OldSystem.lift returned _)
+  claim if succeeds { result == (OldSystem.lift never returned false) }
+
+  results = tasks.map([0s, 5s, 10s, 15s], delay => {
+    if delay > 0s and tasks.sleep(delay) is not :woke { return none }
+    ended = keep_lifting(source, id)
+    tasks.cancel_siblings()
+    some(ended)
+  })
+
+  if results.has(:switched) { return false }
+  if results.has(:lifted) { return true }
+  some(:failed(fault)) = results[0] else panic("the first call is always made")
+  fail fault
+}
+
 // People are waiting, so this outlasts the usual retries, until its caller's deadline.
-fn keep_lifting(source: OldSystem, id: Str) -> Bool {
+fn keep_lifting(source: OldSystem, id: Str) -> LiftResult {
+  claim OldSystem.lift(id: id) called
+  claim (result is :lifted) == (OldSystem.lift returned true)
+  claim (result is :switched) == (OldSystem.lift returned false)
+
   loop {
-    return source.lift(id) catch fault {
-      if tasks.sleep(500ms) is not :woke { fail fault }
+    is_lifted = source.lift(id) catch fault {
+      if tasks.sleep(500ms) is not :woke { return :failed(fault) }
       continue
     }
+
+    return if is_lifted { :lifted } else { :switched }
   }
 }
 
