@@ -484,6 +484,29 @@ test "somebody who's hired during the move is moved too" {
   })
 }
 
+test "a move that can't look for new mailboxes at the end doesn't exit with 0" {
+  on_campus(() => {
+    Peers.slow_uploads(1s)
+    run = start_command("move")
+    wait_for(1m, () => Peers.uploads > 0)
+    Peers.hire("di")
+    Peers.lose_answers_to("directory")
+    expect run.wait_for_exit(1m) == 3 and Peers.switched() == ["ann", "bo", "cy"]
+    expect run.stdout().starts_with("Switched: 2 groups, 3 mailboxes\n")
+    expect run.stderr().contains("new mailboxes may be missed")
+  })
+}
+
+test "nor does one whose time is up just as its last group switches" {
+  on_campus(() => {
+    set_peer_behavior("old", Behavior { path: "/freezes/", delay: 2s })
+    Peers.change_before_freeze("cy", :hire("di"))
+    run = run_command("move --stop-after 3s")
+    expect Peers.switched() == ["ann", "bo", "cy"] and run.exit_code == 3
+    expect run.stderr.contains("new mailboxes may be missed")
+  })
+}
+
 test "somebody who leaves during the move isn't switched or reported" {
   on_campus(() => {
     Peers.change_before_freeze("cy", :leave("cy"))
