@@ -77,6 +77,11 @@ fn move(worker: Copier, parallel: Count, policy: Policy) -> u8 {
       and result == verdicts.exit_code(listed)
   }
 
+  // Success is only declared on a directory that was read after all the work was done.
+  claim if succeeds and result == 0 {
+    after catch_up.move_group returned _ { OldSystem.directory returned _ }
+  }
+
   directory = read_directory(worker.source)
 
   // However the work is stopped, it lifts its freezes and there's a report.
