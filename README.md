@@ -43,7 +43,7 @@ Ctrl-C during a move lifts its freezes and prints the report. The worker saves n
 | 0 | Every group has switched, or for `preload`, each that it tried was copied |
 | 1 | Some didn't |
 | 2 | An option or a setting is wrong |
-| 3 | The directory couldn't be read, or the report couldn't be written |
+| 3 | The directory couldn't be read, or the report couldn't be written. Or everyone in the report has switched, but the move couldn't look for new mailboxes afterwards, so run it again |
 | 4 | The old system never said whether a switch went through. Once the freeze limit has passed, `groups` tells you |
 | 128 + N | Signal N stopped it |
 
@@ -70,7 +70,7 @@ The numbers are those of the rules in [NOTES.md](NOTES.md). Each proof is about 
 6. **The report**
    - *Proved:* A freeze counts as a switch just when the old system says so. Once a switch has been asked for, it takes the old system's word to count the group as having stayed, too.
    - *Proved:* However the directory changes, everyone whose switch was confirmed gets the verdict "Switched", and everyone whose switch wasn't settled gets that or "Unconfirmed". Nobody gets "Switched" without the old system's word, from a freeze or a directory. Nobody has two verdicts, and everyone in the groups that the report is made from has one.
-   - *Proved:* A move that prints its report and gets no signal exits with 0 just when every verdict is "Switched", with 4 just when one is "Unconfirmed", and otherwise with 1.
+   - *Proved:* A move that prints its report and gets no signal exits with 0 or 3 just when every verdict is "Switched", with 4 just when one is "Unconfirmed", and otherwise with 1. It's only 0 if the directory was read after the last group's work ended.
    - *Only tested:* Turning the verdicts into text and totals, that those groups cover the last directory, and what `groups` and `preload` print.
 
 **Also only tested:** the HTTP calls and their JSON, and that groups do switch in the end. The tests run against fake systems, with lost and late calls, kills, a directory that keeps changing, and up to three workers at once. It has never been run against a real mail system.

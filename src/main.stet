@@ -71,10 +71,10 @@ fn preload(worker: Copier, parallel: Count) -> u8 {
 fn move(worker: Copier, parallel: Count, policy: Policy) -> u8 {
   // The report and the exit code are made from the very entries that `move_all` vouches for.
   claim if succeeds {
-    last migration.move_all returned listed
-      and last report.summary(entries: listed) returned text
+    last migration.move_all returned found
+      and last report.summary(entries: found.entries) returned text
       and io.printed() == text.bytes
-      and result == verdicts.exit_code(listed)
+      and result == verdicts.exit_code(found.entries, found.is_complete)
   }
 
   // Success is only declared on a directory that was read after all the work was done.
@@ -85,16 +85,20 @@ fn move(worker: Copier, parallel: Count, policy: Policy) -> u8 {
   directory = read_directory(worker.source)
 
   // However the work is stopped, it lifts its freezes and there's a report.
-  (entries, received) = sockets.until_signal([:int, :term, :hup], cutover.time_to_lift + 5s, () => {
-    tasks.limit_waits(
-      policy.stop_after else forever,
-      () => migration.move_all(worker, directory, policy, parallel),
-    )
-  })
+  (findings, received) = sockets.until_signal(
+    [:int, :term, :hup],
+    cutover.time_to_lift + 5s,
+    () => {
+      tasks.limit_waits(
+        policy.stop_after else forever,
+        () => migration.move_all(worker, directory, policy, parallel),
+      )
+    },
+  )
 
-  print(report.summary(entries))
+  print(report.summary(findings.entries))
   if received is some(signal) { Signals.exit_with_signal(signal) }
-  verdicts.exit_code(entries)
+  verdicts.exit_code(findings.entries, findings.is_complete)
 }
 
 fn new_copier(take source: OldSystem, options: Options) -> Copier {

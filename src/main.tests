@@ -763,7 +763,8 @@ fn checked_move(command: Str, limit: Duration, gets_signals: Bool = false) -> Co
 
   headings = said.map((_, mention) => mention.heading)
   is_finished = headings.all(heading => heading == "Switched")
-  code = if headings.has("Unconfirmed") { 4 } else if is_finished { 0 } else { 1 }
+  at_best = if run.stderr.contains("new mailboxes may be missed") { 3 } else { 0 }
+  code = if headings.has("Unconfirmed") { 4 } else if is_finished { at_best } else { 1 }
   expect was_signaled or run.exit_code == code
   run
 }

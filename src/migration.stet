@@ -8,6 +8,9 @@ import ./old_system { OldSystem }
 import ./ranges { Count }
 import ./verdicts { Entry, is_listed_as, times_listed }
 
+// They're complete if the directory was read once the work was over, and had no group that's new.
+pub data Findings { entries: List<Entry>, is_complete: Bool }
+
 spec fn had_freeze_end(name: Text, wanted: Ending) -> Bool {
   any cutover.attempt(_, members, _) returned ending { members.has(name) and ending == wanted }
 }
@@ -19,23 +22,24 @@ pub fn move_all(
   take first_read: Directory,
   policy: Policy,
   parallel: Count,
-) -> List<Entry> {
-  claim every name: Text { times_listed(result, name) <= 1 }
+) -> Findings {
+  claim every name: Text { times_listed(result.entries, name) <= 1 }
 
   // Nobody whom this run switched, or may have, is told that they're still on the old system.
   claim every name: Text {
-    if had_freeze_end(name, :switched) { is_listed_as(result, name, :switched) }
+    if had_freeze_end(name, :switched) { is_listed_as(result.entries, name, :switched) }
   }
 
   claim every name: Text {
     if had_freeze_end(name, :unconfirmed) {
-      is_listed_as(result, name, :switched) or is_listed_as(result, name, :unconfirmed)
+      is_listed_as(result.entries, name, :switched)
+        or is_listed_as(result.entries, name, :unconfirmed)
     }
   }
 
   // And nobody is told that they've switched, or may have, without cause.
   claim every name: Text {
-    if is_listed_as(result, name, :switched) {
+    if is_listed_as(result.entries, name, :switched) {
       had_freeze_end(name, :switched)
         or first_read.has_switched(name)
         or any OldSystem.directory returned later { later.has_switched(name) }
@@ -43,10 +47,14 @@ pub fn move_all(
   }
 
   claim every name: Text {
-    if is_listed_as(result, name, :unconfirmed) { had_freeze_end(name, :unconfirmed) }
+    if is_listed_as(result.entries, name, :unconfirmed) { had_freeze_end(name, :unconfirmed) }
   }
 
-  var directory = first_read, outcomes = Map<List<Text>, Outcome>()
+  claim if result.is_complete {
+    after catch_up.move_group returned _ { OldSystem.directory returned _ }
+  }
+
+  var directory = first_read, outcomes = Map<List<Text>, Outcome>(), is_complete = false
   loop {
     invariant every cutover.attempt(_, members, _) returned ending {
       ending is :stayed(_)
@@ -64,10 +72,14 @@ pub fn move_all(
     due = Set.of(waiting.map(group => group.members))
       .keys()
       .filter(members => not outcomes.has(members))
-    if due.is_empty() { break }
+    is_complete = due.is_empty()
+    if is_complete { break }
 
     record(edit outcomes, due, move_each(worker, due, policy, parallel))
-    if tasks.is_canceled() { break }
+    if tasks.is_canceled() {
+      Log.line("mailmove: the move was stopped, so new mailboxes may be missed")
+      break
+    }
 
     directory = worker.source.directory() catch e {
       Log.line("mailmove: can't read the directory again, so new mailboxes may be missed: {e}")
@@ -75,7 +87,7 @@ pub fn move_all(
     }
   }
 
-  verdicts.entries_for(directory, outcomes)
+  Findings { entries: verdicts.entries_for(directory, outcomes), is_complete }
 }
 
 // There's no outcome for a group whose turn came after the move was stopped.

@@ -174,11 +174,12 @@ fn verdict_on(standing: Standing, outcome: Outcome?) -> Verdict {
   }
 }
 
-pub fn exit_code(entries: [Entry]) -> u8 {
-  claim (result == 0) == every entry in entries { entry.verdict is :switched }
+pub fn exit_code(entries: [Entry], is_complete: Bool) -> u8 {
+  claim (result is 0 | 3) == every entry in entries { entry.verdict is :switched }
   claim (result == 4) == any entry in entries { entry.verdict is :unconfirmed }
-  claim result is 0 | 1 | 4
+  claim result is 1 | 4 or result == if is_complete { 0 } else { 3 }
 
   if entries.any(entry => entry.verdict is :unconfirmed) { return 4 }
-  if entries.all(entry => entry.verdict is :switched) { 0 } else { 1 }
+  if entries.any(entry => entry.verdict is not :switched) { return 1 }
+  if is_complete { 0 } else { 3 }
 }
