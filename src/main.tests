@@ -452,15 +452,13 @@ test "people who become linked during the move switch together" {
   })
 }
 
-test "a share that's gone again by the next directory leaves its group for the next run" {
+test "a share that's gone again by the next directory costs its group just one try" {
   on_campus(() => {
     Peers.hire("di")
     Peers.change_before_freeze("cy", :share("cy", "di"))
     Peers.change_before_freeze("di", :unshare("cy", "di"))
     run = checked_move("--parallel 1 move", 30s)
-    expect heading_of("cy", run.stdout) == "Never caught up"
-    expect run.stdout.contains("  cy: it became linked to another mailbox")
-    expect run_command("move").exit_code == 0
+    expect run.exit_code == 0 and mentions(run.stdout)["cy"].news.ends_with("(2 passes, 2 freezes)")
   })
 }
 
