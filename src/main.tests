@@ -994,6 +994,24 @@ test "as shares and mailboxes come and go, the report has just those who switche
   })
 }
 
+test "whenever a share comes and goes, a group stays only once its tries are used up" {
+  comes = each(1..40)
+  lasts = each(5, 20)
+  (options, tries) = each(("--passes 1", 1), ("--freezes 1", 1), ("--passes 2", 2))
+  on_campus(() => {
+    plan([(:after_call(comes), :share(:bo, :cy)), (:after_call(comes + lasts), :unshare(:bo, :cy))])
+    run = checked_move("--parallel 1 move {options}", 30s)
+    for _, freeze in Peers.freezes {
+      expect Peers.freezes.count((_, other) => other.members == freeze.members) <= tries
+    }
+
+    for name, mention in mentions(run.stdout) {
+      is_still_linked = mention.news == "its group (ann, bo, cy) is partly switched already"
+      expect mention.heading == "Switched" or is_still_linked or freezes_of(name) >= tries
+    }
+  })
+}
+
 test "as shares and mailboxes come and go, two moves and a preload lose nothing and report truly" (
   events: Events,
   activity: Activity,
