@@ -24,7 +24,7 @@
 - A listing or a directory of over 1 GiB, which is some six million messages, is refused.
 - A freeze that the old system refuses, as when a killed run's is still on, doesn't count against `--freezes`.
 - A message that's gone by the time it's read is passed over. If the old system goes on listing it, it counts as a rejected change.
-- A move reads the directory again when it has been through the groups. Any group that's new, or has other members now, gets its own passes and freezes. One whose freeze was lifted for a share that has gone again by then is left for the next run.
+- A move reads the directory again when it has been through the groups. Any group that's new, or has other members now, gets its own passes and freezes. One whose freeze was lifted for a share that has gone again by then carries on with the tries that it has left.
 - The report covers the last directory that was read, and everyone whom the run switched or may have. Those are listed with the people they were frozen with, however their sharing has changed since. The rest of their new group get a line of their own.
 - A group that's found partly switched, or linked to a mailbox that isn't in the directory, stays put. `move` reports it under "Not tried", unless it had tried that group before, and `preload` leaves it out.
 - A group that an earlier run switched is reported as switched. One whose switch is unconfirmed gets no more passes.

@@ -30,7 +30,17 @@ pub fn Outcome.ending(self) -> Ending? {
   if @state is :tried_freeze(ending, _) { ending } else { none }
 }
 
-pub fn move_group(worker: Copier, members: [Text], policy: Policy) -> Outcome {
+fn Outcome.has_tries_left(self, policy: Policy) -> Bool {
+  @passes < policy.passes and @freezes < policy.freezes
+}
+
+// A group that was set aside for a new share carries on if it turns out to be a group after all.
+pub fn Outcome.can_resume(self, policy: Policy) -> Bool {
+  @ending() is some(:stayed(:sharing_changed)) and @has_tries_left(policy)
+}
+
+// The tries in an `earlier` outcome count against the policy.
+pub fn move_group(worker: Copier, members: [Text], policy: Policy, earlier: Outcome?) -> Outcome {
   claim before cutover.attempt(_, frozen, limit) {
     frozen == members and limit == policy.freeze_limit
   }
@@ -44,7 +54,7 @@ pub fn move_group(worker: Copier, members: [Text], policy: Policy) -> Outcome {
     any cutover.attempt(_, frozen, _) returned ending { frozen == members and ending == reported }
   }
 
-  var pace = Pace {}, passes = 0, freezes = 0
+  var pace = Pace {}, passes = earlier?.passes else 0, freezes = earlier?.freezes else 0
   loop {
     state = make_pass(worker, members, policy.freeze_limit, edit pace) catch fault {
       if tasks.is_canceled() { :stopped } else { :failed(fault.reason) }
@@ -56,11 +66,9 @@ pub fn move_group(worker: Copier, members: [Text], policy: Policy) -> Outcome {
 
     // A group whose sharing has changed is about to become part of another.
     is_over = state is :tried_freeze(:switched | :unconfirmed | :stayed(:sharing_changed), _)
-    if is_over
-        or passes == policy.passes
-        or freezes == policy.freezes
-        or tasks.sleep(policy.pause) is not :woke {
-      return Outcome { state, passes, freezes }
+    outcome = Outcome { state, passes, freezes }
+    if is_over or not outcome.has_tries_left(policy) or tasks.sleep(policy.pause) is not :woke {
+      return outcome
     }
   }
 }

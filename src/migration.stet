@@ -8,7 +8,7 @@ import ./old_system { OldSystem }
 import ./ranges { Count }
 import ./verdicts { Entry, is_listed_as, times_listed }
 
-// They're complete if the directory was read once the work was over, and had no group that's new.
+// They're complete if the directory was read once the work was over, and had no group that's due.
 pub data Findings { entries: List<Entry>, is_complete: Bool }
 
 spec fn had_freeze_end(name: Text, wanted: Ending) -> Bool {
@@ -16,7 +16,7 @@ spec fn had_freeze_end(name: Text, wanted: Ending) -> Bool {
 }
 
 // Mailboxes and shares come and go during a move, so this reads the directory again until it has
-// no group that's new.
+// no group that's due a try.
 pub fn move_all(
   worker: Copier,
   take first_read: Directory,
@@ -68,14 +68,12 @@ pub fn move_all(
     invariant directory == old first_read
       or any OldSystem.directory returned later { later == directory }
 
-    waiting = directory.groups().filter(group => group.standing is :waiting)
-    due = Set.of(waiting.map(group => group.members))
-      .keys()
-      .filter(members => not outcomes.has(members))
+    due = groups_due(directory, outcomes, policy)
     is_complete = due.is_empty()
     if is_complete { break }
 
-    record(edit outcomes, due, move_each(worker, due, policy, parallel))
+    results = move_each(worker, due, outcomes, policy, parallel)
+    record(edit outcomes, due, results)
     if tasks.is_canceled() {
       Log.line("mailmove: the move was stopped, so new mailboxes may be missed")
       break
@@ -87,11 +85,44 @@ pub fn move_all(
     }
   }
 
+  prove every name: Text {
+    every ending: Ending {
+      if verdicts.had_ending(outcomes, name, ending) { had_freeze_end(name, ending) }
+    }
+  }
+
   Findings { entries: verdicts.entries_for(directory, outcomes), is_complete }
 }
 
+// A group is only moved again if it stayed, or its second outcome could hide a switch.
+spec fn hides_no_switch(due: [List<Text>], outcomes: Map<List<Text>, Outcome>) -> Bool {
+  every at in 0..due.size {
+    not due[..at].has(due[at])
+      and if outcomes.get(due[at]) is some(earlier) { earlier.ending() is some(:stayed(_)) }
+  }
+}
+
+fn groups_due(
+  directory: Directory,
+  outcomes: Map<List<Text>, Outcome>,
+  policy: Policy,
+) -> List<List<Text>> {
+  claim hides_no_switch(result, outcomes)
+
+  waiting = directory.groups().filter(group => group.standing is :waiting)
+  Set.of(waiting.map(group => group.members))
+    .keys()
+    .filter(members => outcomes.get(members)?.can_resume(policy) else true)
+}
+
 // There's no outcome for a group whose turn came after the move was stopped.
-fn move_each(worker: Copier, due: [List<Text>], policy: Policy, parallel: Count) -> List<Outcome?> {
+fn move_each(
+  worker: Copier,
+  due: [List<Text>],
+  earlier: Map<List<Text>, Outcome>,
+  policy: Policy,
+  parallel: Count,
+) -> List<Outcome?> {
   claim result.size == due.size
   claim every cutover.attempt(_, members, _) returned ending {
     ending is :stayed(_) or any at in 0..due.size {
@@ -108,7 +139,7 @@ fn move_each(worker: Copier, due: [List<Text>], policy: Policy, parallel: Count)
   tasks.map(due, max_tasks: parallel, members => if tasks.is_canceled() {
     none
   } else {
-    catch_up.move_group(worker, members, policy)
+    catch_up.move_group(worker, members, policy, earlier.get(members))
   })
 }
 
@@ -117,15 +148,18 @@ spec fn was_attempted(members: [Text], wanted: Ending) -> Bool {
 }
 
 fn record(edit outcomes: Map<List<Text>, Outcome>, due: [List<Text>], results: [Outcome?]) {
-  // No group is moved twice, or its second outcome could hide a switch.
   proved require results.size == due.size
-  proved require every at in 0..due.size {
-    not outcomes.has(due[at]) and not due[..at].has(due[at])
+  proved require hides_no_switch(due, outcomes)
+
+  claim every members, outcome in old outcomes {
+    outcome.ending() is some(:stayed(_)) or outcomes.get(members) == outcome
   }
 
-  claim every members, outcome in old outcomes { outcomes.get(members) == outcome }
-  claim every at in 0..due.size { outcomes.get(due[at]) == results[at] }
-  claim every members, _ in outcomes { (old outcomes).has(members) or due.has(members) }
+  claim every at in 0..due.size { results[at] is none or outcomes.get(due[at]) == results[at] }
+  claim every members, outcome in outcomes {
+    (old outcomes).get(members) == outcome
+      or any at in 0..due.size { due[at] == members and results[at] == outcome }
+  }
 
   for at, members in due {
     invariant every other: List<Text> {
