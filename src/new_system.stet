@@ -21,6 +21,11 @@ pub fn NewSystem.from_env(timeout: Duration) -> NewSystem {
 
 // This ends the mailbox's earlier imports, so a write that's still on its way can no longer land.
 pub fn NewSystem.open_import(self, name: Str) -> Import {
+  claim if succeeds {
+    last web.Response.parse_json<Opened> returned opened
+      and opened.mailbox.describes(result.contents)
+  }
+
   call = web.Request { method: "POST", effect: :repeatable, max_body: service.max_answer_bytes }
   {
     Opened { id, mailbox: listing } =

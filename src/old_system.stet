@@ -19,6 +19,10 @@ pub fn OldSystem.directory(self) -> Directory {
 }
 
 pub fn OldSystem.list(self, name: Str) -> Mailbox {
+  claim if succeeds {
+    last web.Response.parse_json<Listing> returned listing and listing.describes(result)
+  }
+
   call = web.Request { max_body: service.max_answer_bytes }
   @api.request("/mailbox?name={name}", call).parse_json<Listing>().to_mailbox() catch e {
     fail fault("list {name} on the old system", e)

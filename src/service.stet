@@ -22,20 +22,22 @@ pub fn fault(action: Str, cause: error.Error) -> Fault {
 pub data Listed is Json { id: Text, folder: Text, is_read: Bool, size: u32, sha256: Text }
 pub data Listing is Json { folders: List<Text>, messages: List<Listed> }
 
+pub spec fn Listing.describes(self, found: Mailbox) -> Bool {
+  found.folders == Set.of(@folders)
+    and found.messages.size == @messages.size
+    and every listed in @messages {
+      found.messages.get(listed.id) == Message {
+        folder: listed.folder,
+        is_read: listed.is_read,
+        size: listed.size,
+        sha256: listed.sha256,
+      }
+    }
+}
+
 pub fn Listing.to_mailbox(take self) -> Mailbox {
   // Both sides are read by this, so what it dropped would be missed by the comparison too.
-  claim if succeeds {
-    result.folders == Set.of(@folders)
-      and result.messages.size == @messages.size
-      and every listed in @messages {
-        result.messages.get(listed.id) == Message {
-          folder: listed.folder,
-          is_read: listed.is_read,
-          size: listed.size,
-          sha256: listed.sha256,
-        }
-      }
-  }
+  claim if succeeds { @describes(result) }
 
   var found = Mailbox { folders: Set.of(@folders), messages: Map() }
   for listed in take @messages {
