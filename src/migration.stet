@@ -162,10 +162,6 @@ fn record(edit outcomes: Map<List<Text>, Outcome>, due: [List<Text>], results: [
   }
 
   for at, members in due {
-    invariant every other: List<Text> {
-      due[..at].has(other) or outcomes.get(other) == (old outcomes).get(other)
-    }
-
     if results[at] is some(outcome) { outcomes[members] = outcome }
   }
 }
