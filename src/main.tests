@@ -395,6 +395,20 @@ test "the estimate has every member's changes, at the speed that was measured" {
   })
 }
 
+test "a group isn't frozen at a speed that its last pass has shown to be out of date" {
+  on_campus(() => {
+    for id in 3..500 { Peers.act("ann", :receive("{id}", "an older letter".bytes)) }
+    Peers.slow_uploads(20ms)
+    run = start_command("--connections 1 move --freeze-limit 5s --passes 3")
+    wait_for(1m, () => Peers.uploads >= 490)
+    Peers.slow_uploads(1s)
+    Peers.send_mail_every(900ms, "ann", Clock.now())
+
+    // The first pass was mostly fast, so it does end in a freeze.
+    expect run.wait_for_exit(5m) == 1 and freezes_of("ann") == 1
+  })
+}
+
 test "a group isn't frozen while the new system rejects one of its messages" {
   on_campus(() => {
     Peers.act("ann", :receive("3", "a virus".bytes))
