@@ -89,9 +89,8 @@ fn make_pass(worker: Copier, members: [Text], limit: Span, edit pace: Pace) -> S
   }
 
   results = worker.work_through(worker.survey(members))
-  for each in results {
-    if each is :done(change, took) { pace.record(change, took) }
-  }
+  made = results.filter_map(each => if each is :done(change, took) { (change, took) } else { none })
+  pace.record_pass(made)
 
   if copier.rejections(results) is some(reason) { return :failed(reason) }
 

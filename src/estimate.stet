@@ -16,7 +16,12 @@ fn bytes_for(change: Change) -> Total {
   if change is :copy_message(_, message) { message.size } else { 0 }
 }
 
-pub fn Pace.record(edit self, change: Change, took: Duration) {
+// Takes each change that a pass made, with how long it took.
+pub fn Pace.record_pass(edit self, made: [(Change, Duration)]) {
+  for (change, took) in made { @record(change, took) }
+}
+
+fn Pace.record(edit self, change: Change, took: Duration) {
   claim @time == old @time + took
   claim match change {
     :copy_message(_, message) => @calls == old @calls + 2 and @bytes == old @bytes + message.size

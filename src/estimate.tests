@@ -37,6 +37,24 @@ test "a steady link is never taken for faster than it is" (
   }
 }
 
+test "whatever came before, the last pass's changes only fit a limit that they'd have met" (
+  passes: List<List<(u16?, u16)>>,
+) {
+  var pace = Pace {}
+  for pass in passes {
+    made = pass.map(((size, ms)) => (size.map(copy_of) else Change.remove_message("1"), 1ms * ms))
+    pace.record_pass(made)
+    needed = pace.freeze_time(made.map(each => each.0), 0s, 1) else panic("they were all measured")
+    expect not fits(needed, 1ms * pass.sum(each => Int(each.1)) - 1us)
+  }
+}
+
+test "a pass at the usual speed doesn't make it forget the earlier ones" {
+  var pace = measured
+  pace.record_pass([(:remove_message("1"), 600ms)])
+  expect pace == Pace { calls: 3, bytes: 1000, time: 1.6s }
+}
+
 test "there's no estimate if it would be too long for a Duration" {
   expect Pace { calls: 12, bytes: 1, time: 319s }.time_for(copy_of(3_621_849_137)) is none
 }
