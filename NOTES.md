@@ -19,7 +19,7 @@
 - Names are compared exactly. A share that spells one differently keeps both people where they are.
 - Messages are identical if their ids, sizes and SHA-256 digests match. Empty folders count too.
 - An estimate fits if it's at most two thirds of the limit. It includes listing both sides twice, so a group with a great deal of mail needs a longer limit even if it's idle.
-- A group isn't frozen for changes whose speed hasn't been measured yet. It gets another pass.
+- A group isn't frozen for changes whose speed hasn't been measured yet. It gets another pass. If a pass takes half as long again as the average speed says it should, earlier passes no longer count in that average.
 - A change that the new system rejects doesn't stop the other copying, but its group isn't frozen. Messages wait for a folder that was rejected, and a folder stays while a rejected message is in it. Any other failure ends that pass, which counts against `--passes`.
 - A listing or a directory of over 1 GiB, which is some six million messages, is refused.
 - A freeze that the old system refuses, as when a killed run's is still on, doesn't count against `--freezes`.

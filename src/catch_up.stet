@@ -89,9 +89,7 @@ fn make_pass(worker: Copier, members: [Text], limit: Span, edit pace: Pace) -> S
   }
 
   results = worker.work_through(worker.survey(members))
-  made = results.filter_map(each => if each is :done(change, took) { (change, took) } else { none })
-  pace.record_pass(made)
-
+  pace.record_pass(copier.timings(results))
   if copier.rejections(results) is some(reason) { return :failed(reason) }
 
   listing_began = Clock.monotonic()

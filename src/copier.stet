@@ -147,6 +147,10 @@ fn Copier.carry_out(self, job: Job) -> JobResult {
   :done(job.change, Clock.monotonic() - began)
 }
 
+pub fn timings(results: [JobResult]) -> List<(Change, Duration)> {
+  results.filter_map(each => if each is :done(change, took) { (change, took) } else { none })
+}
+
 pub fn rejections(results: [JobResult]) -> Text? {
   reasons = results.filter_map(each => if each is :rejected(reason) { reason } else { none })
   first = try reasons.first()

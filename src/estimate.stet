@@ -16,9 +16,22 @@ fn bytes_for(change: Change) -> Total {
   if change is :copy_message(_, message) { message.size } else { 0 }
 }
 
-// Takes each change that a pass made, with how long it took.
+// Takes each change that a pass made, with how long it took. If the average would have let them
+// into a freeze that they'd have overrun, the systems have slowed, and earlier passes are
+// forgotten.
 pub fn Pace.record_pass(edit self, made: [(Change, Duration)]) {
-  for (change, took) in made { @record(change, took) }
+  var latest = Pace {}
+  for (change, took) in made {
+    @record(change, took)
+    latest.record(change, took)
+  }
+
+  var expected = 0s
+  for (change, _) in made {
+    expected += @time_for(change) else panic("it has just been recorded")
+  }
+
+  if fits(expected, latest.time) { self = latest }
 }
 
 fn Pace.record(edit self, change: Change, took: Duration) {
