@@ -5,6 +5,10 @@
 - **Who lifts a freeze if the worker dies?** Only the old system can. So it is given the time limit, and it alone records which mailboxes have switched.
 - **May a mailbox have mail of its own on the new system before it switches?** Taken as no: both sides have to be identical, so whatever only the new side has is removed.
 - **Are the sharing rights copied too?** Taken as no, since the spec lists only messages, folders and read marks.
+- **Should a group that's falling further behind give up its turn?** It keeps it for all its passes, each longer than the last. So `--parallel` such groups can use up the weekend while the rest are never tried. The alternative is to send it to the back of the queue after each pass.
+- **Should an outage use up passes?** It does: about every 100 seconds, `--parallel` more groups become "Never caught up" and need another run. The alternative is to wait for the system to come back. A group that has left, or that another run has switched, uses up its passes too, which only costs time.
+- **Should one message that always gets a 5xx hold up the rest of its group's mail?** It ends each pass, since it looks like an outage. The alternative is to skip a few such messages, though the group still couldn't switch.
+- **Should `preload` mention the groups that it leaves out?** It doesn't, and can exit with 0, so only `groups` shows them before the weekend.
 
 ## Rules that must always hold
 1. When I'm switched, the new system has exactly my messages, folders and read marks.

@@ -38,6 +38,8 @@ Both systems have to offer the calls in [API.md](API.md). Set `OLD_MAIL_URL`, `O
 
 Ctrl-C during a move lifts its freezes and prints the report. The worker saves nothing of its own, so after a stop or a crash, run it again and it carries on. It holds listings and messages in memory: moving a mailbox of 100,000 messages took about 90 MB, and a message takes twice its size.
 
+Send standard error to a file for a long move. If whatever reads it stops, as a pager does, the whole worker waits, and any freeze that's on lasts until its limit.
+
 | Exit code | Meaning |
 |-|-|
 | 0 | Every group has switched, or for `preload`, each that it tried was copied |
@@ -53,17 +55,17 @@ The numbers are those of the rules in [NOTES.md](NOTES.md). Each proof is about 
 1. **Identical mail**
    - *Proved:* A switch is only asked for after every member's messages, folders and read marks were listed on both sides during the freeze, and were identical. That freeze starts no write after the check has begun. Once a listing's JSON has been read, nothing in it is left out of the comparison.
    - *Proved:* The changes worked out from two listings cover every message to copy, refile or remove, and every folder to add or remove. None is needless, and none removes anything that the old system listed.
-   - *Only tested:* Carrying the changes out, and in a safe order.
+   - *Only tested:* Carrying the changes out, in a safe order, and going on past those that can't be made.
 2. **Switching together**
    - *Proved:* A switch is never asked for if the old system's answer to the freeze has a share that names anyone outside the group.
    - *Only tested:* Finding the groups, and finding them again as shares and mailboxes come and go.
 3. **The time limit**
-   - *Proved:* Only `move` asks for a freeze, and always with `--freeze-limit`. Unless the switch is confirmed, the worker asks to lift the freeze, even if the call to freeze failed.
-   - *Only tested:* Giving up at the limit, and at Ctrl-C.
+   - *Proved:* Only `move` asks for a freeze, and always with `--freeze-limit`. Unless the switch is confirmed, the worker asks to lift the freeze, even if the call to freeze failed. If that gets no answer, the freeze counts as unconfirmed or not lifted, unless the old system had refused it.
+   - *Only tested:* Giving up at the limit and at Ctrl-C, and asking again if a call to lift fails or hangs.
 4. **The estimate**
    - *Proved:* A group is only frozen if its estimate is at most two thirds of the limit. That estimate is of all the changes that every member had left, by listings made after the pass's copying.
    - *Proved:* An estimate has time for two listings, and for both the longest change and a connection's share of them all, at the recorded speed. That's to within a microsecond, for times from zero to 36,000 years.
-   - *Only tested:* Timing the calls and listings that it goes by, and that it isn't needlessly long.
+   - *Only tested:* Timing the calls and listings that it goes by, noticing that the systems have slowed, and that it isn't needlessly long.
 5. **Mail that's in use**
    - *Proved:* In comparing a mailbox, its import is opened before the old side is listed.
    - *Only tested:* The rule itself, which rests on that order. A `preload` is held up at each of its calls in turn while a `move` switches the same mailboxes.
@@ -75,6 +77,6 @@ The numbers are those of the rules in [NOTES.md](NOTES.md). Each proof is about 
 
 **Also only tested:** the HTTP calls and their JSON, and that groups do switch in the end. The tests run against fake systems, with lost and late calls, kills, a directory that keeps changing, and up to three workers at once. It has never been run against a real mail system.
 
-**Checked at run time:** a listing is refused if it repeats a message's id, or has a message in a folder that it doesn't list.
+**Checked at run time:** a listing is refused if it repeats a message's id, has a message in a folder that it doesn't list, or is over 1 GiB.
 
 **Taken on trust:** that the systems keep to API.md. In particular, the old one holds a frozen mailbox still, ends a freeze at its limit and switches a group in one step, and the new one refuses writes to an import that has ended.
