@@ -85,16 +85,13 @@ fn move(worker: Copier, parallel: Count, policy: Policy) -> u8 {
   directory = read_directory(worker.source)
 
   // However the work is stopped, it lifts its freezes and there's a report.
-  (findings, received) = sockets.until_signal(
-    [:int, :term, :hup],
-    cutover.time_to_lift + 5s,
-    () => {
-      tasks.limit_waits(
-        policy.stop_after else forever,
-        () => migration.move_all(worker, directory, policy, parallel),
-      )
-    },
-  )
+  grace = cutover.time_to_lift + 5s
+  (findings, received) = sockets.until_signal([:int, :term, :hup], grace, () => {
+    tasks.limit_waits(
+      policy.stop_after else forever,
+      () => migration.move_all(worker, directory, policy, parallel),
+    )
+  })
 
   print(report.summary(findings.entries))
   if received is some(signal) { Signals.exit_with_signal(signal) }

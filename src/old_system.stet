@@ -13,9 +13,8 @@ pub fn OldSystem.from_env(timeout: Duration) -> OldSystem {
 }
 
 pub fn OldSystem.directory(self) -> Directory {
-  @api.request("/directory", web.Request {
-    max_body: service.max_answer_bytes,
-  }).parse_json<Directory>()
+  call = web.Request { max_body: service.max_answer_bytes }
+  @api.request("/directory", call).parse_json<Directory>()
 }
 
 pub fn OldSystem.list(self, name: Str) -> Mailbox {
