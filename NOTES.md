@@ -1,10 +1,6 @@
 # Notes
 
 ## Open questions about the spec
-- **Which mail systems?** The spec names none, and IMAP can neither freeze a mailbox nor switch one. So the worker calls a small HTTP API on each system (API.md), and a real one needs an adapter for it.
-- **Who lifts a freeze if the worker dies?** Only the old system can. So it is given the time limit, and it alone records which mailboxes have switched.
-- **May a mailbox have mail of its own on the new system before it switches?** Taken as no: both sides have to be identical, so whatever only the new side has is removed.
-- **Are the sharing rights copied too?** Taken as no, since the spec lists only messages, folders and read marks.
 - **Should a group that's falling further behind give up its turn?** It keeps it for all its passes, each longer than the last. So `--parallel` such groups can use up the weekend while the rest are never tried. The alternative is to send it to the back of the queue after each pass.
 - **Should an outage use up passes?** It does: about every 100 seconds, `--parallel` more groups become "Never caught up" and need another run. The alternative is to wait for the system to come back. A group that has left, or that another run has switched, uses up its passes too, which only costs time.
 - **Should one message that always gets a 5xx hold up the rest of its group's mail?** It ends each pass, since it looks like an outage. The alternative is to skip a few such messages, though the group still couldn't switch.
@@ -19,6 +15,8 @@
 6. The report lists everyone once, and is never wrong about whether the run switched me.
 
 ## Other rules
+- The old system is given a freeze's time limit, and ends the freeze itself if the worker dies. It alone records which mailboxes have switched.
+- Sharing rights aren't copied.
 - Links run both ways and through any number of people: two assistants of one dean are in one group.
 - Names are compared exactly. A share that spells one differently keeps both people where they are.
 - Messages are identical if their ids, sizes and SHA-256 digests match. Empty folders count too.
