@@ -119,6 +119,9 @@ pub fn Campus.hire(edit self, name: Str) { @people.get_or_insert(name, Person {}
 
 pub fn Campus.share(edit self, owner: Str, delegate: Str) { @links.push(Link { owner, delegate }) }
 
+// As if an earlier run had switched them.
+pub fn Campus.switch(edit self, name: Str) { @people[name].is_switched = true }
+
 pub fn Campus.change(edit self, change: StaffChange) {
   match change {
     :share(owner, delegate) => @share(owner, delegate)

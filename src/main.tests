@@ -173,6 +173,18 @@ test "a listing that makes no sense is refused" {
   })
 }
 
+test "preload names a group that it leaves out, unless it has switched" {
+  on_campus(() => {
+    Peers.share("ann", "left2019")
+    Peers.hire("di")
+    Peers.switch("di")
+    expect run_command("preload") == CommandResult {
+      exit_code: 1,
+      stdout: "ann, bo, left2019: linked to a mailbox that isn't in the directory\ncy: copied\n",
+    }
+  })
+}
+
 // ## Changes that can't be made
 
 // Each of these is both a message's id and a folder's name.
