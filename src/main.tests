@@ -977,6 +977,24 @@ type CallNumber = Int where 0 <= it <= 100
 type Cue = after_call(CallNumber) | before_freeze(Staff)
 type Events = List<(Cue, Event)> where it.size <= 10
 
+test "whatever the directory has, preload has a line for each group that hasn't switched" (
+  shares: List<(Staff, Staff)>,
+  switched: List<Who>,
+) {
+  on_campus(() => {
+    Peers.hire("di")
+    for (owner, delegate) in shares { Peers.share(owner.name, delegate.name) }
+    for who in switched { Peers.switch(who.name) }
+    expected = run_command("groups").stdout
+      .lines()
+      .filter(line => not line.ends_with(": on the new system"))
+      .map(line => line.replace(": on the old system", ": copied") + "\n")
+    run = run_command("preload")
+    expect run.stdout == expected.join("")
+    expect run.exit_code == if expected.all(line => line.ends_with(": copied\n")) { 0 } else { 1 }
+  })
+}
+
 fn plan(events: Events) {
   Peers.hire("di")
   for (cue, event) in events {
