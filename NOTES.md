@@ -4,7 +4,6 @@
 - **Should a group that's falling further behind give up its turn?** It keeps it for all its passes, each longer than the last. So `--parallel` such groups can use up the weekend while the rest are never tried. The alternative is to send it to the back of the queue after each pass.
 - **Should an outage use up passes?** It does: about every 100 seconds, `--parallel` more groups become "Never caught up" and need another run. The alternative is to wait for the system to come back. A group that has left, or that another run has switched, uses up its passes too, which only costs time.
 - **Should one message that always gets a 5xx hold up the rest of its group's mail?** It ends each pass, since it looks like an outage. The alternative is to skip a few such messages, though the group still couldn't switch.
-- **Should `preload` mention the groups that it leaves out?** It doesn't, and can exit with 0, so only `groups` shows them before the weekend.
 
 ## Rules that must always hold
 1. When I'm switched, the new system has exactly my messages, folders and read marks.
@@ -28,6 +27,6 @@
 - A message that's gone by the time it's read is passed over. If the old system goes on listing it, it counts as a rejected change.
 - A move reads the directory again when it has been through the groups. Any group that's new, or has other members now, gets its own passes and freezes. One whose freeze was lifted for a share that has gone again by then carries on with the tries that it has left.
 - The report covers the last directory that was read, and everyone whom the run switched or may have. Those are listed with the people they were frozen with, however their sharing has changed since. The rest of their new group get a line of their own.
-- A group that's found partly switched, or linked to a mailbox that isn't in the directory, stays put. `move` reports it under "Not tried", unless it had tried that group before, and `preload` leaves it out.
+- A group that's found partly switched, or linked to a mailbox that isn't in the directory, stays put. `move` reports it under "Not tried", unless it had tried that group before, and `preload` gives it the line that `groups` does.
 - A group that an earlier run switched is reported as switched. One whose switch is unconfirmed gets no more passes.
 - The worker tries to lift a freeze for up to 20 seconds, even after Ctrl-C, and then leaves it to end at its limit, and says so.

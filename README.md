@@ -42,7 +42,7 @@ Send standard error to a file for a long move. If whatever reads it stops, as a 
 
 | Exit code | Meaning |
 |-|-|
-| 0 | Every group has switched, or for `preload`, each that it tried was copied |
+| 0 | Every group has switched, or for `preload`, has switched or was copied |
 | 1 | Some didn't |
 | 2 | An option or a setting is wrong |
 | 3 | The directory couldn't be read, or the report couldn't be written. Or everyone in the report has switched, but the move couldn't look for new mailboxes afterwards, so run it again |

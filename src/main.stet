@@ -59,9 +59,14 @@ fn list_groups(source: OldSystem) -> u8 {
 }
 
 fn preload(worker: Copier, parallel: Count) -> u8 {
-  waiting = read_directory(worker.source).groups().filter(group => group.standing is :waiting)
-  problems = tasks.map(waiting, max_tasks: parallel, group => worker.preload(group.members))
-  for at, group in waiting {
+  left = read_directory(worker.source).groups().filter(group => group.standing is not :switched)
+  problems = tasks.map(left, max_tasks: parallel, group => if group.standing is :waiting {
+    worker.preload(group.members)
+  } else {
+    "{group.standing.description}"
+  })
+
+  for at, group in left {
     print(report.line(group.members, problems[at] else "copied"))
   }
 
