@@ -87,6 +87,27 @@ fn StaffChange.names(self) -> List<Text> {
   }
 }
 
+// The calls that a test can have fail.
+pub type Call =
+  | directory
+  | list_old(name: Text)
+  | list_new(name: Text)
+  | read(id: Text)
+  | write(subject: Text)  // a message's id or a folder's name
+
+fn call_in(request: PeerRequest) -> Call? {
+  match request.route {
+    ["GET", "directory"] => :directory
+    ["GET", "mailbox"] => :list_old(request.query["name"])
+    ["POST", "imports"] => :list_new(request.query["mailbox"])
+    ["GET", "message"] => :read(request.query["id"])
+    [_, "imports", _, kind] => :write(request.query[if kind == "folder" { "name" } else { "id" }])
+    else => none
+  }
+}
+
+data Breakage { code: Int, times: Int }
+
 // A steady flow of new mail to one person.
 data Stream { name: Text, next: Moment, gap: Duration }
 
@@ -99,6 +120,7 @@ pub shared type Campus {
   forgets_read_marks: Bool = false,
   rejected: Set<Text> = Set(),
   mislaid: Set<Text> = Set(),
+  broken: Map<Call, Breakage> = Map(),
   upload_ms: Int = 0,
   last_minute: List<(Text, Action)> = [],  // what people do just before their next freeze
   unanswered: Set<Text> = Set(),
@@ -166,6 +188,11 @@ pub fn Campus.reject(edit self, subject: Str) { @rejected.add(subject) }
 // The old system goes on listing messages with this id, but can't find their bytes.
 pub fn Campus.mislay(edit self, id: Str) { @mislaid.add(id) }
 
+// The call isn't carried out, and gets this status. With 0, its connection is dropped.
+pub fn Campus.break_call(edit self, call: Call, code: Int, times: Int = Int.max_value()) {
+  @broken[call] = Breakage { code, times }
+}
+
 pub fn Campus.slow_uploads(edit self, time: Duration) { @upload_ms = time.ms() }
 
 // Calls whose path ends in this word are carried out, and then the connection is dropped.
@@ -196,7 +223,9 @@ pub Campus is Peers {
     expect request.header("authorization") == "Bearer {request.peer}-token"
     @deliver_until(request.at)
     @make_due_changes(request.at)
-    var response = if request.peer == "old" {
+    var response = if @failure_for(request) is some(code) {
+      status(code)
+    } else if request.peer == "old" {
       @answer_as_old(request)
     } else {
       @answer_as_new(request)
@@ -206,6 +235,13 @@ pub Campus is Peers {
     if @held_answers.get(@calls) is some(time) { response.delay_ms = time.ms() }
     if @unanswered.has(request.route[request.route.size - 1]) { status(0) } else { response }
   }
+}
+
+fn Campus.failure_for(edit self, request: PeerRequest) -> Int? {
+  edit breakage = @broken.get(try call_in(request)) else return none
+  if breakage.times == 0 { return none }
+  breakage.times -= 1
+  breakage.code
 }
 
 // Mail is held during a freeze, and then goes to whichever system is in charge.

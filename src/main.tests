@@ -187,6 +187,25 @@ test "preload names a group that it leaves out, unless it has switched" {
 
 // ## Changes that can't be made
 
+// Brings somebody's mail up to this many messages, whose ids count from 1.
+fn fill_mailbox(name: Str, messages: Int) {
+  for id in 3..=messages { Peers.act(name, :receive("{id}", "an older letter".bytes)) }
+}
+
+fn copied_for(name: Str) -> Int { Peers.people[name].on_new.letters.size }
+
+test "a message that can't be read is named, and all the others are copied" {
+  (command, code) = each(("preload", 500), ("move", 500), ("move", 403))
+  on_campus(() => {
+    fill_mailbox("ann", 200)
+    Peers.break_call(:read("5"), code)
+    run = run_command(command)
+    expect copied_for("ann") == 199
+    expect run.exit_code == 1 and run.stdout.contains("ann, bo: can't read ann's message 5: ")
+    expect command == "preload" or run.stdout.contains("{code} (10 passes, 0 freezes)")
+  })
+}
+
 // Each of these is both a message's id and a folder's name.
 type Label = a | b | c
 
