@@ -209,6 +209,16 @@ test "a message that can't be read is named, and all the others are copied" {
 // Each of these is both a message's id and a folder's name.
 type Label = a | b | c
 
+table Breakdown | code: Int {
+  cut_off       | 0
+  forbidden     | 403
+  too_many      | 429
+  error         | 500
+  bad_gateway   | 502
+  unavailable   | 503
+  gateway_late  | 504
+}
+
 // The folder that each label's message is in, if there's such a message.
 type Filing = [Label?; 3]
 
@@ -243,6 +253,9 @@ test "whichever changes are stuck, a pass makes all the others and names a cause
   later: (Filing, Filing),
   rejected: Label?,
   mislaid: Label?,
+  unreadable: Label?,
+  unwritable: Label?,
+  how: Breakdown,
 ) {
   on_campus(() => {
     replace_mail("ann", earlier.0)
@@ -253,13 +266,15 @@ test "whichever changes are stuck, a pass makes all the others and names a cause
     replace_mail("bo", later.1)
     if rejected is some(label) { Peers.reject(label.name) }
     if mislaid is some(label) { Peers.mislay(label.name) }
-    stuck = [rejected, mislaid].filter_map(label => "{(try label).name}")
+    if unreadable is some(label) { Peers.break_call(:read(label.name), how.code) }
+    if unwritable is some(label) { Peers.break_call(:write(label.name), how.code) }
+    stuck = [rejected, mislaid, unreadable, unwritable].filter_map(label => "{(try label).name}")
     run = run_command("--connections 1 preload")
     for name in ["ann", "bo"] { expect_copied_except(name, stuck) }
     if Peers.is_copied("ann") and Peers.is_copied("bo") {
       expect run == CommandResult { stdout: "ann, bo: copied\ncy: copied\n" }
     } else {
-      expect run.exit_code == 1 and run.stdout.words().any(word => stuck.has(word))
+      expect run.exit_code == 1 and run.stdout.words().any(word => stuck.has(word.trim_suffix(":")))
     }
   })
 }
