@@ -3,7 +3,6 @@
 ## Open questions about the spec
 - **Should a group that's falling further behind give up its turn?** It keeps it for all its passes, each longer than the last. So `--parallel` such groups can use up the weekend while the rest are never tried. The alternative is to send it to the back of the queue after each pass.
 - **Should an outage use up passes?** It does: about every 100 seconds, `--parallel` more groups become "Never caught up" and need another run. The alternative is to wait for the system to come back. A group that has left, or that another run has switched, uses up its passes too, which only costs time.
-- **Should one message that always gets a 5xx hold up the rest of its group's mail?** It ends each pass, since it looks like an outage. The alternative is to skip a few such messages, though the group still couldn't switch.
 
 ## Rules that must always hold
 1. When I'm switched, the new system has exactly my messages, folders and read marks.
@@ -21,7 +20,8 @@
 - Messages are identical if their ids, sizes and SHA-256 digests match. Empty folders count too.
 - An estimate fits if it's at most two thirds of the limit. It includes listing both sides twice, so a group with a great deal of mail needs a longer limit even if it's idle.
 - A group isn't frozen for changes whose speed hasn't been measured yet. It gets another pass. If a pass takes half as long again as the average speed says it should, earlier passes no longer count in that average.
-- A change that the new system rejects doesn't stop the other copying, but its group isn't frozen. Messages wait for a folder that was rejected, and a folder stays while a rejected message is in it. Any other failure ends that pass, which counts against `--passes`.
+- A change that the new system rejects doesn't stop the other copying, but its group isn't frozen, and the pass counts. Messages wait for a folder that was rejected, and a folder stays while a rejected message is in it.
+- Outside a freeze, a change whose call fails is treated as rejected, up to README.md's limit of 20 in a row. Those are counted in the order that they end, and any change that's made or really rejected starts the count again. A write to an import that has ended ends the pass. In a freeze, any failure does.
 - A listing or a directory of over 1 GiB, which is some six million messages, is refused.
 - A freeze that the old system refuses, as when a killed run's is still on, doesn't count against `--freezes`.
 - A message that's gone by the time it's read is passed over. If the old system goes on listing it, it counts as a rejected change.

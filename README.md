@@ -36,6 +36,8 @@ Both systems have to offer the calls in [API.md](API.md). Set `OLD_MAIL_URL`, `O
 | `--parallel`, `--connections` | 8, 4 | Groups at once, and calls at once for each |
 | `--timeout` | 60s | The time for one call, which has to be enough for the largest message |
 
+A change that can't be made, such as a message that can't be read, is named, and keeps its group from being frozen. The other changes are still made, but **20 failures in a row end the pass,** so that a system that's down isn't asked for every message. Changes that the new system rejects don't count toward the 20.
+
 Ctrl-C during a move lifts its freezes and prints the report. The worker saves nothing of its own, so after a stop or a crash, run it again and it carries on. It holds listings and messages in memory: moving a mailbox of 100,000 messages took about 90 MB, and a message takes twice its size.
 
 Send standard error to a file for a long move. If whatever reads it stops, as a pager does, the whole worker waits, and any freeze that's on lasts until its limit.

@@ -1,9 +1,13 @@
 // Finds what a group's mailboxes lack on the new system, and copies it there.
 import tasks
 import ./mailbox { Change, Mailbox, Stage }
-import ./new_system { NewSystem, Rejection }
+import ./new_system { EndedImport, NewSystem, Rejection }
 import ./old_system { OldSystem }
 import ./ranges { Count }
+import ./service { Fault }
+
+// This many failures in a row end a pass, so that a system that's down isn't asked for everything.
+const max_failures_in_a_row = 20
 
 pub data Copier { source: OldSystem, target: NewSystem, connections: Count }
 
@@ -14,7 +18,19 @@ pub data Job { name: Text, import_id: Text, change: Change }
 pub type JobResult =
   | done(change: Change, took: Duration)
   | vanished(name: Text, id: Text)  // the old system couldn't find the message
-  | rejected(reason: Text)
+  | rejected(reason: Text)          // or a call for it failed
+
+// The changes that have failed since the last one that didn't, on all of a pass's connections.
+shared port Failures = Streak { add, clear }
+
+type Streak { length: Int = 0 }
+
+fn Streak.add(edit self) -> Int {
+  @length += 1
+  @length
+}
+
+fn Streak.clear(edit self) { @length = 0 }
 
 // The order matters. If another run switches this mailbox, either its last check ends this import,
 // or the old side is read after that check, when it's frozen or gone. The other way round, this run
@@ -88,18 +104,24 @@ fn Copier.is_identical(self, name: Str) -> Bool {
 }
 
 // A message whose folder was rejected has nowhere to go, so its job is left out.
-pub fn Copier.work_through(self, jobs: [Job]) -> List<JobResult> {
+pub fn Copier.work_through(
+  self,
+  jobs: [Job],
+  max_failures: Count = max_failures_in_a_row,
+) -> List<JobResult> {
   var results = List<JobResult>(), rejected_folders = Set<Folder>()
-  for stage in Stage.all {
-    due = jobs.filter(job => job.change.stage() == stage and not job.files_into(rejected_folders))
-    ended = tasks.map(due, max_tasks: @connections, job => @carry_out(job))
-    for at, job in due {
-      if job.change is :add_folder(name) and ended[at] is :rejected(_) {
-        rejected_folders.add(Folder { owner: job.name, name })
+  with Failures = Streak {} {
+    for stage in Stage.all {
+      due = jobs.filter(job => job.change.stage() == stage and not job.files_into(rejected_folders))
+      ended = tasks.map(due, max_tasks: @connections, job => @try_job(job, max_failures))
+      for at, job in due {
+        if job.change is :add_folder(name) and ended[at] is :rejected(_) {
+          rejected_folders.add(Folder { owner: job.name, name })
+        }
       }
-    }
 
-    results.append(ended)
+      results.append(ended)
+    }
   }
 
   results.append(@reject_mislaid(results))
@@ -130,6 +152,22 @@ fn Job.files_into(self, folders: Set<Folder>) -> Bool {
       folders.has(Folder { owner: @name, name: message.folder })
     else => false
   }
+}
+
+// A change whose call fails counts as rejected, unless the other changes would fail too.
+fn Copier.try_job(self, job: Job, max_failures: Count) -> JobResult {
+  ended = @carry_out(job) catch e {
+    match e {
+      EndedImport(refusal) => fail refusal.fault
+      Fault(fault) => {
+        if tasks.is_canceled() or Failures.add() >= max_failures { fail fault }
+        return :rejected(fault.reason)
+      }
+    }
+  }
+
+  Failures.clear()
+  ended
 }
 
 // One change that the new system rejects doesn't hold up the others.

@@ -132,7 +132,8 @@ fn freeze_and_finish(worker: Copier, id: Str, members: [Text], limit: Duration) 
   shares = worker.source.freeze(id, members, limit) else fail Obstacle.unavailable
   if not is_self_contained(members, shares) { fail Obstacle.sharing_changed }
 
-  results = worker.work_through(worker.survey(members))
+  // After one failure the group can't switch, so nobody is kept frozen for the other changes.
+  results = worker.work_through(worker.survey(members), max_failures: 1)
   if copier.rejections(results) is some(reason) { fail Obstacle.fault(reason) }
   if worker.first_that_differs(members) is some(name) { fail Obstacle.still_differs(name) }
 }

@@ -279,6 +279,55 @@ test "whichever changes are stuck, a pass makes all the others and names a cause
   })
 }
 
+test "20 failures in a row end a pass, and 19 don't" {
+  failures = each(19, 20)
+  on_campus(() => {
+    fill_mailbox("cy", 60)
+    for id in 5..5 + failures {
+      Peers.break_call(if id % 2 == 0 { :read("{id}") } else { :write("{id}") }, 500)
+    }
+
+    run = run_command("--connections 1 preload")
+    expect run.exit_code == 1 and run.stdout.contains("cy: can't ")
+    expect copied_for("cy") == if failures == 20 { 4 } else { 60 - 19 }
+  })
+}
+
+test "failures aren't in a row if a change between them is made or rejected" {
+  is_rejected = each(false, true)
+  on_campus(() => {
+    fill_mailbox("cy", 60)
+    for id in 11..50 {
+      if id != 30 { Peers.break_call(:read("{id}"), 403) }
+    }
+
+    if is_rejected { Peers.reject("30") }
+    expect run_command("--connections 1 preload").exit_code == 1
+    expect copied_for("cy") == if is_rejected { 21 } else { 22 }
+  })
+}
+
+test "changes that are rejected don't end a pass, however many are in a row" {
+  code = each(404, 413, 422)
+  on_campus(() => {
+    fill_mailbox("ann", 200)
+    for id in 5..55 {
+      Peers.break_call(if code == 404 { :read("{id}") } else { :write("{id}") }, code)
+    }
+
+    expect run_command("preload").exit_code == 1 and copied_for("ann") == 150
+  })
+}
+
+test "a write to an import that has ended ends the pass" {
+  on_campus(() => {
+    fill_mailbox("cy", 10)
+    Peers.break_call(:write("5"), 409)
+    run = run_command("--connections 1 preload")
+    expect run.stdout.contains("cy: can't store message 5 ") and copied_for("cy") == 4
+  })
+}
+
 // ## Freezing and switching
 
 fn is_anyone_frozen() -> Bool {
@@ -341,6 +390,19 @@ test "a message that's rejected during the freeze has it lifted" {
     run = checked_move("move --freezes 1", 30s)
     expect Peers.switched() == ["cy"] and not is_anyone_frozen()
     expect run.stdout.contains("  ann, bo: can't store message 3 for bo")
+  })
+}
+
+test "a call that fails during the freeze has it lifted at once" {
+  on_campus(() => {
+    for id in 3..10 {
+      Peers.act_before_freeze("cy", :receive("{id}", "late news".bytes))
+    }
+
+    Peers.break_call(:read("3"), 500)
+    run = checked_move("--connections 1 move --freezes 1", 30s)
+    expect run.stdout.contains("  cy: can't read cy's message 3: ")
+    expect copied_for("cy") == 2 and not is_anyone_frozen()
   })
 }
 

@@ -2,7 +2,7 @@
 import json { Json }
 import web
 import ./mailbox { Change, Mailbox, Message }
-import ./service { Listing, fault }
+import ./service { Fault, Listing, fault }
 
 pub type NewSystem { api: web.Client }
 
@@ -13,6 +13,9 @@ data Opened is Json { id: Text, mailbox: Listing }
 
 // The new system won't make this one change, as when a message is too large for it.
 pub data Rejection { reason: Text }
+
+// Another import of the mailbox has been opened, so every write to this one will fail.
+pub data EndedImport { fault: Fault }
 
 pub fn NewSystem.from_env(timeout: Duration) -> NewSystem {
   api = web.from_env(url: "NEW_MAIL_URL", bearer: "NEW_MAIL_TOKEN")
@@ -52,6 +55,7 @@ pub fn NewSystem.write(self, name: Str, import_id: Str, change: Change, content:
       fail Rejection { reason: problem.reason }
     }
 
+    if e.code == "409" { fail EndedImport { fault: problem } }
     fail problem
   }
 }
