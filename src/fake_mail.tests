@@ -115,7 +115,8 @@ pub shared type Campus {
   pub people: Map<Text, Person> = Map(),
   pub calls: Int = 0,
   pub uploads: Int = 0,
-  pub directories: List<Set<Text>> = [],  // the names in each directory that has been sent
+  pub listings: List<(Text, Moment)> = [],  // whose import was opened, and when
+  pub directories: List<Set<Text>> = [],    // the names in each directory that has been sent
   pub freezes: Map<Text, Freeze> = Map(),
   forgets_read_marks: Bool = false,
   rejected: Set<Text> = Set(),
@@ -351,6 +352,7 @@ fn Campus.answer_as_new(edit self, request: PeerRequest) -> FakeResponse {
   match request.route {
     ["POST", "imports"] => {
       @imports += 1
+      @listings.push((request.query["mailbox"], request.at))
       id = "import-{@imports}"
       edit person = @people[request.query["mailbox"]]
       person.import_id = id

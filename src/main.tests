@@ -20,7 +20,10 @@ fn on_campus(scene: fn()) {
   }
 
   Peers.share("ann", "bo")
+  on_empty_campus(scene)
+}
 
+fn on_empty_campus(scene: fn()) {
   variables: [Str] = [
     "OLD_MAIL_URL={peer_address("old")}",
     "OLD_MAIL_TOKEN=old-token",
@@ -187,9 +190,9 @@ test "preload names a group that it leaves out, unless it has switched" {
 
 // ## Changes that can't be made
 
-// Brings somebody's mail up to this many messages, whose ids count from 1.
+// The messages' ids count from 1.
 fn fill_mailbox(name: Str, messages: Int) {
-  for id in 3..=messages { Peers.act(name, :receive("{id}", "an older letter".bytes)) }
+  for id in 1..=messages { Peers.act(name, :receive("{id}", "an older letter".bytes)) }
 }
 
 fn copied_for(name: Str) -> Int { Peers.people[name].on_new.letters.size }
@@ -529,6 +532,48 @@ test "a group isn't frozen while the new system rejects one of its messages" {
 test "a number that's out of range is refused" {
   arguments = each("move --passes 0", "move --freeze-limit 0s", "--connections 0 move")
   on_campus(() => { expect run_command(arguments).exit_code == 2 })
+}
+
+// ## Taking turns
+
+fn hire_idle(people: Int) -> List<Text> {
+  names = List.filled_by(people, number => "u{number.zero_pad(2)}")
+  for name in names { Peers.hire(name) }
+  names
+}
+
+// With one connection, their mail comes twice as fast as it's copied.
+fn hire_swamped(name: Str) {
+  Peers.hire(name)
+  fill_mailbox(name, 30)
+  Peers.slow_uploads(1s)
+  Peers.send_mail_every(500ms, name, Clock.now())
+}
+
+test "groups that fall behind don't use up the time that the others need" {
+  on_empty_campus(() => {
+    for name in ["admissions", "bursary"] { hire_swamped(name) }
+    idle = hire_idle(20)
+    _ = checked_move("--parallel 2 --connections 1 move --stop-after 2m", 30s)
+    expect Peers.switched() == idle
+  })
+}
+
+test "everyone gets a place before a group that fell behind has its second pass" {
+  on_empty_campus(() => {
+    for name in ["admissions", "bursary"] { hire_swamped(name) }
+    idle = hire_idle(20)
+    run = checked_move("--parallel 2 --connections 1 move --passes 3", 30s)
+    expect run.exit_code == 1 and Peers.switched() == idle
+
+    listed = Peers.listings.map(((name, _)) => name)
+    last_to_begin = listed.find("u19") else panic("they have switched")
+    for name in ["admissions", "bursary"] {
+      expect listed[..last_to_begin].count(each => each == name) <= 2
+      expect heading_of(name, run.stdout) == "Never caught up"
+      expect mentions(run.stdout)[name].news.ends_with("(3 passes, 0 freezes)")
+    }
+  })
 }
 
 // ## The whole move
