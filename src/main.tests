@@ -576,6 +576,43 @@ test "everyone gets a place before a group that fell behind has its second pass"
   })
 }
 
+// All but the first keep a group from gaining, each in its own way.
+type Plight = idle | swamped | rejected | unlistable | differs_when_frozen
+type Plights = List<Plight> where it.size <= 8
+type PlaceCount = Int where 1 <= it <= 3
+
+fn hire_with(plights: Plights) {
+  Peers.forget_read_marks()
+  for at, name in hire_idle(plights.size) {
+    match plights[at] {
+      :idle => {}
+      :swamped => hire_swamped(name)
+      :rejected => Peers.act(name, :receive("1", "a virus".bytes))
+      :unlistable => Peers.break_call(:list_old(name), 500)
+      :differs_when_frozen => {
+        fill_mailbox(name, 1)
+        Peers.act(name, :toggle_read("1"))
+      }
+    }
+  }
+}
+
+test "whatever holds the others up, and whenever time runs out, nobody loses their turn" (
+  plights: Plights,
+  places: PlaceCount,
+  seconds: u8,
+) {
+  on_empty_campus(() => {
+    hire_with(plights)
+    options = "--passes 3 --pause 1s --stop-after {1s + 1s * seconds}"
+    run = checked_move("--parallel {places} --connections 1 move {options}", 30s)
+    progress = run.stderr.lines().filter(line => line.contains(": pass "))
+    numbers = progress.filter_map(line => (try line.words().get(2)).trim_suffix(":").to_int())
+    expect not (numbers.has(2) and run.stdout.contains("Not tried"))
+    expect numbers.size == progress.size and (places > 1 or numbers.is_sorted())
+  })
+}
+
 // ## The whole move
 
 // The report, with each measured time replaced by a T.
