@@ -1,7 +1,6 @@
 # Notes
 
 ## Open questions about the spec
-- **Should a group that's falling further behind give up its turn?** It keeps it for all its passes, each longer than the last. So `--parallel` such groups can use up the weekend while the rest are never tried. The alternative is to send it to the back of the queue after each pass.
 - **Should an outage use up passes?** It does: about every 100 seconds, `--parallel` more groups become "Never caught up" and need another run. The alternative is to wait for the system to come back. A group that has left, or that another run has switched, uses up its passes too, which only costs time.
 
 ## Rules that must always hold
@@ -11,6 +10,7 @@
 4. I'm frozen only when what's left to copy is estimated to fit in the limit.
 5. The move never changes the mail that I'm using: not on the old system, and not on the new one once I've switched.
 6. The report lists everyone once, and is never wrong about whether the run switched me.
+7. Somebody else's falling behind never costs me my turn.
 
 ## Other rules
 - The old system is given a freeze's time limit, and ends the freeze itself if the worker dies. It alone records which mailboxes have switched.

@@ -6,6 +6,8 @@ Moves mailboxes to a new mail system while people keep using them. Mailboxes tha
 3. Freezes the group once that fits the limit, copies the rest, and compares both sides.
 4. Switches the whole group if they're identical. Otherwise, or if time runs out, it lifts the freeze and makes another pass.
 
+Groups queue for `--parallel` places. One keeps its place, through the pause, only while it's gaining: its pass ended behind, but with fewer changes than it began with. After any other pass it goes to the back of the queue, with its counts and its measured speed.
+
 ## Trying it
 The demo starts two pretend mail systems, with a help desk that gets mail faster than it can be copied.
 

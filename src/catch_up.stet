@@ -1,6 +1,7 @@
 // Takes one group through catch-up passes, until it switches or runs out of tries.
 import cli
 import io
+import semaphore
 import tasks
 import ./copier { Copier }
 import ./cutover { Ending }
@@ -18,12 +19,14 @@ pub data Policy is cli.Cli {
 
 // How a group's latest pass ended.
 pub type State =
-  | behind(changes: Size, needed: Duration?)
+  | behind(changes: Size, needed: Duration?, began_with: Size)
   | failed(reason: Text)
   | stopped
   | tried_freeze(ending: Ending, time: Duration)
 
-pub data Outcome { state: State, passes: Int, freezes: Int }
+fn State.is_gaining(self) -> Bool { self is :behind(left, _, began_with) and left < began_with }
+
+pub data Outcome { state: State, passes: Int, freezes: Int, pace: Pace }
 
 // It's none if the last pass didn't get as far as a freeze.
 pub fn Outcome.ending(self) -> Ending? {
@@ -34,13 +37,53 @@ fn Outcome.has_tries_left(self, policy: Policy) -> Bool {
   @passes < policy.passes and @freezes < policy.freezes
 }
 
+// A group whose sharing has changed is about to become part of another.
+fn Outcome.is_due_another_pass(self, policy: Policy) -> Bool {
+  is_over = @state is :tried_freeze(:switched | :unconfirmed | :stayed(:sharing_changed), _)
+  not is_over and @has_tries_left(policy)
+}
+
 // A group that was set aside for a new share carries on if it turns out to be a group after all.
 pub fn Outcome.can_resume(self, policy: Policy) -> Bool {
   @ending() is some(:stayed(:sharing_changed)) and @has_tries_left(policy)
 }
 
-// The tries in an `earlier` outcome count against the policy.
-pub fn move_group(worker: Copier, members: [Text], policy: Policy, earlier: Outcome?) -> Outcome {
+// There's a place for each group that may be worked on at once. The rest queue for them in order.
+pub shared port Places = semaphore.Semaphore
+
+// The tries in an `earlier` outcome count against the policy. There's no outcome if the move was
+// stopped before the group got a place.
+pub fn move_group(worker: Copier, members: [Text], policy: Policy, earlier: Outcome?) -> Outcome? {
+  claim every cutover.attempt(_, frozen, _) returned ending {
+    frozen == members
+      and (ending is :stayed(_) or (result is some(outcome) and outcome.ending() == ending))
+  }
+
+  claim if result is some(outcome) and outcome.ending() is some(reported) {
+    any cutover.attempt(_, frozen, _) returned ending { frozen == members and ending == reported }
+  }
+
+  var latest: Outcome? = none
+  loop {
+    so_far = latest else earlier
+    outcome = semaphore.with_permit(
+      Places,
+      () => take_turn(worker, members, policy, so_far),
+    ) catch _ {
+      return latest
+    }
+
+    // It only joins the queue once its pause is over, so no place is kept waiting for it.
+    if not outcome.is_due_another_pass(policy) or tasks.sleep(policy.pause) is not :woke {
+      return outcome
+    }
+
+    latest = outcome
+  }
+}
+
+// Makes a pass, and more for as long as the group is gaining.
+fn take_turn(worker: Copier, members: [Text], policy: Policy, earlier: Outcome?) -> Outcome {
   claim before cutover.attempt(_, frozen, limit) {
     frozen == members and limit == policy.freeze_limit
   }
@@ -54,7 +97,8 @@ pub fn move_group(worker: Copier, members: [Text], policy: Policy, earlier: Outc
     any cutover.attempt(_, frozen, _) returned ending { frozen == members and ending == reported }
   }
 
-  var pace = Pace {}, passes = earlier?.passes else 0, freezes = earlier?.freezes else 0
+  var pace = earlier?.pace else Pace {}
+  var passes = earlier?.passes else 0, freezes = earlier?.freezes else 0
   loop {
     state = make_pass(worker, members, policy.freeze_limit, edit pace) catch fault {
       if tasks.is_canceled() { :stopped } else { :failed(fault.reason) }
@@ -64,12 +108,9 @@ pub fn move_group(worker: Copier, members: [Text], policy: Policy, earlier: Outc
     if state is :tried_freeze(ending, _) and ending is not :stayed(:unavailable) { freezes += 1 }
     io.print_error(report.progress(members, passes, state))
 
-    // A group whose sharing has changed is about to become part of another.
-    is_over = state is :tried_freeze(:switched | :unconfirmed | :stayed(:sharing_changed), _)
-    outcome = Outcome { state, passes, freezes }
-    if is_over or not outcome.has_tries_left(policy) or tasks.sleep(policy.pause) is not :woke {
-      return outcome
-    }
+    outcome = Outcome { state, passes, freezes, pace }
+    keeps_place = state.is_gaining() and outcome.is_due_another_pass(policy)
+    if not keeps_place or tasks.sleep(policy.pause) is not :woke { return outcome }
   }
 }
 
@@ -88,14 +129,18 @@ fn make_pass(worker: Copier, members: [Text], limit: Span, edit pace: Pace) -> S
     after Copier.work_through returned _ { Copier.survey returned _ }
   }
 
-  results = worker.work_through(worker.survey(members))
+  outstanding = worker.survey(members)
+  began_with = outstanding.size
+  results = worker.work_through(outstanding)
   pace.record_pass(copier.timings(results))
   if copier.rejections(results) is some(reason) { return :failed(reason) }
 
   listing_began = Clock.monotonic()
   left = worker.survey(members).map(job => job.change)
   needed = pace.freeze_time(left, Clock.monotonic() - listing_began, worker.connections)
-  if not (needed is some(time) and estimate.fits(time, limit)) { return :behind(left.size, needed) }
+  if not (needed is some(time) and estimate.fits(time, limit)) {
+    return :behind(left.size, needed, began_with)
+  }
 
   freeze_began = Clock.monotonic()
   ending = cutover.attempt(worker, members, limit)

@@ -106,6 +106,9 @@ fn call_in(request: PeerRequest) -> Call? {
   }
 }
 
+// The worker makes a call this many times before it takes a 5xx, or no answer, for a failure.
+pub const tries_per_call = 4
+
 data Breakage { code: Int, times: Int }
 
 // A steady flow of new mail to one person.

@@ -92,9 +92,10 @@ fn move(worker: Copier, parallel: Count, policy: Policy) -> u8 {
   // However the work is stopped, it lifts its freezes and there's a report.
   grace = cutover.time_to_lift + 5s
   (findings, received) = sockets.until_signal([:int, :term, :hup], grace, () => {
-    tasks.limit_waits(
-      policy.stop_after else forever,
+    // This isn't a deadline, since a semaphore lets its queue be jumped as one draws near.
+    tasks.cancel_when(
       () => migration.move_all(worker, directory, policy, parallel),
+      () => { _ = tasks.sleep(policy.stop_after else forever) },
     )
   })
 

@@ -4,7 +4,7 @@ import server/scenarios {
   Behavior, CommandResult, HostProcess, PeerResponse, Peers, peer_address, run_command, set_peer,
   set_peer_behavior, start_command, wait, wait_for,
 }
-import ./fake_mail { Action, Campus, Mail, StaffChange }
+import ./fake_mail { Action, Campus, Mail, StaffChange, tries_per_call }
 import ./report_reader { mentions }
 
 with scenarios
@@ -573,6 +573,45 @@ test "everyone gets a place before a group that fell behind has its second pass"
       expect heading_of(name, run.stdout) == "Never caught up"
       expect mentions(run.stdout)[name].news.ends_with("(3 passes, 0 freezes)")
     }
+  })
+}
+
+test "a group keeps its place only if a pass leaves fewer changes than it began with" {
+  (left, next) = each((50, "ann"), (199, "ann"), (200, "bo"))
+  on_empty_campus(() => {
+    for name in ["ann", "bo"] { Peers.hire(name) }
+    fill_mailbox("ann", 199)  // Their folder is the 200th change.
+    Peers.slow_uploads(1s)
+    run = start_command("--parallel 1 move --freeze-limit 5s")
+    wait(10s)
+    fill_mailbox("ann", 199 + left)
+    expect run.wait_for_exit(5m) == 0
+    expect run.stderr().starts_with("ann: pass 1: {left} changes behind")
+    expect run.stderr().lines()[1].starts_with("{next}: pass ")
+  })
+}
+
+test "a group that failed has its next pass after the pause, while another's is still going" {
+  (pause, places) = each((100ms, 2), (20s, 2), (20s, Int.max_value()))
+  on_empty_campus(() => {
+    for name in ["ann", "bo"] { Peers.hire(name) }
+    fill_mailbox("ann", 8)
+    Peers.slow_uploads(30s)
+    Peers.break_call(:list_old("bo"), 500, times: tries_per_call)
+    run = start_command("--parallel {places} move --pause {pause}")
+    wait(pause)
+    expect Peers.switched().is_empty()
+    wait(1s)
+    expect Peers.switched() == ["bo"] and run.wait_for_exit(2m) == 0
+    expect mentions(run.stdout())["bo"].news.ends_with("(2 passes, 1 freeze)")
+  })
+}
+
+test "a group that goes to the back of the queue holds no place during its pause" {
+  on_campus(() => {
+    Peers.break_call(:list_old("ann"), 403)
+    _ = run_command("--parallel 1 move --stop-after 1s")
+    expect Peers.switched() == ["cy"]
   })
 }
 

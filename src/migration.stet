@@ -1,6 +1,7 @@
 // Moves all the groups, several at a time.
+import semaphore
 import tasks
-import ./catch_up { Outcome, Policy }
+import ./catch_up { Outcome, Places, Policy }
 import ./copier { Copier }
 import ./cutover { Ending }
 import ./groups { Directory }
@@ -136,11 +137,9 @@ fn move_each(
     }
   }
 
-  tasks.map(due, max_tasks: parallel, members => if tasks.is_canceled() {
-    none
-  } else {
-    catch_up.move_group(worker, members, policy, earlier.get(members))
-  })
+  with Places = semaphore.Semaphore.new(min(parallel, due.size)) {
+    tasks.map(due, members => catch_up.move_group(worker, members, policy, earlier.get(members)))
+  }
 }
 
 spec fn was_attempted(members: [Text], wanted: Ending) -> Bool {

@@ -52,7 +52,7 @@ fn describe_entry(entry: Entry) -> Text {
 
 fn describe(state: State) -> Text {
   match state {
-    :behind(changes, needed) => {
+    :behind(changes, needed, _) => {
       time = if needed is some(known) { "about {seconds(known)}" } else { "an unknown time" }
       "{changes.with_noun("change", "changes")} behind, and a freeze would take {time}"
     }
