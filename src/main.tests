@@ -615,6 +615,21 @@ test "a group that goes to the back of the queue holds no place during its pause
   })
 }
 
+test "a group that has been to the back of the queue keeps its measured speed" {
+  on_campus(() => {
+    Peers.act("cy", :receive("3", "a virus".bytes))
+    set_peer_behavior("old", Behavior { path: "/mailbox", delay: 2s })
+    run = start_command("move --passes 2")
+    wait(5s)
+    Peers.act("cy", :delete("3"))
+
+    // The second pass has nothing to copy, so it measures nothing, and ends a message behind.
+    wait(8s)
+    Peers.act("cy", :receive("4", "news".bytes))
+    expect run.wait_for_exit(1m) == 0
+  })
+}
+
 // All but the first keep a group from gaining, each in its own way.
 type Plight = idle | swamped | rejected | unlistable | differs_when_frozen
 type Plights = List<Plight> where it.size <= 8
