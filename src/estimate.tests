@@ -55,6 +55,14 @@ test "a pass at the usual speed doesn't make it forget the earlier ones" {
   expect pace == Pace { calls: 3, bytes: 1000, time: 1.6s }
 }
 
+test "nor does any other pass that's no slower" (changes: List<(u16?, u8)>) {
+  var pace = measured
+  pace.record_pass(
+    changes.map(((size, ms)) => (size.map(copy_of) else Change.remove_message("1"), 1ms * ms))
+  )
+  expect pace.time == measured.time + 1ms * changes.sum(each => Int(each.1))
+}
+
 test "there's no estimate if it would be too long for a Duration" {
   expect Pace { calls: 12, bytes: 1, time: 319s }.time_for(copy_of(3_621_849_137)) is none
 }
