@@ -31,7 +31,7 @@ pub fn Pace.record_pass(edit self, made: [(Change, Duration)]) {
     expected += @time_for(change) else panic("it has just been recorded")
   }
 
-  if fits(expected, latest.time) { self = latest }
+  if latest.time > 0s and fits(expected, latest.time) { self = latest }
 }
 
 fn Pace.record(edit self, change: Change, took: Duration) {
