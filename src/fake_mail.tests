@@ -110,6 +110,7 @@ fn call_in(request: PeerRequest) -> Call? {
 pub const tries_per_call = 4
 
 data Breakage { code: Int, times: Int }
+data Downtime { peer: Text, after_call: Int, length: Duration, code: Int, ends: Moment? = none }
 
 // A steady flow of new mail to one person.
 data Stream { name: Text, next: Moment, gap: Duration }
@@ -125,6 +126,7 @@ pub shared type Campus {
   rejected: Set<Text> = Set(),
   mislaid: Set<Text> = Set(),
   broken: Map<Call, Breakage> = Map(),
+  downtime: Downtime? = none,
   upload_ms: Int = 0,
   last_minute: List<(Text, Action)> = [],  // what people do just before their next freeze
   unanswered: Set<Text> = Set(),
@@ -197,6 +199,11 @@ pub fn Campus.break_call(edit self, call: Call, code: Int, times: Int = Int.max_
   @broken[call] = Breakage { code, times }
 }
 
+// Once this many calls have been answered, all of one system's calls break for a time.
+pub fn Campus.go_down(edit self, peer: Str, after_call: Int, length: Duration, code: Int) {
+  @downtime = Downtime { peer, after_call, length, code }
+}
+
 pub fn Campus.slow_uploads(edit self, time: Duration) { @upload_ms = time.ms() }
 
 // Calls whose path ends in this word are carried out, and then the connection is dropped.
@@ -242,6 +249,12 @@ pub Campus is Peers {
 }
 
 fn Campus.failure_for(edit self, request: PeerRequest) -> Int? {
+  if edit @downtime is some(down) and down.peer == request.peer and down.after_call <= @calls {
+    ends = down.ends else (request.at + down.length)
+    down.ends = ends
+    if request.at < ends { return down.code }
+  }
+
   edit breakage = @broken.get(try call_in(request)) else return none
   if breakage.times == 0 { return none }
   breakage.times -= 1

@@ -667,6 +667,19 @@ test "whatever holds the others up, and whenever time runs out, nobody loses the
   })
 }
 
+// ## Outages
+
+test "an outage at the start costs nobody a pass" {
+  on_empty_campus(() => {
+    idle = hire_idle(40)
+    Peers.go_down("new", 0, 20s, 503)
+    run = checked_move("move --pause 100ms --passes 1", 30s)
+    expect run.exit_code == 0 and Peers.switched() == idle
+    expect run.stdout.count("(1 pass, 1 freeze)") == 40
+    expect run.stderr.contains("u00: pass not counted, because of an outage: can't list u00 ")
+  })
+}
+
 // ## The whole move
 
 // The report, with each measured time replaced by a T.
