@@ -680,6 +680,21 @@ test "an outage at the start costs nobody a pass" {
   })
 }
 
+// Two directories, and for each person eight listings, a folder, two reads and two uploads. Then
+// each group has a freeze and a switch.
+const calls_in_move = 2 + 3 * 13 + 2 * 2
+
+test "whenever an outage begins, it costs at most the pass and the freeze that it interrupts" {
+  call = each(1..calls_in_move)
+  (peer, length) = ("new", 90s)
+  on_campus(() => {
+    Peers.go_down(peer, call, length, 503)
+    run = checked_move("--parallel 1 move --passes 2 --freezes 2", 5m)
+    expect run.exit_code == 0 and Peers.switched().size == 3
+    expect run.stdout.contains("(1 pass, 1 freeze)")
+  })
+}
+
 // ## The whole move
 
 // The report, with each measured time replaced by a T.
