@@ -1,7 +1,7 @@
 # Notes
 
 ## Open questions about the spec
-- **Should an outage use up passes?** It does: about every 100 seconds, `--parallel` more groups become "Never caught up" and need another run. The alternative is to wait for the system to come back. A group that has left, or that another run has switched, uses up its passes too, which only costs time.
+None.
 
 ## Rules that must always hold
 1. When I'm switched, the new system has exactly my messages, folders and read marks.
@@ -11,6 +11,7 @@
 5. The move never changes the mail that I'm using: not on the old system, and not on the new one once I've switched.
 6. The report lists everyone once, and is never wrong about whether the run switched me.
 7. Somebody else's falling behind never costs me my turn.
+8. An outage shorter than `--outage-limit` costs my group at most the pass and the freeze that it interrupts.
 
 ## Other rules
 - The old system is given a freeze's time limit, and ends the freeze itself if the worker dies. It alone records which mailboxes have switched.
@@ -22,6 +23,7 @@
 - A group isn't frozen for changes whose speed hasn't been measured yet. It gets another pass. If a pass takes half as long again as the average speed says it should, earlier passes no longer count in that average.
 - A change that the new system rejects doesn't stop the other copying, but its group isn't frozen, and the pass counts. Messages wait for a folder that was rejected, and a folder stays while a rejected message is in it.
 - Outside a freeze, a change whose call fails is treated as rejected, up to README.md's limit of 20 in a row. Those are counted in the order that they end, and any change that's made or really rejected starts the count again. A write to an import that has ended ends the pass. In a freeze, any failure does.
+- A group is given up for an outage at the first pass that *begins* once `--outage-limit` is up, and fails in the same way. If the move is stopped before that, it's "Never caught up" too. An answer that's too large or makes no sense isn't an outage.
 - A listing or a directory of over 1 GiB, which is some six million messages, is refused.
 - A freeze that the old system refuses, as when a killed run's is still on, doesn't count against `--freezes`.
 - A message that's gone by the time it's read is passed over. If the old system goes on listing it, it counts as a rejected change.

@@ -34,11 +34,14 @@ Both systems have to offer the calls in [API.md](API.md). Set `OLD_MAIL_URL`, `O
 | `--freeze-limit` | 30s | The longest that a freeze may last |
 | `--passes`, `--freezes` | 10, 3 | How many of each a group gets |
 | `--pause` | 10s | The wait between a group's passes |
+| `--outage-limit` | 1h | How long to wait for a system that's down |
 | `--stop-after` | never | When the whole move stops |
 | `--parallel`, `--connections` | 8, 4 | Groups at once, and calls at once for each |
 | `--timeout` | 60s | The time for one call, which has to be enough for the largest message |
 
 A change that can't be made, such as a message that can't be read, is named, and keeps its group from being frozen. The other changes are still made, but **20 failures in a row end the pass,** so that a system that's down isn't asked for every message. Changes that the new system rejects don't count toward the 20.
+
+It's an *outage* when a call can't connect, is cut off or times out, or gets 502, 503 or 504. A pass whose opening listing fails by one isn't counted. A group that has had only such passes for `--outage-limit` is given up at the next, but that time starts afresh whenever any group's opening listing succeeds.
 
 Ctrl-C during a move lifts its freezes and prints the report. The worker saves nothing of its own, so after a stop or a crash, run it again and it carries on. It holds listings and messages in memory: moving a mailbox of 100,000 messages took about 90 MB, and a message takes twice its size.
 

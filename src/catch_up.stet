@@ -6,6 +6,7 @@ import tasks
 import ./copier { Copier }
 import ./cutover { Ending }
 import ./estimate { Pace }
+import ./outages { Outages }
 import ./ranges { Count, Span }
 import ./report
 
@@ -14,6 +15,7 @@ pub data Policy is cli.Cli {
   passes: Count = 10,        // give up on a group after N passes
   freezes: Count = 3,        // or after N freezes that had to be lifted
   pause: Span = 10s,         // how long to wait between a group's passes
+  outage_limit: Span = 1h,   // how long to wait for a system that's down
   stop_after: Span?,         // stop the whole move after this long
 }
 
@@ -21,6 +23,7 @@ pub data Policy is cli.Cli {
 pub type State =
   | behind(changes: Size, needed: Duration?, began_with: Size)
   | failed(reason: Text)
+  | outage(reason: Text, lasted: Duration)  // it stopped the opening listing
   | stopped
   | tried_freeze(ending: Ending, time: Duration)
 
@@ -37,10 +40,13 @@ fn Outcome.has_tries_left(self, policy: Policy) -> Bool {
   @passes < policy.passes and @freezes < policy.freezes
 }
 
-// A group whose sharing has changed is about to become part of another.
 fn Outcome.is_due_another_pass(self, policy: Policy) -> Bool {
-  is_over = @state is :tried_freeze(:switched | :unconfirmed | :stayed(:sharing_changed), _)
-  not is_over and @has_tries_left(policy)
+  match @state {
+    // A group whose sharing has changed is about to become part of another.
+    :tried_freeze(:switched | :unconfirmed | :stayed(:sharing_changed), _) => false
+    :outage(_, lasted) if lasted >= policy.outage_limit => false
+    else => @has_tries_left(policy)
+  }
 }
 
 // A group that was set aside for a new share carries on if it turns out to be a group after all.
@@ -104,7 +110,7 @@ fn take_turn(worker: Copier, members: [Text], policy: Policy, earlier: Outcome?)
       if tasks.is_canceled() { :stopped } else { :failed(fault.reason) }
     }
 
-    passes += 1
+    if state is not :outage(_, _) { passes += 1 }
     if state is :tried_freeze(ending, _) and ending is not :stayed(:unavailable) { freezes += 1 }
     io.print_error(report.progress(members, passes, state))
 
@@ -129,7 +135,17 @@ fn make_pass(worker: Copier, members: [Text], limit: Span, edit pace: Pace) -> S
     after Copier.work_through returned _ { Copier.survey returned _ }
   }
 
-  outstanding = worker.survey(members)
+  pass_began = Clock.monotonic()
+  outstanding = worker.survey(members) catch fault {
+    if fault.is_outage and not tasks.is_canceled() {
+      return :outage(fault.reason, Outages.record(members, pass_began, Clock.monotonic()))
+    }
+
+    Outages.reset(members)
+    fail fault
+  }
+
+  Outages.reset_all()
   began_with = outstanding.size
   results = worker.work_through(outstanding)
   pace.record_pass(copier.timings(results))

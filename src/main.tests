@@ -695,6 +695,104 @@ test "whenever an outage begins, it costs at most the pass and the freeze that i
   })
 }
 
+test "a listing is only excused if it gets no answer, or 502, 503 or 504" {
+  (peer, path) = each(("old", "/mailbox"), ("new", "/imports"))
+  (behavior, passes) = each(
+    (Behavior { path, response: :drop }, 0),
+    (Behavior { path, response: :stall }, 0),
+    (Behavior { path, headers: [("content-length", "99999")] }, 0),
+    (Behavior { path, response: :status(502) }, 0),
+    (Behavior { path, response: :status(503) }, 0),
+    (Behavior { path, response: :status(504) }, 0),
+    (Behavior { path, response: :status(401) }, 10),
+    (Behavior { path, response: :status(408) }, 10),
+    (Behavior { path, response: :status(429) }, 10),
+    (Behavior { path, response: :status(500) }, 10),
+    (Behavior { path, body: "nonsense" }, 10),
+    (Behavior { path, headers: [("content-length", "{1 << 46}")] }, 10),
+  )
+  on_campus(() => {
+    set_peer_behavior(peer, behavior)
+    run = checked_move("--timeout 1s move --outage-limit 20s", 30s)
+    expect run.exit_code == 1 and run.stdout.count("({passes} passes, 0 freezes)") == 2
+  })
+}
+
+test "by default, a system that refuses connections gets an hour to come back" {
+  (length, exit_code) = each((59m, 0), (61m, 1))
+  on_campus(() => {
+    set_peer("new", :down)
+    run = start_command("move --passes 1 --pause 30s")
+    wait(length)
+    set_peer("new", :ok, optional: true)
+    expect run.wait_for_exit(1m) == exit_code
+  })
+}
+
+test "a group that's never listed is given up at the limit, and holds up nobody" {
+  on_empty_campus(() => {
+    for name in ["ann", "bo"] { Peers.hire(name) }
+    Peers.break_call(:list_old("ann"), 503)
+    run = start_command("--parallel 1 move --pause 100ms --outage-limit 2s")
+    wait_for(1s, () => Peers.switched() == ["bo"])
+    wait(2s)
+    expect run.exit_code() is none and run.wait_for_exit(2.5s) == 1
+
+    ann = mentions(run.stdout())["ann"]
+    expect ann.heading == "Never caught up" and ann.news.ends_with("503 (0 passes, 0 freezes)")
+  })
+}
+
+test "an outage's time starts afresh when another group is listed" {
+  on_empty_campus(() => {
+    for name in ["ann", "bo"] { Peers.hire(name) }
+    fill_mailbox("bo", 1)
+    Peers.slow_uploads(5s)
+    Peers.break_call(:list_old("ann"), 503, times: 2 * tries_per_call)
+    run = checked_move("--parallel 1 move --pause 100ms --outage-limit 2s", 30s)
+    expect run.exit_code == 0 and run.stderr.count("ann: pass not counted") == 2
+  })
+}
+
+test "so it does when the group has a pass that fails in another way" {
+  on_empty_campus(() => {
+    Peers.hire("ann")
+    run = start_command("move --outage-limit 15s")
+    for code in [503, 500, 503] {
+      Peers.break_call(:list_new("ann"), code, times: tries_per_call)
+      lines = run.stderr().count("\n")
+      wait_for(1m, () => run.stderr().count("\n") > lines)
+    }
+
+    expect run.wait_for_exit(1m) == 0 and run.stdout().contains("(2 passes, 1 freeze)")
+  })
+}
+
+test "a group's wait for an outage to end is cut short by --stop-after, or by Ctrl-C" {
+  (options, exit_code) = each(("--stop-after 15s", 1), ("", 130))
+  on_campus(() => {
+    set_peer("new", :status(503))
+    run = start_command("move {options}")
+    wait(15s)
+    if options == "" { run.signal(:int) }
+    expect run.wait_for_exit(1s) == exit_code
+    expect run.stdout().count("503 (0 passes, 0 freezes)") == 2
+  })
+}
+
+test "only move takes --outage-limit, which is a time" {
+  (arguments, message) = each(
+    ("move --outage-limit 1h30m", "OLD_MAIL_URL"),
+    ("move --outage-limit 0s", "1ms"),
+    ("move --outage-limit soon", "length"),
+    ("preload --outage-limit 5m", "unknown"),
+  )
+  scenarios.run(main, autostart: false, () => {
+    run = run_command(arguments)
+    expect run.exit_code == 2 and run.stdout == "" and run.stderr.contains(message)
+  })
+}
+
 // ## The whole move
 
 // The report, with each measured time replaced by a T.

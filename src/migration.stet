@@ -6,6 +6,7 @@ import ./copier { Copier }
 import ./cutover { Ending }
 import ./groups { Directory }
 import ./old_system { OldSystem }
+import ./outages { OutageTimers, Outages }
 import ./ranges { Count }
 import ./verdicts { Entry, is_listed_as, times_listed }
 
@@ -137,7 +138,7 @@ fn move_each(
     }
   }
 
-  with Places = semaphore.Semaphore.new(min(parallel, due.size)) {
+  with Places = semaphore.Semaphore.new(min(parallel, due.size)), Outages = OutageTimers {} {
     tasks.map(due, members => catch_up.move_group(worker, members, policy, earlier.get(members)))
   }
 }

@@ -17,7 +17,8 @@ pub fn standings(found: [Group]) -> Text {
 }
 
 pub fn progress(members: [Text], pass: Int, state: State) -> Text {
-  about(members, "pass {pass}: {describe(state)}")
+  number = if state is :outage(_, _) { "not counted, because of an outage" } else { "{pass}" }
+  about(members, "pass {number}: {describe(state)}")
 }
 
 pub fn summary(entries: [Entry]) -> Text {
@@ -56,7 +57,7 @@ fn describe(state: State) -> Text {
       time = if needed is some(known) { "about {seconds(known)}" } else { "an unknown time" }
       "{changes.with_noun("change", "changes")} behind, and a freeze would take {time}"
     }
-    :failed(reason) => reason
+    :failed(reason) | :outage(reason, _) => reason
     :stopped => "the move was stopped"
     :tried_freeze(:switched, time) => "switched after a freeze of {seconds(time)}"
     :tried_freeze(:stayed(obstacle), _) => describe_obstacle(obstacle)

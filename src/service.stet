@@ -13,10 +13,20 @@ pub fn with_retries(take api: web.Client, timeout: Duration) -> web.Client {
 }
 
 // A call went wrong. It may still have been carried out, or be carried out later.
-pub data Fault { reason: Text }
+pub data Fault { reason: Text, is_outage: Bool }
 
 pub fn fault(action: Str, cause: error.Error) -> Fault {
-  Fault { reason: "can't {action}: {cause.operator_message()}" }
+  Fault { reason: "can't {action}: {cause.operator_message()}", is_outage: is_outage(cause) }
+}
+
+// Whether the call couldn't connect, was cut off or timed out, or got 502, 503 or 504.
+pub fn is_outage(failure: error.Error) -> Bool {
+  // The code is the answer's status, or else says why the call wasn't sent.
+  if failure.code.to_int() is some(status) { return status is 502 | 503 | 504 }
+  if failure.code != "" { return true }
+
+  // If the answer to a POST is over our limit, only the message tells it from one that was cut off.
+  failure.cause is :gone | :timed_out and not failure.operator_message().contains("too large")
 }
 
 pub data Listed is Json { id: Text, folder: Text, is_read: Bool, size: u32, sha256: Text }
