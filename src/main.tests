@@ -780,6 +780,20 @@ test "a group's wait for an outage to end is cut short by --stop-after, or by Ct
   })
 }
 
+test "reading the directory again waits out an outage, up to the limit" {
+  (options, exit_code) = each(
+    ("--pause 100ms", 0),
+    ("--pause 100ms --outage-limit 1s", 3),
+    ("--pause 1m --outage-limit 1s", 3),
+    ("--pause 1m --outage-limit 3.1s", 0),
+  )
+  on_campus(() => {
+    Peers.go_down("old", calls_in_move - 1, 3s, 503)
+    expect start_command("move {options}").wait_for_exit(5s) == exit_code
+    expect Peers.switched().size == 3
+  })
+}
+
 test "only move takes --outage-limit, which is a time" {
   (arguments, message) = each(
     ("move --outage-limit 1h30m", "OLD_MAIL_URL"),
