@@ -426,7 +426,7 @@ test "the directory confirms a switch if the answer to lifting is lost too" {
 test "a switch that nothing confirms isn't reported either way" {
   on_campus(() => {
     for call in ["switch", "lift"] { Peers.lose_answers_to(call) }
-    run = start_command("move")
+    run = start_command("move --outage-limit 30s")
     wait_for(1m, () => not Peers.freezes.is_empty())
     Peers.lose_answers_to("directory")
     expect run.wait_for_exit(10m) == 4
@@ -794,6 +794,26 @@ test "reading the directory again waits out an outage, up to the limit" {
   })
 }
 
+test "the first reading doesn't wait, and nor does one that fails in another way" {
+  (call, code) = each((0, 503), (calls_in_move - 1, 500))
+  on_campus(() => {
+    Peers.go_down("old", call, 3s, code)
+    expect start_command("move --pause 100ms").wait_for_exit(2s) == 3
+  })
+}
+
+test "the wait for the directory is cut short by --stop-after, or by Ctrl-C" {
+  (options, exit_code) = each(("--stop-after 15s", 3), ("", 130))
+  on_campus(() => {
+    Peers.go_down("old", calls_in_move - 1, 1m, 503)
+    run = start_command("move {options}")
+    wait(15s)
+    if options == "" { run.signal(:int) }
+    expect run.wait_for_exit(1s) == exit_code
+    expect run.stdout().starts_with("Switched: 2 groups, 3 mailboxes\n")
+  })
+}
+
 test "only move takes --outage-limit, which is a time" {
   (arguments, message) = each(
     ("move --outage-limit 1h30m", "OLD_MAIL_URL"),
@@ -883,7 +903,7 @@ test "somebody who's hired during the move is moved too" {
 test "a move that can't look for new mailboxes at the end doesn't exit with 0" {
   on_campus(() => {
     Peers.slow_uploads(1s)
-    run = start_command("move")
+    run = start_command("move --outage-limit 30s")
     wait_for(1m, () => Peers.uploads > 0)
     Peers.hire("di")
     Peers.lose_answers_to("directory")

@@ -8,6 +8,7 @@ import ./groups { Directory }
 import ./old_system { OldSystem }
 import ./outages { OutageTimers, Outages }
 import ./ranges { Count }
+import ./service
 import ./verdicts { Entry, is_listed_as, times_listed }
 
 // They're complete if the directory was read once the work was over, and had no group that's due.
@@ -81,7 +82,7 @@ pub fn move_all(
       break
     }
 
-    directory = worker.source.directory() catch e {
+    directory = read_again(worker.source, policy) catch e {
       Log.line("mailmove: can't read the directory again, so new mailboxes may be missed: {e}")
       break
     }
@@ -94,6 +95,10 @@ pub fn move_all(
   }
 
   Findings { entries: verdicts.entries_for(directory, outcomes), is_complete }
+}
+
+fn read_again(source: OldSystem, policy: Policy) -> Directory {
+  outages.wait_out(policy.pause, policy.outage_limit, service.is_outage, () => source.directory())
 }
 
 // A group is only moved again if it stayed, or its second outcome could hide a switch.
