@@ -814,6 +814,25 @@ test "the wait for the directory is cut short by --stop-after, or by Ctrl-C" {
   })
 }
 
+test "a freeze that an outage kept from being lifted doesn't use up its group's passes" {
+  on_campus(() => {
+    run = start_long_freeze("--freeze-limit 5m")
+    set_peer("old", :down)
+    wait(30s)
+    set_peer("old", :ok)
+    expect run.wait_for_exit(10m) == 0
+    expect mentions(run.stdout())["ann"].news.ends_with("(2 passes, 2 freezes)")
+  })
+}
+
+test "a group gets another try if an outage kept its switch from going through" {
+  on_campus(() => {
+    Peers.go_down("old", calls_in_move - 2, 30s, 503)
+    run = checked_move("--parallel 1 move", 30s)
+    expect run.exit_code == 0 and mentions(run.stdout)["cy"].news.ends_with("(2 passes, 2 freezes)")
+  })
+}
+
 test "only move takes --outage-limit, which is a time" {
   (arguments, message) = each(
     ("move --outage-limit 1h30m", "OLD_MAIL_URL"),
