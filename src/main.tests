@@ -686,7 +686,7 @@ const calls_in_move = 2 + 3 * 13 + 2 * 2
 
 test "whenever an outage begins, it costs at most the pass and the freeze that it interrupts" {
   call = each(1..calls_in_move)
-  (peer, length) = each(("new", 90s), ("old", 15s))
+  (peer, length) = each(("new", 90s), ("old", 15s), ("old", 90s))
   on_campus(() => {
     Peers.go_down(peer, call, length, 503)
     run = checked_move("--parallel 1 move --passes 2 --freezes 2", 5m)
