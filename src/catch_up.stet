@@ -6,7 +6,7 @@ import tasks
 import ./copier { Copier }
 import ./cutover { Ending }
 import ./estimate { Pace }
-import ./outages { Outages }
+import ./outages { Outages, Patience }
 import ./ranges { Count, Span }
 import ./report
 
@@ -18,6 +18,8 @@ pub data Policy is cli.Cli {
   outage_limit: Span = 1h,   // how long to wait for a system that's down
   stop_after: Span?,         // stop the whole move after this long
 }
+
+pub fn Policy.patience(self) -> Patience { Patience { pause: @pause, limit: @outage_limit } }
 
 // How a group's latest pass ended.
 pub type State =
@@ -47,6 +49,12 @@ fn Outcome.is_due_another_pass(self, policy: Policy) -> Bool {
     :outage(_, lasted) if lasted >= policy.outage_limit => false
     else => @has_tries_left(policy)
   }
+}
+
+// A freeze that wasn't lifted has to run out first, or the next ones would be refused.
+fn Outcome.pause(self, policy: Policy) -> Duration {
+  may_be_frozen = @ending() is some(:stayed(:not_lifted(_)))
+  if may_be_frozen { max(policy.pause, policy.freeze_limit) } else { policy.pause }
 }
 
 // A group that was set aside for a new share carries on if it turns out to be a group after all.
@@ -80,7 +88,7 @@ pub fn move_group(worker: Copier, members: [Text], policy: Policy, earlier: Outc
     }
 
     // It only joins the queue once its pause is over, so no place is kept waiting for it.
-    if not outcome.is_due_another_pass(policy) or tasks.sleep(policy.pause) is not :woke {
+    if not outcome.is_due_another_pass(policy) or tasks.sleep(outcome.pause(policy)) is not :woke {
       return outcome
     }
 
@@ -103,10 +111,11 @@ fn take_turn(worker: Copier, members: [Text], policy: Policy, earlier: Outcome?)
     any cutover.attempt(_, frozen, _) returned ending { frozen == members and ending == reported }
   }
 
+  patience = policy.patience()
   var pace = earlier?.pace else Pace {}
   var passes = earlier?.passes else 0, freezes = earlier?.freezes else 0
   loop {
-    state = make_pass(worker, members, policy.freeze_limit, edit pace) catch fault {
+    state = make_pass(worker, members, policy.freeze_limit, patience, edit pace) catch fault {
       if tasks.is_canceled() { :stopped } else { :failed(fault.reason) }
     }
 
@@ -121,7 +130,13 @@ fn take_turn(worker: Copier, members: [Text], policy: Policy, earlier: Outcome?)
 }
 
 // Copies what's outstanding, and freezes the group if what happened meanwhile fits the limit.
-fn make_pass(worker: Copier, members: [Text], limit: Span, edit pace: Pace) -> State {
+fn make_pass(
+  worker: Copier,
+  members: [Text],
+  limit: Span,
+  patience: Patience,
+  edit pace: Pace,
+) -> State {
   // The estimate is of all that's left once the copying is over, and is at most 2/3 of the limit.
   claim before cutover.attempt(_, frozen, allowed) {
     allowed == limit
@@ -159,6 +174,6 @@ fn make_pass(worker: Copier, members: [Text], limit: Span, edit pace: Pace) -> S
   }
 
   freeze_began = Clock.monotonic()
-  ending = cutover.attempt(worker, members, limit)
+  ending = cutover.attempt(worker, members, limit, patience)
   :tried_freeze(ending, Clock.monotonic() - freeze_began)
 }

@@ -5,6 +5,7 @@ import ./copier { Copier }
 import ./groups { Share }
 import ./new_system { NewSystem }
 import ./old_system { OldSystem }
+import ./outages { Patience }
 import ./service { Fault }
 
 // How long to go on trying to lift a freeze, even after the run has been told to stop.
@@ -26,7 +27,7 @@ spec fn is_ended(frozen_id: Str) -> Bool {
   OldSystem.switch(id: frozen_id) returned true or OldSystem.lift(id: frozen_id) called
 }
 
-pub fn attempt(worker: Copier, members: [Text], limit: Duration) -> Ending {
+pub fn attempt(worker: Copier, members: [Text], limit: Duration, patience: Patience) -> Ending {
   // A switch needs a check that found no difference, and that was made under the same freeze.
   claim before OldSystem.switch(_, switched_id) {
     last Copier.first_that_differs(members: members) returned none
@@ -64,8 +65,9 @@ pub fn attempt(worker: Copier, members: [Text], limit: Duration) -> Ending {
   // A call to freeze that failed may still have been carried out, so it's lifted too. Lifting also
   // settles a switch whose answer was lost.
   is_lifted = tasks.uncanceled(time_to_lift, () => lift(worker.source, id)) catch fault {
-    if ending is :unconfirmed | :stayed(:unavailable) { return ending }
-    return :stayed(:not_lifted(fault.reason))
+    if ending is :stayed(:unavailable) { return ending }
+    if ending is not :unconfirmed { return :stayed(:not_lifted(fault.reason)) }
+    lift_after_outage(worker.source, id, members[0], patience) catch _ { return :unconfirmed }
   }
 
   if not is_lifted { return :switched }
@@ -112,6 +114,14 @@ fn keep_lifting(source: OldSystem, id: Str) -> LiftResult {
 
     return if is_lifted { :lifted } else { :switched }
   }
+}
+
+// Asks once more, when the old system is back. Any answer to a listing shows that it is. Waiting
+// for the lift itself would keep other groups from their copying if only the freezes were out of
+// order.
+fn lift_after_outage(source: OldSystem, id: Str, member: Str, patience: Patience) -> Bool {
+  _ = patience.wait_out(fault => fault.is_outage, () => source.list(member)) catch _ {}
+  tasks.limit_waits(time_to_lift, () => source.lift(id))
 }
 
 fn freeze_and_switch(worker: Copier, id: Str, members: [Text], limit: Duration) -> Ending {

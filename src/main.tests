@@ -833,6 +833,17 @@ test "a group gets another try if an outage kept its switch from going through" 
   })
 }
 
+test "the wait to settle a switch ends at either limit, or at Ctrl-C" {
+  (options, exit_code) = each(("--outage-limit 10s", 4), ("--stop-after 1m", 4), ("", 130))
+  on_campus(() => {
+    Peers.go_down("old", calls_in_move - 2, 2m, 503)
+    run = start_command("--parallel 1 move {options}")
+    wait(1m)
+    if options == "" { run.signal(:int) }
+    expect run.wait_for_exit(1s) == exit_code and heading_of("cy", run.stdout()) == "Unconfirmed"
+  })
+}
+
 test "only move takes --outage-limit, which is a time" {
   (arguments, message) = each(
     ("move --outage-limit 1h30m", "OLD_MAIL_URL"),

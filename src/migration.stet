@@ -98,7 +98,7 @@ pub fn move_all(
 }
 
 fn read_again(source: OldSystem, policy: Policy) -> Directory {
-  outages.wait_out(policy.pause, policy.outage_limit, service.is_outage, () => source.directory())
+  policy.patience().wait_out(service.is_outage, () => source.directory())
 }
 
 // A group is only moved again if it stayed, or its second outcome could hide a switch.

@@ -1,20 +1,17 @@
 // Waiting for a system that's down.
 import tasks
 
+pub data Patience { pause: Duration, limit: Duration }
+
 // Repeats a call while it fails by an outage. The last try begins once the limit is up.
-pub fn wait_out<T, E>(
-  pause: Duration,
-  limit: Duration,
-  is_outage: fn(E) -> Bool,
-  call: fn() -> T fails E,
-) -> T {
-  deadline = Clock.monotonic() + limit
+pub fn Patience.wait_out<T, E>(self, is_outage: fn(E) -> Bool, call: fn() -> T fails E) -> T {
+  deadline = Clock.monotonic() + @limit
   loop {
     is_last = Clock.monotonic() >= deadline
     return call() catch failure {
       if is_last or not is_outage(failure) or tasks.is_canceled() { fail failure }
       time_left = max(deadline - Clock.monotonic(), 0s)
-      if tasks.sleep(min(pause, time_left)) is not :woke { fail failure }
+      if tasks.sleep(min(@pause, time_left)) is not :woke { fail failure }
       continue
     }
   }
