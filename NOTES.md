@@ -23,11 +23,11 @@ None.
 - A group isn't frozen for changes whose speed hasn't been measured yet. It gets another pass. If a pass takes half as long again as the average speed says it should, earlier passes no longer count in that average.
 - A change that the new system rejects doesn't stop the other copying, but its group isn't frozen, and the pass counts. Messages wait for a folder that was rejected, and a folder stays while a rejected message is in it.
 - Outside a freeze, a change whose call fails is treated as rejected, up to README.md's limit of 20 in a row. Those are counted in the order that they end, and any change that's made or really rejected starts the count again. A write to an import that has ended ends the pass. In a freeze, any failure does.
-- A group is given up for an outage at the first pass that *begins* once `--outage-limit` is up, and fails in the same way. If the move is stopped before that, it's "Never caught up" too. An answer that's too large or makes no sense isn't an outage.
+- A group is given up for an outage at the first pass that *begins* once `--outage-limit` is up, and fails in the same way. If the move is stopped before that, it's "Never caught up" too. An answer that's too large or makes no sense isn't an outage. If listings work and only other calls are out, passes and freezes count as usual.
 - A listing or a directory of over 1 GiB, which is some six million messages, is refused.
 - A freeze that the old system refuses, as when a killed run's is still on, doesn't count against `--freezes`.
 - A message that's gone by the time it's read is passed over. If the old system goes on listing it, it counts as a rejected change.
-- A move reads the directory again when it has been through the groups. Any group that's new, or has other members now, gets its own passes and freezes. One whose freeze was lifted for a share that has gone again by then carries on with the tries that it has left.
+- A move reads the directory again when it has been through the groups, including all the passes of those that are falling behind. Any group that's new, or has other members now, gets its own passes and freezes. One whose freeze was lifted for a share that has gone again by then carries on with the tries that it has left.
 - The report covers the last directory that was read, and everyone whom the run switched or may have. Those are listed with the people they were frozen with, however their sharing has changed since. The rest of their new group get a line of their own.
 - A group that's found partly switched, or linked to a mailbox that isn't in the directory, stays put. `move` reports it under "Not tried", unless it had tried that group before, and `preload` gives it the line that `groups` does.
 - A group that an earlier run switched is reported as switched. One whose switch is unconfirmed gets no more passes. Before it's called that, the worker waits up to `--outage-limit` for the old system to answer a listing, and asks again how the freeze ended.

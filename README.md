@@ -6,7 +6,7 @@ Moves mailboxes to a new mail system while people keep using them. Mailboxes tha
 3. Freezes the group once that fits the limit, copies the rest, and compares both sides.
 4. Switches the whole group if they're identical. Otherwise, or if time runs out, it lifts the freeze and makes another pass.
 
-Groups queue for `--parallel` places. One keeps its place, through the pause, only while it's gaining: its pass ended behind, but with fewer changes than it began with. After any other pass it goes to the back of the queue, with its counts and its measured speed.
+Groups queue for `--parallel` places. One keeps its place, through the pause, only while it's gaining: its pass ended behind, but with fewer changes than it began with. After any other pass it goes to the back of the queue, with its counts and its measured speed. A group that forms during the move, by a new mailbox or share, only joins the queue when the directory is read again, after all the others have ended. So if `--stop-after` comes first, run it again.
 
 ## Trying it
 The demo starts two pretend mail systems, with a help desk that gets mail faster than it can be copied.
@@ -43,7 +43,7 @@ A change that can't be made, such as a message that can't be read, is named, and
 
 It's an *outage* when a call can't connect, is cut off or times out, or gets 502, 503 or 504. A pass whose opening listing fails by one isn't counted. A group that has had only such passes for `--outage-limit` is given up at the next, but that time starts afresh whenever any group's opening listing succeeds. Reading the directory again waits out an outage too, trying every `--pause` for up to that limit, but the first reading fails at once.
 
-Ctrl-C during a move lifts its freezes and prints the report. The worker saves nothing of its own, so after a stop or a crash, run it again and it carries on. It holds listings and messages in memory: moving a mailbox of 100,000 messages took about 90 MB, and a message takes twice its size.
+Ctrl-C during a move lifts its freezes and prints the report. The worker saves nothing of its own, so after a stop or a crash, run it again and it carries on. It holds listings and messages in memory: moving a mailbox of 100,000 messages took about 90 MB, a message takes twice its size, and each group in the queue about 3 KB.
 
 Send standard error to a file for a long move. If whatever reads it stops, as a pager does, the whole worker waits, and any freeze that's on lasts until its limit.
 
@@ -62,6 +62,7 @@ The numbers are those of the rules in [NOTES.md](NOTES.md). Each proof is about 
 1. **Identical mail**
    - *Proved:* A switch is only asked for after every member's messages, folders and read marks were listed on both sides during the freeze, and were identical. That freeze starts no write after the check has begun. Once a listing's JSON has been read, nothing in it is left out of the comparison.
    - *Proved:* The changes worked out from two listings cover every message to copy, refile or remove, and every folder to add or remove. None is needless, and none removes anything that the old system listed.
+   - *Proved:* A group isn't frozen after a pass whose copying reported a change as rejected or failed.
    - *Only tested:* Carrying the changes out, in a safe order, and going on past those that can't be made.
 2. **Switching together**
    - *Proved:* A switch is never asked for if the old system's answer to the freeze has a share that names anyone outside the group.
@@ -81,6 +82,12 @@ The numbers are those of the rules in [NOTES.md](NOTES.md). Each proof is about 
    - *Proved:* However the directory changes, everyone whose switch was confirmed gets the verdict "Switched", and everyone whose switch wasn't settled gets that or "Unconfirmed". Nobody gets "Switched" without the old system's word, from a freeze or a directory. Nobody has two verdicts, and everyone in the groups that the report is made from has one.
    - *Proved:* A move that prints its report and gets no signal exits with 0 or 3 just when every verdict is "Switched", with 4 just when one is "Unconfirmed", and otherwise with 1. It's only 0 if the directory was read after the last group's work ended.
    - *Only tested:* Turning the verdicts into text and totals, that those groups cover the last directory, and what `groups` and `preload` print.
+7. **Taking turns**
+   - *Proved:* Within one turn, a group only gets another pass if the last ended behind, with fewer changes than it began with.
+   - *Only tested:* The queue's order, the pauses, that a group that's gaining does keep its place, and that no place stands idle.
+8. **Outages**
+   - *Proved:* A pass that's put down to an outage has copied nothing and frozen nobody.
+   - *Only tested:* Telling an outage from other failures, `--outage-limit`, and the rule itself. Each system is taken down at each call of a move in turn.
 
 **Also only tested:** the HTTP calls and their JSON, and that groups do switch in the end. The tests run against fake systems, with lost and late calls, kills, a directory that keeps changing, and up to three workers at once. It has never been run against a real mail system.
 

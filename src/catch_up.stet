@@ -68,6 +68,10 @@ pub shared port Places = semaphore.Semaphore
 // The tries in an `earlier` outcome count against the policy. There's no outcome if the move was
 // stopped before the group got a place.
 pub fn move_group(worker: Copier, members: [Text], policy: Policy, earlier: Outcome?) -> Outcome? {
+  claim before cutover.attempt(_, frozen, limit) {
+    frozen == members and limit == policy.freeze_limit
+  }
+
   claim every cutover.attempt(_, frozen, _) returned ending {
     frozen == members
       and (ending is :stayed(_) or (result is some(outcome) and outcome.ending() == ending))
@@ -98,8 +102,10 @@ pub fn move_group(worker: Copier, members: [Text], policy: Policy, earlier: Outc
 
 // Makes a pass, and more for as long as the group is gaining.
 fn take_turn(worker: Copier, members: [Text], policy: Policy, earlier: Outcome?) -> Outcome {
-  claim before cutover.attempt(_, frozen, limit) {
-    frozen == members and limit == policy.freeze_limit
+  claim before make_pass {
+    make_pass never failed and every make_pass returned state {
+      state is :behind(left, _, began_with) and left < began_with
+    }
   }
 
   // A freeze that switched the group, or may have, is always the one in the outcome.
@@ -148,6 +154,24 @@ fn make_pass(
 
   claim before Pace.freeze_time {
     after Copier.work_through returned _ { Copier.survey returned _ }
+  }
+
+  claim before cutover.attempt {
+    last Copier.work_through returned made and every each in made { each is not :rejected(_) }
+  }
+
+  claim if succeeds and result is :behind(at_end, _, at_start) {
+    last Copier.work_through(_, first) returned _
+      and last Copier.survey returned second
+      and at_start == first.size
+      and at_end == second.size
+  }
+
+  // A pass that isn't counted has copied nothing and frozen nobody.
+  claim if succeeds and result is :outage(_, _) {
+    Copier.work_through never called
+      and cutover.attempt never called
+      and any Copier.survey failed cause { cause.is_outage }
   }
 
   pass_began = Clock.monotonic()
