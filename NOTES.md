@@ -1,7 +1,7 @@
 # Notes
 
 ## Open questions about the spec
-None.
+- Is a name that's only in a share, such as left2019, ever due? It's taken to be in `rest`, like anyone unnamed, and the plan can't name it. So if dean is on hold and linked to left2019, a `move` through `rest` has their line under "Not tried" and exits with 1, until that share is removed.
 
 ## Rules that must always hold
 1. When I'm switched, the new system has exactly my messages, folders and read marks.
@@ -12,6 +12,9 @@ None.
 6. The report lists everyone once, and is never wrong about whether the run switched me.
 7. Somebody else's falling behind never costs me my turn.
 8. An outage shorter than `--outage-limit` costs my group at most the pass and the freeze that it interrupts.
+9. Unless I'm due, the run never lists, copies, freezes or switches my mailbox, on either system, however sharing changes.
+10. `move` exits with 0 only if everyone who's due has switched.
+11. Without a plan, everyone is due, and no report says anything of waves.
 
 ## Other rules
 - The old system is given a freeze's time limit, and ends the freeze itself if the worker dies. It alone records which mailboxes have switched.
@@ -29,6 +32,12 @@ None.
 - A message that's gone by the time it's read is passed over. If the old system goes on listing it, it counts as a rejected change.
 - A move reads the directory again when it has been through the groups, including all the passes of those that are falling behind. Any group that's new, or has other members now, gets its own passes and freezes. One whose freeze was lifted for a share that has gone again by then carries on with the tries that it has left.
 - The report covers the last directory that was read, and everyone whom the run switched or may have. Those are listed with the people they were frozen with, however their sharing has changed since. The rest of their new group get a line of their own.
-- A group that's found partly switched, or linked to a mailbox that isn't in the directory, stays put. `move` reports it under "Not tried", unless it had tried that group before, and `preload` gives it the line that `groups` does.
+- A group that's found partly switched, or linked to a mailbox that isn't in the directory, stays put. `move` reports it under "Not tried", unless it had tried that group before, and `preload` gives it the line that `groups` does. It has no label. If nobody on its line is due, it's "Left for later", and `preload` says nothing.
 - A group that an earlier run switched is reported as switched. One whose switch is unconfirmed gets no more passes. Before it's called that, the worker waits up to `--outage-limit` for the old system to answer a listing, and asks again how the freeze ended.
 - The worker tries to lift a freeze for up to 20 seconds, even after Ctrl-C, and then leaves it to end at its limit, and says so. That group's next pass waits for a whole `--freeze-limit`.
+- A plan's lines end with LF, CR LF or CR alone. The white space around a line is any of Unicode's, such as a no-break space. A `#` only begins a comment at the start of a line, and waves' names are compared exactly.
+- A plan with no lines is still a plan, with everyone in `rest`. A mailbox that has switched can be named in one.
+- A line that's about only some of a group is "Left for later" if none of those people is due, whoever else is in the group. If the plan keeps that group back, the line reads like `di: its group (cy, di) is in wave rest because of di`.
+- A group that's due, but that a stopped move didn't get to, is "on the old system", with no label.
+- `preload` says nothing of a group that has wholly switched, whoever in it is due.
+- Somebody who's due, but is no longer in the directory or its shares, doesn't keep `move` from exiting with 0.
