@@ -1,0 +1,81 @@
+// Who moves in which wave, and who is due in this run.
+import unicode
+
+// A wave with a lower rank comes earlier. The declared ones count from 0.
+data Wave { name: Text, rank: Int }
+
+const hold = Wave { name: "hold", rank: Int.max_value() }
+const rest = Wave { name: "rest", rank: hold.rank - 1 }
+
+// `assigned` has the wave of each mailbox that the plan names.
+pub type Plan { assigned: Map<Text, Wave>, through: Wave }
+
+// A run without a plan goes by this one.
+pub fn Plan.everyone() -> Plan { Plan { assigned: Map(), through: rest } }
+
+fn Plan.wave_of(self, name: Str) -> read Wave { @assigned.get(name) else rest }
+
+pub fn Plan.is_due(self, name: Str) -> Bool { @wave_of(name).rank <= @through.rank }
+
+// ## Reading a plan
+
+pub type Mistake = bad_line(number: Int, Flaw) | bad_through(wave: Text)
+
+pub type Flaw =
+  | unknown_wave(wave: Text)
+  | no_mailbox
+  | repeated_mailbox(name: Text)
+  | waves_not_first
+  | no_waves
+  | repeated_wave(wave: Text)
+  | reserved_wave(wave: Text)
+
+const separators = ascii_set(" \t")
+
+// `through` names the last wave that's due.
+pub fn Plan.parse(text: Str, through: Str?) -> Plan {
+  var waves = Map.of([rest, hold], wave => (wave.name, wave)), assigned = Map<Text, Wave>()
+  for at, (number, line) in significant_lines(text) {
+    word_end = line.find_in(separators) else line.size
+    word = line[..word_end]
+    remainder = line[word_end..].trim_chars(separators)
+    if word == "waves" {
+      if at > 0 { fail Mistake.bad_line(number, :waves_not_first) }
+      declare(edit waves, remainder) catch flaw { fail Mistake.bad_line(number, flaw) }
+    } else {
+      wave = waves.get(word) else fail Mistake.bad_line(number, :unknown_wave(word))
+      assign(edit assigned, remainder, wave) catch flaw { fail Mistake.bad_line(number, flaw) }
+    }
+  }
+
+  last_due = through else rest.name
+  if last_due == hold.name or not waves.has(last_due) { fail Mistake.bad_through(last_due) }
+  Plan { assigned, through: waves[last_due] }
+}
+
+// Returns the lines that aren't blank or comments, with their numbers. A CR alone ends a line too,
+// or a file of those that began with a comment would hold nobody back.
+fn significant_lines(text: Str) -> List<(Int, Str)> {
+  var found = List<(Int, Str)>()
+  for at, whole in text.lines().flat_map(line => line.split('\r').list()) {
+    line = unicode.trim(whole)
+    if not line.is_empty() and not line.starts_with("#") { found.push((at + 1, line)) }
+  }
+
+  found
+}
+
+fn declare(edit waves: Map<Text, Wave>, names: Str) {
+  if names.is_empty() { fail Flaw.no_waves }
+  for rank, name in names.split_in(separators).filter(word => not word.is_empty()) {
+    if name is "rest" | "hold" | "waves" { fail Flaw.reserved_wave(name) }
+    if waves.has(name) { fail Flaw.repeated_wave(name) }
+    waves[name] = Wave { name, rank }
+  }
+}
+
+fn assign(edit assigned: Map<Text, Wave>, name: Str, wave: Wave) {
+  if name.is_empty() { fail Flaw.no_mailbox }
+  if assigned.has(name) { fail Flaw.repeated_mailbox(name) }
+  assigned[name] = wave
+}
