@@ -15,6 +15,7 @@ import ./groups { Directory }
 import ./migration
 import ./new_system { NewSystem }
 import ./old_system { OldSystem }
+import ./plans { Plan }
 import ./ranges { Count, Span }
 import ./report
 import ./verdicts
@@ -24,6 +25,8 @@ data Options {
   parallel: Count = 8,     // work on N groups at once
   connections: Count = 4,  // make N calls at once for each group
   timeout: Span = 60s,     // how long to wait for the answer to one call
+  plan: cli.File?,         // who moves in which wave, and who is on hold
+  through: Text?,          // the last wave that's due (rest by default)
   command: Command,
 }
 
@@ -32,7 +35,7 @@ type Command =
   | preload       // copy the mail once, ahead of the move, and freeze nobody
   | move(Policy)  // copy the mail, and switch each group that catches up
 
-Options is cli.Cli { command as "COMMAND" }
+Options is cli.Cli { through as "--through WAVE", command as "COMMAND" }
 
 // There's no way to freeze or switch a group that goes around the claims of these two.
 claim never uses OldSystem.freeze except [cutover.attempt]
@@ -43,23 +46,38 @@ claim never uses cutover.attempt except [catch_up.make_pass]
 // message's.
 claim before web.Client.request(_, _, call) { call.max_body <= u32.max_value() }
 
-type Failure = bad_setting(LogLine) | no_report(LogLine)
+type Failure = bad_setting(LogLine) | unknown_names(List<Text>) | no_report(LogLine)
 
 fn print(text: Str) {
   io.write_stdout(text) catch e { fail Failure.no_report("can't write the report: {e}") }
 }
 
-fn read_directory(source: OldSystem) -> Directory {
-  source.directory() catch e { fail Failure.no_report("can't read the directory: {e}") }
+fn read_plan(options: Options) -> Plan {
+  file = options.plan else {
+    if options.through is not none { fail Failure.bad_setting("--through needs --plan") }
+    return Plan.everyone()
+  }
+
+  text = io.read_text(file.path()) catch e { fail Failure.bad_setting("can't read the plan: {e}") }
+  Plan.parse(text, options.through) catch mistake { fail Failure.bad_setting("{mistake}") }
 }
 
-fn list_groups(source: OldSystem) -> u8 {
-  print(report.standings(read_directory(source).groups()))
+// This is a run's first reading, which is the only one that the plan has to match.
+fn read_directory(source: OldSystem, plan: Plan) -> Directory {
+  directory = source.directory() catch e { fail Failure.no_report("can't read the directory: {e}") }
+  unknown = plan.unknown_names(directory)
+  if not unknown.is_empty() { fail Failure.unknown_names(unknown) }
+  directory
+}
+
+fn list_groups(source: OldSystem, plan: Plan) -> u8 {
+  print(report.standings(read_directory(source, plan).groups()))
   0
 }
 
-fn preload(worker: Copier, parallel: Count) -> u8 {
-  left = read_directory(worker.source).groups().filter(group => group.standing is not :switched)
+fn preload(worker: Copier, plan: Plan, parallel: Count) -> u8 {
+  left =
+    read_directory(worker.source, plan).groups().filter(group => group.standing is not :switched)
   problems = tasks.map(left, max_tasks: parallel, group => if group.standing is :waiting {
     worker.preload(group.members)
   } else {
@@ -73,7 +91,7 @@ fn preload(worker: Copier, parallel: Count) -> u8 {
   if problems.all(problem => problem is none) { 0 } else { 1 }
 }
 
-fn move(worker: Copier, parallel: Count, policy: Policy) -> u8 {
+fn move(worker: Copier, plan: Plan, parallel: Count, policy: Policy) -> u8 {
   // The report and the exit code are made from the very entries that `move_all` vouches for.
   claim if succeeds {
     last migration.move_all returned found
@@ -87,7 +105,7 @@ fn move(worker: Copier, parallel: Count, policy: Policy) -> u8 {
     after catch_up.move_group returned _ { OldSystem.directory returned _ }
   }
 
-  directory = read_directory(worker.source)
+  directory = read_directory(worker.source, plan)
 
   // However the work is stopped, it lifts its freezes and there's a report.
   grace = cutover.time_to_lift + 5s
@@ -115,11 +133,12 @@ fn run(options: Options) -> u8 {
     options.command is :move(given) and limit == given.freeze_limit
   }
 
+  plan = read_plan(options)
   source = OldSystem.from_env(options.timeout) catch e { fail Failure.bad_setting("{e}") }
   match options.command {
-    :groups => list_groups(source)
-    :preload => preload(new_copier(source, options), options.parallel)
-    :move(policy) => move(new_copier(source, options), options.parallel, policy)
+    :groups => list_groups(source, plan)
+    :preload => preload(new_copier(source, options), plan, options.parallel)
+    :move(policy) => move(new_copier(source, options), plan, options.parallel, policy)
   }
 }
 
@@ -129,6 +148,13 @@ fn main() -> u8 {
     run(options) catch failure {
       match failure {
         :bad_setting(message) => io.report(2, "mailmove: {message}")
+        :unknown_names(names) => {
+          for name in names {
+            Log.line("mailmove: {name} is in the plan, but isn't a mailbox")
+          }
+
+          2
+        }
         :no_report(message) => io.report(3, "mailmove: {message}")
       }
     }

@@ -2,7 +2,7 @@
 import tasks
 import server/scenarios {
   Behavior, CommandResult, HostProcess, PeerResponse, Peers, peer_address, run_command, set_peer,
-  set_peer_behavior, start_command, wait, wait_for,
+  set_peer_behavior, start_command, wait, wait_for, write_file,
 }
 import ./fake_mail { Action, Campus, Mail, StaffChange, tries_per_call }
 import ./report_reader { mentions }
@@ -1417,7 +1417,7 @@ test "whatever the directory has, preload has a line for each group that hasn't 
   })
 }
 
-fn plan(events: Events) {
+fn schedule(events: Events) {
   Peers.hire("di")
   for (cue, event) in events {
     change: StaffChange = match event {
@@ -1451,7 +1451,7 @@ test "as shares and mailboxes come and go, the report has just those who switche
   is_one_at_a_time: Bool,
 ) {
   on_campus(() => {
-    plan(events)
+    schedule(events)
     run = checked_move(if is_one_at_a_time { "--parallel 1 move" } else { "move" }, 30s)
     switched = mentions(run.stdout).filter((_, mention) => mention.heading == "Switched")
     expect Set.of(switched.keys()) == Set.of(Peers.switched())
@@ -1465,7 +1465,10 @@ test "whenever a share comes and goes, a group stays only once its tries are use
   lasts = each(5, 20)
   (options, tries) = each(("--passes 1", 1), ("--freezes 1", 1), ("--passes 2", 2))
   on_campus(() => {
-    plan([(:after_call(comes), :share(:bo, :cy)), (:after_call(comes + lasts), :unshare(:bo, :cy))])
+    schedule([
+      (:after_call(comes), :share(:bo, :cy)),
+      (:after_call(comes + lasts), :unshare(:bo, :cy)),
+    ])
     run = checked_move("--parallel 1 move {options}", 30s)
     for _, freeze in Peers.freezes {
       expect Peers.freezes.count((_, other) => other.members == freeze.members) <= tries
@@ -1485,7 +1488,7 @@ test "as shares and mailboxes come and go, two moves and a preload lose nothing 
   is_flaky: Bool,
 ) {
   on_campus(() => {
-    plan(events)
+    schedule(events)
     for peer in ["old", "new"] {
       set_peer(peer, if is_flaky { :flaky(15) } else { :ok }, optional: true)
     }
@@ -1506,5 +1509,70 @@ test "as shares and mailboxes come and go, two moves and a preload lose nothing 
     for peer in ["old", "new"] { set_peer(peer, :ok) }
     finish_move()
     for name, mail in expected { expect Peers.people[name].on_new == mail }
+  })
+}
+
+// ## Mistakes in a plan
+
+test "a mistake in the plan or its options is found before the settings are looked at" {
+  spring = "\u{feff}# Spring\r\n\r\nwaves pilot\tarts\r\n  pilot ann \r\narts\tHelp Desk\r\n"
+  (arguments, text, message): (Str, Text, Str) = each(
+    ("--plan plan.txt --through arts move", "{spring}rest bo\r\nhold dean", "OLD_MAIL_URL"),
+    ("--plan plan.txt --through rest preload", "hold dean\n", "OLD_MAIL_URL"),
+    ("--plan plan.txt move", "# Spring\nwaves pilot\n\npilot ann\nheld dean\n", "line 5"),
+    ("--plan plan.txt groups", "waves pilot\npilot dean\nhold dean\nhold\n", "line 3"),
+    ("--plan plan.txt groups", "hold dean\nwaves pilot\n", "line 2"),
+    ("--plan plan.txt --through science move", "waves pilot arts\npilot ann\n", "science"),
+    ("groups --plan plan.txt --through hold", "", "--through hold "),
+    ("--through pilot move", "", "needs --plan"),
+    ("--through rest groups", "", "needs --plan"),
+    ("--plan spring.txt preload", "", "spring.txt"),
+  )
+  scenarios.run(main, autostart: false, () => {
+    write_file("plan.txt", text)
+    run = run_command(arguments)
+    expect run.exit_code == 2 and run.stdout == "" and run.stderr.contains(message)
+  })
+}
+
+test "a plan that isn't UTF-8 is named, even if it's only in a comment" {
+  scenarios.run(main, autostart: false, () => {
+    write_file("spring.txt", ['#', 0xe9])
+    run = run_command("--plan spring.txt move")
+    expect run.exit_code == 2 and run.stdout == "" and run.stderr.contains("spring.txt")
+  })
+}
+
+const spring_plan = "waves pilot arts\npilot zed\npilot ann\narts bo\narts cy\nhold dean\n"
+
+// Ann is linked to Bo, and the dean to Ed. The plan is in plan.txt.
+fn on_campus_with_plan(scene: fn()) {
+  for name in ["dean", "di", "ed", "zed"] {
+    Peers.hire(name)
+    fill_mailbox(name, 1)
+  }
+
+  Peers.share("dean", "ed")
+  on_campus(() => {
+    write_file("plan.txt", spring_plan)
+    scene()
+  })
+}
+
+test "every name that isn't a mailbox is given, and no other call is made" {
+  command = each("groups", "preload", "move")
+  on_campus_with_plan(() => {
+    Peers.share("di", "left2019")
+    write_file("plan.txt", spring_plan.replace("dean", "Dean") + "arts left2019")
+    expect run_command("--plan plan.txt {command}") == CommandResult {
+      exit_code: 2,
+      stderr: """
+        mailmove: Dean is in the plan, but isn't a mailbox
+        mailmove: left2019 is in the plan, but isn't a mailbox
+
+        """,
+    }
+
+    expect Peers.calls == 1
   })
 }

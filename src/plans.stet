@@ -1,5 +1,6 @@
 // Who moves in which wave, and who is due in this run.
 import unicode
+import ./groups { Directory }
 
 // A wave with a lower rank comes earlier. The declared ones count from 0.
 data Wave { name: Text, rank: Int }
@@ -17,6 +18,12 @@ fn Plan.wave_of(self, name: Str) -> read Wave { @assigned.get(name) else rest }
 
 pub fn Plan.is_due(self, name: Str) -> Bool { @wave_of(name).rank <= @through.rank }
 
+// Returns the names in the plan that aren't mailboxes in the directory.
+pub fn Plan.unknown_names(self, directory: Directory) -> List<Text> {
+  known = Set.of(directory.mailboxes.map(account => account.name))
+  @assigned.keys().filter(name => not known.has(name))
+}
+
 // ## Reading a plan
 
 pub type Mistake = bad_line(number: Int, Flaw) | bad_through(wave: Text)
@@ -29,6 +36,27 @@ pub type Flaw =
   | no_waves
   | repeated_wave(wave: Text)
   | reserved_wave(wave: Text)
+
+pub Mistake is Shown {
+  fn text(self) -> LogLine {
+    match self {
+      :bad_line(number, flaw) => "line {number} of the plan: {flaw.message()}"
+      :bad_through(wave) => "--through {wave} is neither rest nor a wave that the plan declares"
+    }
+  }
+}
+
+fn Flaw.message(self) -> LogLine {
+  match self {
+    :unknown_wave(wave) => "{wave} isn't a wave"
+    :no_mailbox => "there's no mailbox after the wave"
+    :repeated_mailbox(name) => "{name} has a wave already"
+    :waves_not_first => "the waves can only be declared once, before anything else"
+    :no_waves => "it declares no waves"
+    :repeated_wave(wave) => "the wave {wave} is declared twice"
+    :reserved_wave(wave) => "{wave} can't be declared as a wave"
+  }
+}
 
 const separators = ascii_set(" \t")
 
