@@ -71,7 +71,7 @@ fn read_directory(source: OldSystem, plan: Plan) -> Directory {
 }
 
 fn list_groups(source: OldSystem, plan: Plan) -> u8 {
-  print(report.standings(read_directory(source, plan).groups()))
+  print(report.standings(read_directory(source, plan).groups(), plan))
   0
 }
 

@@ -1576,3 +1576,43 @@ test "every name that isn't a mailbox is given, and no other call is made" {
     expect Peers.calls == 1
   })
 }
+
+// ## Waves
+
+test "groups labels each group, whatever --through is" {
+  through = each("", "--through pilot")
+  on_campus_with_plan(() => {
+    expect run_command("--plan plan.txt {through} groups") == CommandResult {
+      stdout: """
+        ann, bo: on the old system, in wave arts because of bo
+        cy: on the old system, in wave arts
+        dean, ed: on the old system, on hold because of dean
+        di: on the old system, in wave rest
+        zed: on the old system, in wave pilot
+
+        """,
+    }
+  })
+}
+
+test "a label has everyone in the group's wave, and only a group on the old system has one" {
+  on_campus_with_plan(() => {
+    Peers.share("cy", "ann")
+    Peers.share("di", "left2019")
+    for name in ["ed", "zed"] { Peers.switch(name) }
+    expect run_command("--plan plan.txt groups").stdout == """
+      ann, bo, cy: on the old system, in wave arts because of bo, cy
+      dean, ed: partly switched already
+      di, left2019: linked to a mailbox that isn't in the directory
+      zed: on the new system
+
+      """
+  })
+}
+
+test "an empty plan has everyone in rest" {
+  on_campus(() => {
+    write_file("plan.txt", "")
+    expect run_command("--plan plan.txt groups").stdout.count(", in wave rest\n") == 2
+  })
+}

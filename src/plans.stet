@@ -9,14 +9,27 @@ const hold = Wave { name: "hold", rank: Int.max_value() }
 const rest = Wave { name: "rest", rank: hold.rank - 1 }
 
 // `assigned` has the wave of each mailbox that the plan names.
-pub type Plan { assigned: Map<Text, Wave>, through: Wave }
+pub type Plan { pub readonly is_given: Bool, assigned: Map<Text, Wave>, through: Wave }
 
 // A run without a plan goes by this one.
-pub fn Plan.everyone() -> Plan { Plan { assigned: Map(), through: rest } }
+pub fn Plan.everyone() -> Plan { Plan { is_given: false, assigned: Map(), through: rest } }
 
 fn Plan.wave_of(self, name: Str) -> read Wave { @assigned.get(name) else rest }
 
 pub fn Plan.is_due(self, name: Str) -> Bool { @wave_of(name).rank <= @through.rank }
+
+// It's the latest of the members' waves, so that a link never brings anyone forward.
+fn Plan.group_wave(self, members: [Text]) -> read Wave {
+  latest = members.max_by(name => @wave_of(name).rank) else panic("a group has a member")
+  @wave_of(latest)
+}
+
+pub fn Plan.label(self, members: [Text]) -> Text {
+  wave = @group_wave(members)
+  place = if wave == hold { "on hold" } else { "in wave {wave.name}" }
+  causes = members.filter(name => @wave_of(name) == wave)
+  if causes.size == members.size { place } else { "{place} because of {causes.join(", ")}" }
+}
 
 // Returns the names in the plan that aren't mailboxes in the directory.
 pub fn Plan.unknown_names(self, directory: Directory) -> List<Text> {
@@ -78,7 +91,7 @@ pub fn Plan.parse(text: Str, through: Str?) -> Plan {
 
   last_due = through else rest.name
   if last_due == hold.name or not waves.has(last_due) { fail Mistake.bad_through(last_due) }
-  Plan { assigned, through: waves[last_due] }
+  Plan { is_given: true, assigned, through: waves[last_due] }
 }
 
 // Returns the lines that aren't blank or comments, with their numbers. A CR alone ends a line too,

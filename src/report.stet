@@ -3,6 +3,7 @@ import printf
 import ./catch_up { State }
 import ./cutover { Obstacle }
 import ./groups { Group }
+import ./plans { Plan }
 import ./verdicts { Entry, Verdict }
 
 // Names come from the mail systems, so they mustn't be able to add a line to the report.
@@ -12,8 +13,13 @@ fn about(members: [Text], news: Str) -> Text {
 
 pub fn line(members: [Text], news: Str) -> Text { about(members, news) + "\n" }
 
-pub fn standings(found: [Group]) -> Text {
-  found.map(group => line(group.members, group.standing.description)).join("")
+pub fn standings(found: [Group], plan: Plan) -> Text {
+  found.map(group => line(group.members, describe_group(group, plan))).join("")
+}
+
+fn describe_group(group: Group, plan: Plan) -> Text {
+  if not plan.is_given or group.standing is not :waiting { return group.standing.description }
+  "{group.standing.description}, {plan.label(group.members)}"
 }
 
 pub fn progress(members: [Text], pass: Int, state: State) -> Text {
