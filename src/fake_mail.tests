@@ -106,6 +106,20 @@ fn call_in(request: PeerRequest) -> Call? {
   }
 }
 
+// The other calls name an import or a freeze, which one of these has to have begun.
+fn mailboxes_in(request: PeerRequest) -> List<Text> {
+  match request.route {
+    ["GET", "mailbox"] => [request.query["name"]]
+    ["GET", "message"] | ["POST", "imports"] => [request.query["mailbox"]]
+    ["PUT", "freezes", _] => freeze_order(request).mailboxes
+    else => []
+  }
+}
+
+fn freeze_order(request: PeerRequest) -> FreezeOrder {
+  json.try_decode<FreezeOrder>(request.body) else panic("a malformed freeze")
+}
+
 // The worker makes a call this many times before it takes a 5xx, or no answer, for a failure.
 pub const tries_per_call = 4
 
@@ -121,6 +135,7 @@ pub shared type Campus {
   pub uploads: Int = 0,
   pub listings: List<(Text, Moment)> = [],  // whose import was opened, and when
   pub directories: List<Set<Text>> = [],    // the names in each directory that has been sent
+  pub asked_about: Set<Text> = Set(),       // the mailboxes that calls have named, earliest first
   pub freezes: Map<Text, Freeze> = Map(),
   forgets_read_marks: Bool = false,
   rejected: Set<Text> = Set(),
@@ -232,6 +247,7 @@ pub fn Campus.is_copied(self, name: Str) -> Bool { @people[name].on_new == @peop
 pub Campus is Peers {
   fn respond(edit self, request: PeerRequest) -> FakeResponse {
     expect request.header("authorization") == "Bearer {request.peer}-token"
+    @asked_about.extend(mailboxes_in(request))
     @deliver_until(request.at)
     @make_due_changes(request.at)
     var response = if @failure_for(request) is some(code) {
@@ -306,10 +322,7 @@ fn Campus.answer_as_old(edit self, request: PeerRequest) -> FakeResponse {
       if @mislaid.has(request.query["id"]) { return status(404) }
       FakeResponse { binary_body: letter.content }
     }
-    ["PUT", "freezes", id] => {
-      order = json.try_decode<FreezeOrder>(request.body) else panic("a malformed freeze")
-      @freeze(id, order, request.at)
-    }
+    ["PUT", "freezes", id] => @freeze(id, freeze_order(request), request.at)
     ["POST", "freezes", id, "switch"] => @end_freeze(id, true, request.at)
     ["POST", "freezes", id, "lift"] => @end_freeze(id, false, request.at)
     else => panic("the old system has no such call")

@@ -76,19 +76,20 @@ fn list_groups(source: OldSystem, plan: Plan) -> u8 {
 }
 
 fn preload(worker: Copier, plan: Plan, parallel: Count) -> u8 {
+  found = read_directory(worker.source, plan).groups()
   left =
-    read_directory(worker.source, plan).groups().filter(group => group.standing is not :switched)
-  problems = tasks.map(left, max_tasks: parallel, group => if group.standing is :waiting {
-    worker.preload(group.members)
-  } else {
-    "{group.standing.description}"
-  })
+    found.filter(group => group.standing is not :switched and plan.is_anyone_due(group.members))
+  queue = plan.queue(left)
+  problems = tasks.map(queue, max_tasks: parallel, members => worker.preload(members))
 
-  for at, group in left {
-    print(report.line(group.members, problems[at] else "copied"))
+  var endings = Map<List<Text>, Text>()
+  for at, members in queue { endings[members] = problems[at] else "copied" }
+  for group in left {
+    news = endings.get(group.members) else report.describe_group(group, plan)
+    print(report.line(group.members, news))
   }
 
-  if problems.all(problem => problem is none) { 0 } else { 1 }
+  if queue.size == left.size and problems.all(problem => problem is none) { 0 } else { 1 }
 }
 
 fn move(worker: Copier, plan: Plan, parallel: Count, policy: Policy) -> u8 {

@@ -1616,3 +1616,32 @@ test "an empty plan has everyone in rest" {
     expect run_command("--plan plan.txt groups").stdout.count(", in wave rest\n") == 2
   })
 }
+
+test "preload copies the groups that are due, and names those that are partly due" {
+  on_campus_with_plan(() => {
+    expect run_command("--plan plan.txt --through pilot preload") == CommandResult {
+      exit_code: 1,
+      stdout: "ann, bo: on the old system, in wave arts because of bo\nzed: copied\n",
+    }
+
+    expect Peers.asked_about.keys() == ["zed"] and Peers.is_copied("zed")
+  })
+}
+
+test "preload works in wave order, and prints in the usual one" {
+  on_campus_with_plan(() => {
+    Peers.break_call(:list_old("zed"), 403)
+    run = run_command("--plan plan.txt --through arts --parallel 1 --connections 1 preload")
+    expect Peers.asked_about.keys() == ["zed", "ann", "bo", "cy"] and run.exit_code == 1
+    expect run.stdout.starts_with("ann, bo: copied\ncy: copied\nzed: can't list zed ")
+  })
+}
+
+test "preload says nothing of a group that has wholly switched, or has nobody due" {
+  on_campus_with_plan(() => {
+    for name in ["ann", "bo", "ed"] { Peers.switch(name) }
+    Peers.share("di", "left2019")
+    expect run_command("--plan plan.txt --through pilot preload")
+      == CommandResult { stdout: "zed: copied\n" }
+  })
+}

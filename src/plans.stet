@@ -1,6 +1,6 @@
 // Who moves in which wave, and who is due in this run.
 import unicode
-import ./groups { Directory }
+import ./groups { Directory, Group }
 
 // A wave with a lower rank comes earlier. The declared ones count from 0.
 data Wave { name: Text, rank: Int }
@@ -17,6 +17,19 @@ pub fn Plan.everyone() -> Plan { Plan { is_given: false, assigned: Map(), throug
 fn Plan.wave_of(self, name: Str) -> read Wave { @assigned.get(name) else rest }
 
 pub fn Plan.is_due(self, name: Str) -> Bool { @wave_of(name).rank <= @through.rank }
+
+pub fn Plan.is_anyone_due(self, names: [Text]) -> Bool { names.any(name => @is_due(name)) }
+
+pub fn Plan.keeps_back(self, members: [Text]) -> Bool { members.any(name => not @is_due(name)) }
+
+// Returns the members of each group that may be worked on, in wave order and then in the order
+// given.
+pub fn Plan.queue(self, found: [Group]) -> List<List<Text>> {
+  found
+    .filter(group => group.standing is :waiting and not @keeps_back(group.members))
+    .map(group => group.members)
+    .sorted_by(members => @group_wave(members).rank)
+}
 
 // It's the latest of the members' waves, so that a link never brings anyone forward.
 fn Plan.group_wave(self, members: [Text]) -> read Wave {

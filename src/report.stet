@@ -17,7 +17,7 @@ pub fn standings(found: [Group], plan: Plan) -> Text {
   found.map(group => line(group.members, describe_group(group, plan))).join("")
 }
 
-fn describe_group(group: Group, plan: Plan) -> Text {
+pub fn describe_group(group: Group, plan: Plan) -> Text {
   if not plan.is_given or group.standing is not :waiting { return group.standing.description }
   "{group.standing.description}, {plan.label(group.members)}"
 }
