@@ -113,7 +113,7 @@ fn move(worker: Copier, plan: Plan, parallel: Count, policy: Policy) -> u8 {
   (findings, received) = sockets.until_signal([:int, :term, :hup], grace, () => {
     // This isn't a deadline, since a semaphore lets its queue be jumped as one draws near.
     tasks.cancel_when(
-      () => migration.move_all(worker, directory, policy, parallel),
+      () => migration.move_all(worker, directory, plan, policy, parallel),
       () => { _ = tasks.sleep(policy.stop_after else forever) },
     )
   })

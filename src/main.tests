@@ -1645,3 +1645,51 @@ test "preload says nothing of a group that has wholly switched, or has nobody du
       == CommandResult { stdout: "zed: copied\n" }
   })
 }
+
+fn switches() -> List<Text> {
+  Peers.freezes.values()
+    .filter(freeze => freeze.is_switched)
+    .map(freeze => freeze.members.join(", "))
+}
+
+test "move switches the groups that are due, in wave order and then in the usual one" {
+  (through, order) = each(
+    ("--through pilot", "zed"),
+    ("--through arts", "zed; ann, bo; cy"),
+    ("", "zed; ann, bo; cy; di"),
+  )
+  on_campus_with_plan(() => {
+    _ = run_command("--plan plan.txt --parallel 1 {through} move")
+    expect switches().join("; ") == order and Peers.asked_about == Set.of(Peers.switched())
+  })
+}
+
+test "no wave waits for an earlier one to finish" {
+  on_campus_with_plan(() => {
+    hire_swamped("zed")
+    _ = run_command("--plan plan.txt --parallel 2 --connections 1 move --stop-after 20s")
+    expect switches() == ["ann, bo", "cy", "di"]
+  })
+}
+
+test "groups that are freed during the move join the queue, in wave order" {
+  on_campus_with_plan(() => {
+    for name in ["ann", "zed"] {
+      Peers.share(name, "dean")
+      Peers.change_before_freeze("cy", :unshare(name, "dean"))
+    }
+
+    _ = run_command("--plan plan.txt --through arts --parallel 1 move")
+    expect switches() == ["cy", "zed", "ann, bo"]
+  })
+}
+
+test "the plan is read once" {
+  on_campus_with_plan(() => {
+    Peers.slow_uploads(1s)
+    run = start_command("--plan plan.txt move")
+    wait_for(1m, () => Peers.uploads > 0)
+    write_file("plan.txt", "")
+    expect run.wait_for_exit(1m) == 1 and not Peers.asked_about.has("dean")
+  })
+}

@@ -7,11 +7,12 @@ import ./cutover { Ending }
 import ./groups { Directory }
 import ./old_system { OldSystem }
 import ./outages { OutageTimers, Outages }
+import ./plans { Plan }
 import ./ranges { Count }
 import ./service
 import ./verdicts { Entry, is_listed_as, times_listed }
 
-// They're complete if the directory was read once the work was over, and had no group that's due.
+// They're complete if the directory was read once the work was over, and had no group to try.
 pub data Findings { entries: List<Entry>, is_complete: Bool }
 
 spec fn had_freeze_end(name: Text, wanted: Ending) -> Bool {
@@ -23,6 +24,7 @@ spec fn had_freeze_end(name: Text, wanted: Ending) -> Bool {
 pub fn move_all(
   worker: Copier,
   take first_read: Directory,
+  plan: Plan,
   policy: Policy,
   parallel: Count,
 ) -> Findings {
@@ -71,7 +73,7 @@ pub fn move_all(
     invariant directory == old first_read
       or any OldSystem.directory returned later { later == directory }
 
-    due = groups_due(directory, outcomes, policy)
+    due = groups_due(directory, plan, outcomes, policy)
     is_complete = due.is_empty()
     if is_complete { break }
 
@@ -111,13 +113,13 @@ spec fn hides_no_switch(due: [List<Text>], outcomes: Map<List<Text>, Outcome>) -
 
 fn groups_due(
   directory: Directory,
+  plan: Plan,
   outcomes: Map<List<Text>, Outcome>,
   policy: Policy,
 ) -> List<List<Text>> {
   claim hides_no_switch(result, outcomes)
 
-  waiting = directory.groups().filter(group => group.standing is :waiting)
-  Set.of(waiting.map(group => group.members))
+  Set.of(plan.queue(directory.groups()))
     .keys()
     .filter(members => outcomes.get(members)?.can_resume(policy) else true)
 }
