@@ -118,7 +118,7 @@ fn move(worker: Copier, plan: Plan, parallel: Count, policy: Policy) -> u8 {
     )
   })
 
-  print(report.summary(findings.entries))
+  print(report.summary(findings.entries, plan))
   if received is some(signal) { Signals.exit_with_signal(signal) }
   verdicts.exit_code(findings.entries, findings.is_complete)
 }

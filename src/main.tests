@@ -1693,3 +1693,156 @@ test "the plan is read once" {
     expect run.wait_for_exit(1m) == 1 and not Peers.asked_about.has("dean")
   })
 }
+
+// ## Reporting those who are kept back
+
+const move_through_arts = "--plan plan.txt --through arts move"
+
+test "a group that's kept back is left for later, unless somebody in it is due" {
+  on_campus_with_plan(() => {
+    run = run_command("--plan plan.txt --through pilot move")
+    expect run.exit_code == 1
+    expect without_times(run.stdout) == """
+      Switched: 1 group, 1 mailbox
+        zed: switched after a freeze of T (1 pass, 1 freeze)
+      Never caught up: 0 groups, 0 mailboxes
+      Not tried: 1 group, 2 mailboxes
+        ann, bo: in wave arts because of bo
+      Left for later: 3 groups, 4 mailboxes
+        cy: in wave arts
+        dean, ed: on hold because of dean
+        di: in wave rest
+
+      """
+  })
+}
+
+test "wave after wave, a move succeeds once everyone who's due has switched" {
+  on_campus_with_plan(() => {
+    expect run_command("--parallel 1 {move_through_arts}").exit_code == 0
+    expect switches() == ["zed", "ann, bo", "cy"]
+
+    second = run_command("--plan plan.txt move")
+    expect second.exit_code == 1 and switches()[3..] == ["di"]
+    expect second.stdout.ends_with(
+      "Not tried: 1 group, 2 mailboxes\n  dean, ed: on hold because of dean\n"
+    )
+
+    write_file("plan.txt", "{spring_plan}hold ed\n")
+    third = run_command("--plan plan.txt move")
+    expect third.exit_code == 0
+    expect third.stdout.ends_with("Left for later: 1 group, 2 mailboxes\n  dean, ed: on hold\n")
+  })
+}
+
+test "a group that has switched is reported as switched, whatever its wave" {
+  on_campus_with_plan(() => {
+    expect run_command("move").exit_code == 0
+    run = run_command("--plan plan.txt --through pilot move")
+    expect run.exit_code == 0 and run.stdout.starts_with("Switched: 5 groups, 7 mailboxes\n")
+    expect run.stdout.count(": on the new system\n") == 5
+  })
+}
+
+// Runs a move through arts, and calls `meanwhile` during everyone's first pass.
+fn move_arts_while(meanwhile: fn()) -> CommandResult {
+  Peers.slow_uploads(1s)
+  (run, _) = tasks.all(
+    () => run_command(move_through_arts),
+    () => {
+      _ = tasks.sleep(500ms)
+      expect Peers.uploads > 0 and Peers.freezes.is_empty()
+      meanwhile()
+    },
+  )
+
+  run
+}
+
+test "a new share with somebody on hold keeps a group back, and no call is made about them" {
+  on_campus_with_plan(() => {
+    run = move_arts_while(() => Peers.share("cy", "dean"))
+    expect run.exit_code == 1 and heading_of("cy", run.stdout) == "Not tried"
+    expect run.stdout.contains("  cy, dean, ed: on hold because of dean\n")
+    expect freezes_of("cy") == 1 and not is_anyone_frozen() and not Peers.switched().has("cy")
+    expect Peers.asked_about.keys().sorted() == ["ann", "bo", "cy", "zed"]
+  })
+}
+
+test "somebody who's hired during the move is in rest" {
+  on_campus_with_plan(() => {
+    run = move_arts_while(() => Peers.hire("flo"))
+    expect run.exit_code == 0 and heading_of("flo", run.stdout) == "Left for later"
+    expect run.stdout.contains("  flo: in wave rest\n")
+  })
+}
+
+test "a wave isn't a success if the directory can't be read again" {
+  on_campus_with_plan(() => {
+    expect move_arts_while(() => Peers.break_call(:directory, 500)).exit_code == 3
+  })
+}
+
+test "a name in the plan that vanishes during the move is no mistake" {
+  on_campus_with_plan(() => {
+    run = move_arts_while(() => Peers.change(:leave("cy")))
+    expect run.exit_code == 0 and not mentions(run.stdout).has("cy")
+  })
+}
+
+test "a link to a missing mailbox only fails a move if somebody on its line is due" {
+  (name, through, heading, exit_code) = each(
+    ("di", "arts", "Left for later", 0),
+    ("cy", "arts", "Not tried", 1),
+    ("flo", "rest", "Not tried", 1),  // The missing mailbox is itself in rest.
+  )
+  on_campus_with_plan(() => {
+    if name == "flo" {
+      Peers.hire(name)
+      write_file("plan.txt", "hold flo")
+    }
+
+    Peers.share(name, "left2019")
+    run = run_command("--plan plan.txt --through {through} move")
+    expect run.exit_code == exit_code and heading_of(name, run.stdout) == heading
+    expect run.stdout.contains(
+      "  {name}, left2019: linked to a mailbox that isn't in the directory\n"
+    )
+  })
+}
+
+test "a line about some of a group goes by whether those people are due" {
+  on_campus_with_plan(() => {
+    Peers.change_before_freeze("cy", :share("di", "zed"))
+    run = run_command("--parallel 1 {move_through_arts}")
+    expect run.exit_code == 0 and heading_of("di", run.stdout) == "Left for later"
+    expect run.stdout.contains("  di: its group (di, zed) is partly switched already\n")
+  })
+}
+
+test "those left for later come after an unconfirmed switch, with their whole group's label" {
+  on_empty_campus(() => {
+    for name in ["cy", "di"] { Peers.hire(name) }
+    write_file("plan.txt", "waves arts\narts cy")
+    Peers.slow_uploads(1s)
+    Peers.act_before_freeze("cy", :receive("1", "late news".bytes))
+    run = start_command("{move_through_arts} --freeze-limit 5s")
+    wait_for(1m, () => Peers.uploads == 1)
+    set_peer_behavior("old", Behavior { path: "/freezes/", response: :drop })
+    wait_for(1m, () => not is_anyone_frozen())
+    Peers.share("di", "cy")
+    expect run.wait_for_exit(4m) == 4 and heading_of("cy", run.stdout()) == "Unconfirmed"
+    expect run.stdout().ends_with(
+      "Left for later: 1 group, 1 mailbox\n  di: its group (cy, di) is in wave rest because of di\n"
+    )
+  })
+}
+
+test "a group that's due, but that a stopped move didn't get to, has no label" {
+  on_campus_with_plan(() => {
+    Peers.slow_uploads(10s)
+    run = run_command("--parallel 1 {move_through_arts} --stop-after 5s")
+    expect run.exit_code == 1 and heading_of("cy", run.stdout) == "Not tried"
+    expect run.stdout.contains("  cy: on the old system\n")
+  })
+}

@@ -96,7 +96,7 @@ pub fn move_all(
     }
   }
 
-  Findings { entries: verdicts.entries_for(directory, outcomes), is_complete }
+  Findings { entries: verdicts.entries_for(directory, plan, outcomes), is_complete }
 }
 
 fn read_again(source: OldSystem, policy: Policy) -> Directory {

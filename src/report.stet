@@ -27,25 +27,30 @@ pub fn progress(members: [Text], pass: Int, state: State) -> Text {
   about(members, "pass {number}: {describe(state)}")
 }
 
-pub fn summary(entries: [Entry]) -> Text {
+pub fn summary(entries: [Entry], plan: Plan) -> Text {
   var text = ""
   for verdict in Verdict.all {
     listed = entries.filter(entry => entry.verdict == verdict)
-    if listed.is_empty() and verdict is :not_tried | :unconfirmed { continue }
+    if listed.is_empty() and verdict is :not_tried | :unconfirmed | :left_for_later { continue }
 
     mailboxes = listed.sum(entry => entry.members.size).with_noun("mailbox", "mailboxes")
     text.add("{verdict.heading}: {listed.size.with_noun("group", "groups")}, {mailboxes}\n")
-    for entry in listed { text.add("  " + line(entry.members, describe_entry(entry))) }
+    for entry in listed {
+      text.add("  " + line(entry.members, describe_entry(entry, plan)))
+    }
   }
 
   text
 }
 
-fn describe_entry(entry: Entry) -> Text {
+fn describe_entry(entry: Entry, plan: Plan) -> Text {
   standing = entry.group.standing
   outcome = entry.outcome else {
-    if entry.members == entry.group.members { return standing.description }
-    return "its group ({entry.group.members.join(", ")}) is {standing.description}"
+    everyone = entry.group.members
+    is_kept_back = standing is :waiting and plan.keeps_back(everyone)
+    place: Text = if is_kept_back { plan.label(everyone) } else { standing.description }
+    if entry.members == everyone { return place }
+    return "its group ({everyone.join(", ")}) is {place}"
   }
 
   // Either another run switched it, or the directory has settled an unconfirmed switch.

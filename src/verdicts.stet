@@ -2,12 +2,14 @@
 import ./catch_up { Outcome }
 import ./cutover { Ending }
 import ./groups { Directory, Group, Standing }
+import ./plans { Plan }
 
 pub table Verdict | heading: Str {
   switched        | "Switched"
   never_caught_up | "Never caught up"
   not_tried       | "Not tried"
   unconfirmed     | "Unconfirmed"
+  left_for_later  | "Left for later"
 }
 
 // One line of the report. `members` are those of the group whom no other line is about. There's no
@@ -28,7 +30,11 @@ pub spec fn had_ending(outcomes: Map<List<Text>, Outcome>, name: Text, ending: E
 
 // Sharing can change after a switch, so the last directory's groups may not be those that switched.
 // The groups that this run switched come first, then those that it may have, and then the rest.
-pub fn entries_for(directory: Directory, outcomes: Map<List<Text>, Outcome>) -> List<Entry> {
+pub fn entries_for(
+  directory: Directory,
+  plan: Plan,
+  outcomes: Map<List<Text>, Outcome>,
+) -> List<Entry> {
   claim every name: Text { times_listed(result, name) <= 1 }
   claim every group in directory.groups() {
     every name in group.members { times_listed(result, name) == 1 }
@@ -66,7 +72,9 @@ pub fn entries_for(directory: Directory, outcomes: Map<List<Text>, Outcome>) -> 
       }
     }
 
-    if outcome.ending() == :switched { roll.add(Group { members, standing: :switched }, outcome) }
+    if outcome.ending() == :switched {
+      roll.add(Group { members, standing: :switched }, outcome, plan)
+    }
   }
 
   on_new = directory.switched_names()
@@ -81,7 +89,7 @@ pub fn entries_for(directory: Directory, outcomes: Map<List<Text>, Outcome>) -> 
 
     if outcome.ending() != :unconfirmed { continue }
     standing: Standing = if members.all(name => on_new.has(name)) { :switched } else { :waiting }
-    roll.add(Group { members, standing }, outcome)
+    roll.add(Group { members, standing }, outcome, plan)
   }
 
   found = directory.groups()
@@ -97,7 +105,7 @@ pub fn entries_for(directory: Directory, outcomes: Map<List<Text>, Outcome>) -> 
       every name in done.members { roll.verdicts.has(name) }
     }
 
-    roll.add(group, outcomes.get(group.members))
+    roll.add(group, outcomes.get(group.members), plan)
   }
 
   roll.sort()
@@ -130,17 +138,17 @@ type Roll { entries: List<Entry> = [], verdicts: Map<Text, Verdict> = Map() }
   }
 
 // Adds an entry for those of the group who have none yet.
-fn Roll.add(edit self, group: Group, outcome: Outcome?) {
+fn Roll.add(edit self, group: Group, outcome: Outcome?, plan: Plan) {
   claim every name: Text {
     @verdicts.get(name)
       == if group.members.has(name) and not (old @verdicts).has(name) {
-        verdict_on(group.standing, outcome)
+        verdict_on(group.standing, outcome, (old self).lacks_anyone_due(group, plan))
       } else {
         (old @verdicts).get(name)
       }
   }
 
-  verdict = verdict_on(group.standing, outcome)
+  verdict = verdict_on(group.standing, outcome, @lacks_anyone_due(group, plan))
   var members = List<Text>()
   for at, name in group.members {
     invariant every other: Text {
@@ -158,15 +166,19 @@ fn Roll.add(edit self, group: Group, outcome: Outcome?) {
   if not members.is_empty() { @entries.push(Entry { members, verdict, group, outcome }) }
 }
 
+fn Roll.lacks_anyone_due(self, group: Group, plan: Plan) -> Bool {
+  group.members.any(name => not @verdicts.has(name) and plan.is_due(name))
+}
+
 fn Roll.sort(edit self) {
   claim identical(@verdicts, old @verdicts)
 
   @entries.sort_by(entry => entry.members)
 }
 
-fn verdict_on(standing: Standing, outcome: Outcome?) -> Verdict {
+fn verdict_on(standing: Standing, outcome: Outcome?, is_anyone_due: Bool) -> Verdict {
   if standing is :switched { return :switched }
-  tried = outcome else return :not_tried
+  tried = outcome else return if is_anyone_due { :not_tried } else { :left_for_later }
   match tried.state {
     :tried_freeze(:switched, _) => :switched
     :tried_freeze(:unconfirmed, _) => :unconfirmed
@@ -176,11 +188,11 @@ fn verdict_on(standing: Standing, outcome: Outcome?) -> Verdict {
 }
 
 pub fn exit_code(entries: [Entry], is_complete: Bool) -> u8 {
-  claim (result is 0 | 3) == every entry in entries { entry.verdict is :switched }
+  claim (result is 0 | 3) == every entry in entries { entry.verdict is :switched | :left_for_later }
   claim (result == 4) == any entry in entries { entry.verdict is :unconfirmed }
   claim result is 1 | 4 or result == if is_complete { 0 } else { 3 }
 
   if entries.any(entry => entry.verdict is :unconfirmed) { return 4 }
-  if entries.any(entry => entry.verdict is not :switched) { return 1 }
+  if entries.any(entry => entry.verdict is not :switched | :left_for_later) { return 1 }
   if is_complete { 0 } else { 3 }
 }
