@@ -1176,9 +1176,14 @@ test "the move stops when its time is up, and says what it didn't get to" {
 
 fn heading_of(name: Str, report_text: Str) -> Text { mentions(report_text)[name].heading }
 
-// Runs a move, and checks its report and exit code against what really happened (rule 6). Workers
-// that run at once need different limits, which is how their freezes are told apart.
-fn checked_move(command: Str, limit: Duration, gets_signals: Bool = false) -> CommandResult {
+// Runs a move, and checks its report and exit code against what really happened (rules 6 and 10).
+// Workers that run at once need different limits, which is how their freezes are told apart.
+fn checked_move(
+  command: Str,
+  limit: Duration,
+  gets_signals: Bool = false,
+  not_due: [Text] = [],
+) -> CommandResult {
   run = run_command("{command} --freeze-limit {limit}")
   own = Peers.freezes.values().filter(freeze => freeze.limit == limit)
   own_switched = own.filter(freeze => freeze.is_switched).flat_map(freeze => freeze.members)
@@ -1197,6 +1202,7 @@ fn checked_move(command: Str, limit: Duration, gets_signals: Bool = false) -> Co
   for name, mention in said {
     if mention.heading == "Switched" { expect Peers.switched().has(name) }
     if mention.news.starts_with("switched after") { expect own_switched.has(name) }
+    if mention.heading == "Left for later" { expect not_due.has(name) }
   }
 
   // It covers a whole directory, and nobody else unless they switched or may have.
@@ -1208,7 +1214,7 @@ fn checked_move(command: Str, limit: Duration, gets_signals: Bool = false) -> Co
   })
 
   headings = said.map((_, mention) => mention.heading)
-  is_finished = headings.all(heading => heading == "Switched")
+  is_finished = headings.all(heading => heading is "Switched" | "Left for later")
   at_best = if run.stderr.contains("new mailboxes may be missed") { 3 } else { 0 }
   code = if headings.has("Unconfirmed") { 4 } else if is_finished { at_best } else { 1 }
   expect was_signaled or run.exit_code == code
@@ -1844,5 +1850,127 @@ test "a group that's due, but that a stopped move didn't get to, has no label" {
     run = run_command("--parallel 1 {move_through_arts} --stop-after 5s")
     expect run.exit_code == 1 and heading_of("cy", run.stdout) == "Not tried"
     expect run.stdout.contains("  cy: on the old system\n")
+  })
+}
+
+// ## Any plan
+
+type Wave = pilot | arts | rest | hold
+type LastWave = Wave where it != :hold
+
+// The waves that a plan gives to Ann, Bo, Cy and Di. Ed has no mailbox at first, so it can't name
+// him.
+type Assignment = [Wave?; 4]
+
+fn plan_text(assignment: Assignment) -> Text {
+  var text = "waves pilot arts\n"
+  for at, given in assignment {
+    if given is some(wave) { text.add("{wave.name} {Staff.all[at].name}\n") }
+  }
+
+  text
+}
+
+fn wave_in(assignment: Assignment, name: Str) -> Wave {
+  who = Staff.from_name(name) else panic("there's nobody else")
+  if who is :ed { :rest } else { assignment[Int(who)] else :rest }
+}
+
+fn later_than(through: Wave, assignment: Assignment) -> List<Text> {
+  Staff.all.map(who => "{who.name}").filter(name => Int(wave_in(assignment, name)) > Int(through))
+}
+
+fn expected_label(members: [Str], assignment: Assignment) -> Text {
+  for wave in reverse Wave.all {
+    inside = members.filter(name => wave_in(assignment, name) == wave)
+    if inside.is_empty() { continue }
+    cause: Text = if inside == members { "" } else { " because of {inside.join(", ")}" }
+    return if wave is :hold { "on hold{cause}" } else { "in wave {wave.name}{cause}" }
+  }
+
+  panic("everyone has a wave")
+}
+
+test "whatever the plan and the directory, each command prints what the rules say" (
+  assignment: Assignment,
+  through: LastWave,
+  shares: [(Staff, Staff)?; 3],
+  switched: [Who?; 2],
+) {
+  on_campus(() => {
+    Peers.hire("di")
+    for share in shares {
+      if share is some((owner, delegate)) { Peers.share(owner.name, delegate.name) }
+    }
+
+    for who in switched.filter_map(who => who) { Peers.switch(who.name) }
+    write_file("plan.txt", plan_text(assignment))
+    options = "--plan plan.txt --through {through.name}"
+    not_due = later_than(through, assignment)
+    unplanned = run_command("groups").stdout
+    listed = run_command("{options} groups")
+    preloaded = run_command("{options} preload")
+    said = mentions(checked_move("{options} move", 30s, not_due: not_due).stdout)
+
+    var listing = CommandResult {}, preloading = CommandResult {}
+    for line in unplanned.lines() {
+      (names, some(standing)) = line.cut_text(": ") else panic("a line has no colon")
+      members = names.split_text(", ")
+      due = members.count(name => not not_due.has(name))
+      label = expected_label(members, assignment)
+      is_on_old = standing == "on the old system"
+      labeled = if is_on_old { "{line}, {label}\n" } else { "{line}\n" }
+      listing.stdout += labeled
+
+      mention = said[members[0]]
+      if standing == "on the new system" {
+        expect mention.heading == "Switched"
+      } else if is_on_old and due == members.size {
+        expect mention.heading == "Switched"
+        preloading.stdout += "{names}: copied\n"
+      } else {
+        expect mention.heading == if due == 0 { "Left for later" } else { "Not tried" }
+        expect mention.news == if is_on_old { label } else { standing }
+        if due > 0 {
+          preloading.stdout += labeled
+          preloading.exit_code = 1
+        }
+      }
+    }
+
+    expect listed == listing and preloaded == preloading
+  })
+}
+
+test "as shares and mailboxes come and go, a move and a preload only ask about those who are due" (
+  assignment: Assignment,
+  through: LastWave,
+  events: Events,
+  is_flaky: Bool,
+) {
+  on_campus(() => {
+    Peers.hire("di")
+    write_file("plan.txt", plan_text(assignment))
+    options = "--plan plan.txt --through {through.name}"
+    not_due = later_than(through, assignment)
+
+    // The trouble begins once both have read the directory, so that neither refuses the plan.
+    for call in [1, 2] { Peers.hold_answer(call, 2s) }
+    (moved, _, _) = tasks.all(
+      () => checked_move("{options} move --pause 50ms", 30s, not_due: not_due),
+      () => run_command("{options} preload"),
+      () => {
+        _ = tasks.sleep(1s)
+        schedule(events)
+        for peer in ["old", "new"] {
+          set_peer(peer, if is_flaky { :flaky(15) } else { :ok }, optional: true)
+        }
+      },
+    )
+
+    expect not not_due.any(name => Peers.asked_about.has(name))
+    for name in mentions(moved.stdout).keys() {
+      expect moved.exit_code != 0 or not_due.has(name) or Peers.switched().has(name)
+    }
   })
 }
