@@ -9,6 +9,8 @@ import ./estimate { Pace }
 import ./outages { Outages, Patience }
 import ./ranges { Count, Span }
 import ./report
+import ./new_system { NewSystem }
+import ./old_system { OldSystem }
 
 pub data Policy is cli.Cli {
   freeze_limit: Span = 30s,  // the longest that a freeze may last
@@ -143,6 +145,12 @@ fn make_pass(
   patience: Patience,
   edit pace: Pace,
 ) -> State {
+  // No call is about anyone outside the group.
+  claim before NewSystem.open_import(_, name) { members.has(name) }
+  claim before NewSystem.write(_, name) { members.has(name) }
+  claim before OldSystem.list(_, name) { members.has(name) }
+  claim before OldSystem.fetch(_, name) { members.has(name) }
+
   // The estimate is of all that's left once the copying is over, and is at most 2/3 of the limit.
   claim before cutover.attempt(_, frozen, allowed) {
     allowed == limit

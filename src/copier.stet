@@ -54,6 +54,10 @@ fn Copier.read_sides(self, name: Str) -> Sides {
 
 pub fn Copier.survey(self, members: [Text]) -> List<Job> {
   claim if succeeds {
+    every job in result { members.has(job.name) }
+  }
+
+  claim if succeeds {
     every member in members {
       any Copier.jobs_for(_, name) returned own {
         name == member and every job in own { result.has(job) }
@@ -109,11 +113,25 @@ pub fn Copier.work_through(
   jobs: [Job],
   max_failures: Count = max_failures_in_a_row,
 ) -> List<JobResult> {
+  claim before OldSystem.list(_, name) {
+    any job in jobs { job.name == name }
+  }
+
   var results = List<JobResult>(), rejected_folders = Set<Folder>()
   with Failures = Streak {} {
     for stage in Stage.all {
+      invariant every each in results {
+        if each is :vanished(name, _) {
+          any job in jobs { job.name == name }
+        }
+      }
+
       due = jobs.filter(job => job.change.stage() == stage and not job.files_into(rejected_folders))
       ended = tasks.map(due, max_tasks: @connections, job => @try_job(job, max_failures))
+      prove every at in 0..due.size {
+        jobs.has(due[at]) and if ended[at] is :vanished(name, _) { name == due[at].name }
+      }
+
       for at, job in due {
         if job.change is :add_folder(name) and ended[at] is :rejected(_) {
           rejected_folders.add(Folder { owner: job.name, name })
@@ -130,6 +148,10 @@ pub fn Copier.work_through(
 
 // A message that has vanished was only deleted if the old system no longer lists it.
 fn Copier.reject_mislaid(self, results: [JobResult]) -> List<JobResult> {
+  claim before OldSystem.list(_, name) {
+    any each in results { each is :vanished(owner, _) and owner == name }
+  }
+
   var vanished = Map<Text, List<Text>>(), mislaid = List<JobResult>()
   for each in results {
     if each is :vanished(name, id) { vanished.get_or_insert(name, []).push(id) }
@@ -156,6 +178,8 @@ fn Job.files_into(self, folders: Set<Folder>) -> Bool {
 
 // A change whose call fails counts as rejected, unless the other changes would fail too.
 fn Copier.try_job(self, job: Job, max_failures: Count) -> JobResult {
+  claim if succeeds and result is :vanished(name, _) { name == job.name }
+
   ended = @carry_out(job) catch e {
     match e {
       EndedImport(refusal) => fail refusal.fault
@@ -197,5 +221,10 @@ pub fn rejections(results: [JobResult]) -> Text? {
 
 // Makes one pass, and returns what went wrong, if anything did.
 pub fn Copier.preload(self, members: [Text]) -> Text? {
+  claim before NewSystem.open_import(_, name) { members.has(name) }
+  claim before NewSystem.write(_, name) { members.has(name) }
+  claim before OldSystem.list(_, name) { members.has(name) }
+  claim before OldSystem.fetch(_, name) { members.has(name) }
+
   rejections(@work_through(@survey(members))) catch fault { fault.reason }
 }

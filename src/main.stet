@@ -42,6 +42,12 @@ claim never uses OldSystem.freeze except [cutover.attempt]
 claim never uses OldSystem.switch except [cutover.attempt]
 claim never uses cutover.attempt except [catch_up.make_pass]
 
+// Nor is there a way to list or copy a mailbox that goes around the claims of these two.
+claim never uses NewSystem.open_import except [Copier.preload, catch_up.make_pass]
+claim never uses NewSystem.write except [Copier.preload, catch_up.make_pass]
+claim never uses OldSystem.list except [Copier.preload, catch_up.make_pass]
+claim never uses OldSystem.fetch except [Copier.preload, catch_up.make_pass]
+
 // Memory is reserved for the length that an answer gives, so none may be above the largest
 // message's.
 claim before web.Client.request(_, _, call) { call.max_body <= u32.max_value() }
@@ -128,11 +134,20 @@ fn new_copier(take source: OldSystem, options: Options) -> Copier {
   Copier { source, target, connections: options.connections }
 }
 
+spec fn are_due(members: [Text]) -> Bool {
+  last read_plan returned plan and every name in members { plan.is_due(name) }
+}
+
 fn run(options: Options) -> u8 {
   // Only `move` freezes anyone, and always with the limit that it was given.
   claim before OldSystem.freeze(_, _, _, limit) {
     options.command is :move(given) and limit == given.freeze_limit
   }
+
+  // A group is only worked on if all of its members are due.
+  claim before Copier.preload(_, members) { are_due(members) }
+  claim before catch_up.make_pass(_, members) { are_due(members) }
+  claim before OldSystem.freeze(_, _, members) { are_due(members) }
 
   plan = read_plan(options)
   source = OldSystem.from_env(options.timeout) catch e { fail Failure.bad_setting("{e}") }

@@ -10,13 +10,20 @@ const rest = Wave { name: "rest", rank: hold.rank - 1 }
 
 // `assigned` has the wave of each mailbox that the plan names.
 pub type Plan { pub readonly is_given: Bool, assigned: Map<Text, Wave>, through: Wave }
+  claim @through.rank < hold.rank
+  claim @is_given or (@assigned.is_empty() and @through == rest)
 
 // A run without a plan goes by this one.
 pub fn Plan.everyone() -> Plan { Plan { is_given: false, assigned: Map(), through: rest } }
 
 fn Plan.wave_of(self, name: Str) -> read Wave { @assigned.get(name) else rest }
 
-pub fn Plan.is_due(self, name: Str) -> Bool { @wave_of(name).rank <= @through.rank }
+pub fn Plan.is_due(self, name: Str) -> Bool {
+  claim if @assigned.get(name) == hold { not result }
+  claim if not @is_given { result }
+
+  @wave_of(name).rank <= @through.rank
+}
 
 pub fn Plan.is_anyone_due(self, names: [Text]) -> Bool { names.any(name => @is_due(name)) }
 
@@ -25,6 +32,16 @@ pub fn Plan.keeps_back(self, members: [Text]) -> Bool { members.any(name => not 
 // Returns the members of each group that may be worked on, in wave order and then in the order
 // given.
 pub fn Plan.queue(self, found: [Group]) -> List<List<Text>> {
+  claim every members in result {
+    every name in members { @is_due(name) }
+  }
+
+  claim every group in found {
+    if group.standing is :waiting and every name in group.members { @is_due(name) } {
+      result.has(group.members)
+    }
+  }
+
   found
     .filter(group => group.standing is :waiting and not @keeps_back(group.members))
     .map(group => group.members)
@@ -90,6 +107,8 @@ const separators = ascii_set(" \t")
 pub fn Plan.parse(text: Str, through: Str?) -> Plan {
   var waves = Map.of([rest, hold], wave => (wave.name, wave)), assigned = Map<Text, Wave>()
   for at, (number, line) in significant_lines(text) {
+    invariant only_hold_is_last(waves)
+
     word_end = line.find_in(separators) else line.size
     word = line[..word_end]
     remainder = line[word_end..].trim_chars(separators)
@@ -107,6 +126,10 @@ pub fn Plan.parse(text: Str, through: Str?) -> Plan {
   Plan { is_given: true, assigned, through: waves[last_due] }
 }
 
+spec fn only_hold_is_last(waves: Map<Text, Wave>) -> Bool {
+  every name, wave in waves { name == hold.name or wave.rank < hold.rank }
+}
+
 // Returns the lines that aren't blank or comments, with their numbers. A CR alone ends a line too,
 // or a file of those that began with a comment would hold nobody back.
 fn significant_lines(text: Str) -> List<(Int, Str)> {
@@ -120,6 +143,8 @@ fn significant_lines(text: Str) -> List<(Int, Str)> {
 }
 
 fn declare(edit waves: Map<Text, Wave>, names: Str) {
+  claim if only_hold_is_last(old waves) { only_hold_is_last(waves) }
+
   if names.is_empty() { fail Flaw.no_waves }
   for rank, name in names.split_in(separators).filter(word => not word.is_empty()) {
     if name is "rest" | "hold" | "waves" { fail Flaw.reserved_wave(name) }
