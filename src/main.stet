@@ -59,6 +59,8 @@ fn print(text: Str) {
 }
 
 fn read_plan(options: Options) -> Plan {
+  claim if succeeds { result.is_given == (options.plan is not none) }
+
   file = options.plan else {
     if options.through is not none { fail Failure.bad_setting("--through needs --plan") }
     return Plan.everyone()
@@ -110,6 +112,13 @@ fn move(worker: Copier, plan: Plan, parallel: Count, policy: Policy) -> u8 {
   // Success is only declared on a directory that was read after all the work was done.
   claim if succeeds and result == 0 {
     after catch_up.move_group returned _ { OldSystem.directory returned _ }
+  }
+
+  // And only if everyone in the report who's due has switched.
+  claim if succeeds and result == 0 {
+    last migration.move_all returned found and every entry in found.entries {
+      entry.verdict is :switched or every name in entry.members { not plan.is_due(name) }
+    }
   }
 
   directory = read_directory(worker.source, plan)

@@ -55,6 +55,10 @@ pub fn move_all(
     if is_listed_as(result.entries, name, :unconfirmed) { had_freeze_end(name, :unconfirmed) }
   }
 
+  claim every name: Text {
+    if is_listed_as(result.entries, name, :left_for_later) { not plan.is_due(name) }
+  }
+
   claim if result.is_complete {
     after catch_up.move_group returned _ { OldSystem.directory returned _ }
   }

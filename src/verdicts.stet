@@ -60,6 +60,10 @@ pub fn entries_for(
     if is_listed_as(result, name, :unconfirmed) { had_ending(outcomes, name, :unconfirmed) }
   }
 
+  claim every name: Text {
+    if is_listed_as(result, name, :left_for_later) { not plan.is_due(name) }
+  }
+
   var roll = Roll {}
   for members, outcome in outcomes {
     invariant every name, verdict in roll.verdicts {
@@ -99,6 +103,10 @@ pub fn entries_for(
       if had_ending(outcomes, name, :unconfirmed) {
         roll.verdicts.get(name) is some(:switched | :unconfirmed)
       }
+    }
+
+    invariant every name, verdict in roll.verdicts {
+      if verdict is :left_for_later { not plan.is_due(name) }
     }
 
     invariant every done in found[..at] {
