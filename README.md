@@ -37,6 +37,7 @@ Both systems have to offer the calls in [API.md](API.md). Set `OLD_MAIL_URL`, `O
 | `--outage-limit` | 1h | How long to wait for a system that's down |
 | `--stop-after` | never | When the whole move stops |
 | `--parallel`, `--connections` | 8, 4 | Groups at once, and calls at once for each |
+| `--plan`, `--through` | none, `rest` | The plan of waves, and the last wave that's due |
 | `--timeout` | 60s | The time for one call, which has to be enough for the largest message |
 
 A change that can't be made, such as a message that can't be read, is named, and keeps its group from being frozen. The other changes are still made, but **20 failures in a row end the pass,** so that a system that's down isn't asked for every message. Changes that the new system rejects don't count toward the 20.
@@ -49,12 +50,54 @@ Send standard error to a file for a long move. If whatever reads it stops, as a 
 
 | Exit code | Meaning |
 |-|-|
-| 0 | Every group has switched, or for `preload`, has switched or was copied |
+| 0 | Every group has switched, or for `preload`, has switched or was copied. Those with nobody due don't count |
 | 1 | Some didn't |
-| 2 | An option or a setting is wrong |
-| 3 | The directory couldn't be read, or the report couldn't be written. Or everyone in the report has switched, but the move couldn't look for new mailboxes afterwards, so run it again |
+| 2 | An option, a setting or the plan is wrong |
+| 3 | The directory couldn't be read, or the report couldn't be written. Or everyone in the report has switched or is left for later, but the move couldn't look for new mailboxes afterwards, so run it again |
 | 4 | The old system never said whether a switch went through. Once the freeze limit has passed, `groups` tells you |
 | 128 + N | Signal N stopped it |
+
+## Moving in waves
+Every command takes `--plan FILE` and `--through WAVE`. A plan is UTF-8 text, like [demo/plan.txt](demo/plan.txt):
+
+    # Spring
+    waves pilot arts
+    pilot cy
+    arts ann
+    arts bo
+    arts dean
+    hold helpdesk
+
+Blank lines and lines that begin with `#` are ignored. The first line left may declare the waves, in order. After those come `rest`, which has anyone unnamed, and then `hold`. Every other line is a wave and then, to the line's end, one mailbox's exact name.
+
+Somebody is *due* if their wave is no later than `--through`, which can't be `hold`. A group's wave is the latest of its members', so a link never brings anyone forward. `preload` and `move` only work on groups whose members are all due. Those queue in wave order, but no wave waits for an earlier one to finish.
+
+A mistake in the plan, or a name in it that isn't a mailbox when the run begins, ends the run with 2 before any mailbox is touched.
+
+### A pilot, from start to end
+Open a shell in which the demo's systems keep running, and check who moves when:
+
+    $ stet build
+    $ python3 demo/campus.py sh
+    $ tmp/main --plan demo/plan.txt groups
+    ann, bo, dean: on the old system, in wave arts
+    cy: on the old system, in wave pilot
+    ed, helpdesk: on the old system, on hold because of helpdesk
+
+Copy the pilot's mail ahead of time, and then switch it:
+
+    $ tmp/main --plan demo/plan.txt --through pilot preload
+    cy: copied
+    $ tmp/main --plan demo/plan.txt --through pilot move
+    cy: pass 1: switched after a freeze of 0.01s
+    Switched: 1 group, 1 mailbox
+      cy: switched after a freeze of 0.01s (1 pass, 1 freeze)
+    Never caught up: 0 groups, 0 mailboxes
+    Left for later: 2 groups, 5 mailboxes
+      ann, bo, dean: in wave arts
+      ed, helpdesk: on hold because of helpdesk
+
+That exits with 0, since nobody who's "Left for later" is due. The next weekend's move is `--through arts`, and the last has no `--through`. By then Ed is due, but the help desk keeps him back, so their line goes under "Not tried" and the exit code is 1, as it is for `preload`. If he's meant to stay, add `hold ed`. Type `exit` to end the demo.
 
 ## What's proved, and what isn't
 The numbers are those of the rules in [NOTES.md](NOTES.md). Each proof is about one worker, and holds whatever the systems answer.
@@ -80,7 +123,7 @@ The numbers are those of the rules in [NOTES.md](NOTES.md). Each proof is about 
 6. **The report**
    - *Proved:* A freeze counts as a switch just when the old system says so. Once a switch has been asked for, it takes the old system's word to count the group as having stayed, too.
    - *Proved:* However the directory changes, everyone whose switch was confirmed gets the verdict "Switched", and everyone whose switch wasn't settled gets that or "Unconfirmed". Nobody gets "Switched" without the old system's word, from a freeze or a directory. Nobody has two verdicts, and everyone in the groups that the report is made from has one.
-   - *Proved:* A move that prints its report and gets no signal exits with 0 or 3 just when every verdict is "Switched", with 4 just when one is "Unconfirmed", and otherwise with 1. It's only 0 if the directory was read after the last group's work ended.
+   - *Proved:* A move that prints its report and gets no signal exits with 0 or 3 just when every verdict is "Switched" or "Left for later", with 4 just when one is "Unconfirmed", and otherwise with 1. It's only 0 if the directory was read after the last group's work ended.
    - *Only tested:* Turning the verdicts into text and totals, that those groups cover the last directory, and what `groups` and `preload` print.
 7. **Taking turns**
    - *Proved:* Within one turn, a group only gets another pass if the last ended behind, with fewer changes than it began with.
@@ -88,6 +131,15 @@ The numbers are those of the rules in [NOTES.md](NOTES.md). Each proof is about 
 8. **Outages**
    - *Proved:* A pass that's put down to an outage has copied nothing and frozen nobody.
    - *Only tested:* Telling an outage from other failures, `--outage-limit`, and the rule itself. Each system is taken down at each call of a move in turn.
+9. **Only those who are due**
+   - *Proved:* A group only gets a preload, a pass or a freeze if all of its members are due, by the plan that was read. Those list and copy no mailbox outside the group, and nothing else lists or copies one. Nobody whom that plan has on hold is due.
+   - *Only tested:* Reading the plan and `--through`, the order of its waves, and refusing its mistakes. So are the queue's wave order and the labels.
+10. **Exiting with 0**
+    - *Proved:* `move` only exits with 0 if everyone who's due and has a verdict is "Switched". Nobody who's due is "Left for later".
+    - *Only tested:* That the verdicts cover the last directory, as in 6, and that a line with nobody due does go under "Left for later".
+11. **Without a plan**
+    - *Proved:* Everyone is due.
+    - *Only tested:* What's printed.
 
 **Also only tested:** the HTTP calls and their JSON, and that groups do switch in the end. The tests run against fake systems, with lost and late calls, kills, a directory that keeps changing, and up to three workers at once. It has never been run against a real mail system.
 

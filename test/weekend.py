@@ -5,7 +5,8 @@ import sys
 from pathlib import Path
 
 sys.dont_write_bytecode = True
-sys.path.insert(0, str(Path(__file__).resolve().parent.parent / "demo"))
+DEMO = Path(__file__).resolve().parent.parent / "demo"
+sys.path.insert(0, str(DEMO))
 from campus import Campus, busy_campus
 
 
@@ -41,5 +42,21 @@ def test_busy_campus():
     assert "Never caught up: 1 group, 2 mailboxes\n  ed, helpdesk: " in run.stdout, run
 
 
+def test_pilot():
+    """This is the pilot in README.md."""
+    campus = busy_campus()
+    for words, line in [
+        ("groups", "ed, helpdesk: on the old system, on hold because of helpdesk"),
+        ("--through pilot preload", "cy: copied"),
+        ("--through pilot move", "Left for later: 2 groups, 5 mailboxes"),
+    ]:
+        command = [os.environ["PROGRAM"], "--plan", DEMO / "plan.txt", *words.split()]
+        run = campus.run(command, capture_output=True, text=True, timeout=300)
+        assert run.returncode == 0 and line in run.stdout.splitlines(), run
+    assert campus.switched == set(campus.latest_import) == {"cy"}
+    assert campus.wrongly_switched == [], campus.wrongly_switched
+
+
 test_large_campus()
 test_busy_campus()
+test_pilot()

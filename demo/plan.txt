@@ -1,0 +1,7 @@
+# Spring
+waves pilot arts
+pilot cy
+arts ann
+arts bo
+arts dean
+hold helpdesk
