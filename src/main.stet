@@ -35,7 +35,9 @@ type Command =
   | preload       // copy the mail once, ahead of the move, and freeze nobody
   | move(Policy)  // copy the mail, and switch each group that catches up
 
-Options is cli.Cli { through as "--through WAVE", command as "COMMAND" }
+Options is cli.Cli {
+  plan as "--plan FILE", through as "--through WAVE", command as "COMMAND"
+}
 
 // There's no way to freeze or switch a group that goes around the claims of these two.
 claim never uses OldSystem.freeze except [cutover.attempt]
