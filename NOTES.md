@@ -1,7 +1,7 @@
 # Notes
 
 ## Open questions about the spec
-- Is a name that's only in a share, such as left2019, ever due? It's taken to be in `rest`, like anyone unnamed, and the plan can't name it. So if dean is on hold and linked to left2019, a `move` through `rest` has their line under "Not tried" and exits with 1, until that share is removed.
+- Is somebody on the `--departed` list a leaver if the directory has their mailbox? They're taken not to be, since passing them over would break rules 2, 6 and 10. They're grouped, moved and reported like anyone else, and named on standard error if they have the mailbox when the run begins. To keep such a mailbox where it is, put it on hold in a plan.
 
 ## Rules that must always hold
 1. When I'm switched, the new system has exactly my messages, folders and read marks.
@@ -15,12 +15,14 @@
 9. Unless I'm due, the run never lists, copies, freezes or switches my mailbox, on either system, however sharing changes.
 10. `move` exits with 0 only if everyone who's due has switched.
 11. Without a plan, everyone is due, and no report says anything of waves.
+12. A leaver's leftover share never keeps me from switching.
+13. Without `--departed`, nobody is a leaver, so every share counts.
 
 ## Other rules
 - The old system is given a freeze's time limit, and ends the freeze itself if the worker dies. It alone records which mailboxes have switched.
 - Sharing rights aren't copied.
 - Links run both ways and through any number of people: two assistants of one dean are in one group.
-- Names are compared exactly. A share that spells one differently keeps both people where they are.
+- Names are compared exactly. A share that spells one differently keeps both people where they are, unless that spelling is a leaver's.
 - Messages are identical if their ids, sizes and SHA-256 digests match. Empty folders count too.
 - An estimate fits if it's at most two thirds of the limit. It includes listing both sides twice, so a group with a great deal of mail needs a longer limit even if it's idle.
 - A group isn't frozen for changes whose speed hasn't been measured yet. It gets another pass. If a pass takes half as long again as the average speed says it should, earlier passes no longer count in that average.
@@ -32,7 +34,7 @@
 - A message that's gone by the time it's read is passed over. If the old system goes on listing it, it counts as a rejected change.
 - A move reads the directory again when it has been through the groups, including all the passes of those that are falling behind. Any group that's new, or has other members now, gets its own passes and freezes. One whose freeze was lifted for a share that has gone again by then carries on with the tries that it has left.
 - The report covers the last directory that was read, and everyone whom the run switched or may have. Those are listed with the people they were frozen with, however their sharing has changed since. The rest of their new group get a line of their own.
-- A group that's found partly switched, or linked to a mailbox that isn't in the directory, stays put. `move` reports it under "Not tried", unless it had tried that group before, and `preload` gives it the line that `groups` does. It has no label. If nobody on its line is due, it's "Left for later", and `preload` says nothing.
+- A group that's found partly switched, or linked to a name that's neither a mailbox in the directory nor a leaver, stays put. `move` reports it under "Not tried", unless it had tried that group before, and `preload` gives it the line that `groups` does. It has no label. If nobody on its line is due, it's "Left for later", and `preload` says nothing.
 - A group that an earlier run switched is reported as switched. One whose switch is unconfirmed gets no more passes. Before it's called that, the worker waits up to `--outage-limit` for the old system to answer a listing, and asks again how the freeze ended.
 - The worker tries to lift a freeze for up to 20 seconds, even after Ctrl-C, and then leaves it to end at its limit, and says so. That group's next pass waits for a whole `--freeze-limit`.
 - A plan's lines end with LF, CR LF or CR alone. The white space around a line is any of Unicode's, such as a no-break space. A `#` only begins a comment at the start of a line, and waves' names are compared exactly.
@@ -41,3 +43,6 @@
 - A group that's due, but that a stopped move didn't get to, is "on the old system", with no label.
 - `preload` says nothing of a group that has wholly switched, whoever in it is due.
 - Somebody who's due, but is no longer in the directory or its shares, doesn't keep `move` from exiting with 0.
+- A name that's only in a share, and isn't a leaver's, is in `rest`. So if dean is on hold and linked to one, a `move` through `rest` has their line under "Not tried", and exits with 1.
+- A leaver is a name on the `--departed` list that has no mailbox, switched or not, in the directory. That's decided afresh at each reading. A plan can't name a leaver, since it can only name mailboxes.
+- If a switch depends on passing a share over, the directory is read once more, in the freeze and just before the switch. If the leaver has a mailbox by then, the freeze is lifted as it is for a new share. If the reading fails, it's lifted as for any failure. That reading isn't in the estimate.
