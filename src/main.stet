@@ -11,6 +11,7 @@ import web
 import ./catch_up { Policy }
 import ./copier { Copier }
 import ./cutover
+import ./departed { Departed }
 import ./groups { Directory }
 import ./migration
 import ./new_system { NewSystem }
@@ -27,6 +28,7 @@ data Options {
   timeout: Span = 60s,     // how long to wait for the answer to one call
   plan: cli.File?,         // who moves in which wave, and who is on hold
   through: Text?,          // the last wave that's due (rest by default)
+  departed: cli.File?,     // who has left, so that their shares are passed over
   command: Command,
 }
 
@@ -36,7 +38,10 @@ type Command =
   | move(Policy)  // copy the mail, and switch each group that catches up
 
 Options is cli.Cli {
-  plan as "--plan FILE", through as "--through WAVE", command as "COMMAND"
+  plan as "--plan FILE",
+  through as "--through WAVE",
+  departed as "--departed FILE",
+  command as "COMMAND"
 }
 
 // There's no way to freeze or switch a group that goes around the claims of these two.
@@ -72,11 +77,25 @@ fn read_plan(options: Options) -> Plan {
   Plan.parse(text, options.through) catch mistake { fail Failure.bad_setting("{mistake}") }
 }
 
+fn read_departed(options: Options) -> Departed {
+  file = options.departed else return Departed {}
+  text = io.read_text(file.path()) catch e {
+    fail Failure.bad_setting("can't read the list of leavers: {e}")
+  }
+
+  Departed.parse(text)
+}
+
 // This is a run's first reading, which is the only one that the plan has to match.
 fn read_directory(source: OldSystem, plan: Plan) -> Directory {
   directory = source.directory() catch e { fail Failure.no_report("can't read the directory: {e}") }
   unknown = plan.unknown_names(directory)
   if not unknown.is_empty() { fail Failure.unknown_names(unknown) }
+
+  for name in source.departed.still_here(directory.mailboxes) {
+    Log.line("mailmove: {name} is on the list of leavers, but has a mailbox, so isn't passed over")
+  }
+
   directory
 }
 
@@ -161,7 +180,8 @@ fn run(options: Options) -> u8 {
   claim before OldSystem.freeze(_, _, members) { are_due(members) }
 
   plan = read_plan(options)
-  source = OldSystem.from_env(options.timeout) catch e { fail Failure.bad_setting("{e}") }
+  departed = read_departed(options)
+  source = OldSystem.from_env(options.timeout, departed) catch e { fail Failure.bad_setting("{e}") }
   match options.command {
     :groups => list_groups(source, plan)
     :preload => preload(new_copier(source, options), plan, options.parallel)

@@ -1974,3 +1974,92 @@ test "as shares and mailboxes come and go, a move and a preload only ask about t
     }
   })
 }
+
+// ## Leavers
+
+test "the list of leavers is read after the plan, and before the settings are looked at" {
+  list = "\u{feff}# Leavers\r\n\r\n  left2019 \r\nOld Desk\r\nleft2019"
+  (arguments, plan, leavers, message): (Str, Str, Str?, Str) = each(
+    ("--departed leavers.txt move", "", list, "OLD_MAIL_URL"),
+    ("groups --plan plan.txt --departed leavers.txt", "hold dean\n", "", "OLD_MAIL_URL"),
+    ("--departed leavers.txt preload", "", none, "leavers.txt"),
+    ("--departed leavers.txt --plan plan.txt move", "hold dean\nheld ed\n", none, "line 2"),
+    ("--departed leavers.txt --plan plan.txt --through arts move", "", none, "--through arts "),
+    ("--departed leavers.txt --through rest move", "", none, "needs --plan"),
+  )
+  scenarios.run(main, autostart: false, () => {
+    write_file("plan.txt", plan)
+    if leavers is some(text) { write_file("leavers.txt", text) }
+    run = run_command(arguments)
+    expect run.exit_code == 2 and run.stdout == "" and run.stderr.contains(message)
+  })
+}
+
+test "a list of leavers that isn't UTF-8 is named, even if it's only in a comment" {
+  scenarios.run(main, autostart: false, () => {
+    write_file("leavers.txt", ['#', 0xe9])
+    run = run_command("--departed leavers.txt move")
+    expect run.exit_code == 2 and run.stdout == "" and run.stderr.contains("leavers.txt")
+  })
+}
+
+const leavers_list = "# Leavers\nleft2019\nOld Desk\nleft2020\nleft2019\n"
+
+// Ann is linked to Bo. The list is in leavers.txt, and doesn't have Left2020 as Di's share spells
+// it.
+fn on_campus_with_leavers(scene: fn()) {
+  for name in ["dean", "di"] { Peers.hire(name) }
+  for name in ["ann", "cy"] { Peers.share(name, "left2019") }
+  Peers.share("Old Desk", "dean")
+  Peers.share("di", "Left2020")
+  on_campus(() => {
+    write_file("leavers.txt", leavers_list)
+    scene()
+  })
+}
+
+test "a leaver's share joins no groups, and any other name keeps its group back" {
+  (command, news, exit_code) = each(("groups", "on the old system", 0), ("preload", "copied", 1))
+  on_campus_with_leavers(() => {
+    expect run_command("--departed leavers.txt {command}") == CommandResult {
+      exit_code,
+      stdout: """
+        Left2020, di: linked to a mailbox that isn't in the directory
+        ann, bo: {news}
+        cy: {news}
+        dean: {news}
+
+        """,
+    }
+  })
+}
+
+test "a leaver doesn't affect a label, and a plan can't name one" {
+  on_campus_with_leavers(() => {
+    command = "--departed leavers.txt --plan plan.txt groups"
+    write_file("plan.txt", "waves pilot\npilot cy")
+    expect run_command(command).stdout.contains("\ncy: on the old system, in wave pilot\n")
+
+    write_file("plan.txt", "hold left2019")
+    expect run_command(command) == CommandResult {
+      exit_code: 2,
+      stderr: "mailmove: left2019 is in the plan, but isn't a mailbox\n",
+    }
+  })
+}
+
+test "somebody on the list who has a mailbox isn't a leaver, and is named" {
+  is_switched = each(false, true)
+  on_campus(() => {
+    write_file("leavers.txt", "bo\ncy\nleft2019")
+    if is_switched { Peers.switch("bo") }
+    expect run_command("--departed leavers.txt groups") == CommandResult {
+      stdout: run_command("groups").stdout,
+      stderr: """
+        mailmove: bo is on the list of leavers, but has a mailbox, so isn't passed over
+        mailmove: cy is on the list of leavers, but has a mailbox, so isn't passed over
+
+        """,
+    }
+  })
+}

@@ -1,20 +1,23 @@
 // The mail system that people are leaving. API.md describes its calls.
 import json { Json }
 import web
+import ./departed { Departed }
 import ./groups { Directory, Share }
 import ./mailbox { Mailbox }
 import ./service { Listing, fault }
 
-pub type OldSystem { api: web.Client }
+pub type OldSystem { api: web.Client, pub readonly departed: Departed }
 
-pub fn OldSystem.from_env(timeout: Duration) -> OldSystem {
+pub fn OldSystem.from_env(timeout: Duration, take departed: Departed) -> OldSystem {
   api = web.from_env(url: "OLD_MAIL_URL", bearer: "OLD_MAIL_TOKEN")
-  OldSystem { api: service.with_retries(api, timeout) }
+  OldSystem { api: service.with_retries(api, timeout), departed }
 }
 
+// Leavers' shares are left out.
 pub fn OldSystem.directory(self) -> Directory {
   call = web.Request { max_body: service.max_answer_bytes }
-  @api.request("/directory", call).parse_json<Directory>()
+  Directory { mailboxes, shares } = @api.request("/directory", call).parse_json<Directory>()
+  Directory { shares: @departed.shares_that_count(shares, mailboxes), mailboxes }
 }
 
 pub fn OldSystem.list(self, name: Str) -> Mailbox {

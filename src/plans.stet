@@ -132,7 +132,7 @@ spec fn only_hold_is_last(waves: Map<Text, Wave>) -> Bool {
 
 // Returns the lines that aren't blank or comments, with their numbers. A CR alone ends a line too,
 // or a file of those that began with a comment would hold nobody back.
-fn significant_lines(text: Str) -> List<(Int, Str)> {
+pub fn significant_lines(text: Str) -> List<(Int, Str)> {
   var found = List<(Int, Str)>()
   for at, whole in text.lines().flat_map(line => line.split('\r').list()) {
     line = unicode.trim(whole)

@@ -1,0 +1,26 @@
+// The people who have left, whose leftover shares are passed over.
+import ./groups { Account, Share }
+import ./plans
+
+// A name on this list is a leaver for as long as it has no mailbox. Somebody who has one may still
+// be using it, so they switch with those they're linked to.
+pub data Departed { names: Set<Text> = Set() }
+
+pub fn Departed.parse(text: Str) -> Departed {
+  Departed { names: Set.of(plans.significant_lines(text).map(((_, name)) => copy name)) }
+}
+
+// Returns the names on the list that aren't leavers.
+pub fn Departed.still_here(self, mailboxes: [Account]) -> Set<Text> {
+  Set.of(mailboxes.filter(account => @names.has(account.name)).map(account => account.name))
+}
+
+// Returns the shares that name no leaver.
+pub fn Departed.shares_that_count(self, shares: [Share], mailboxes: [Account]) -> List<Share> {
+  here = @still_here(mailboxes)
+  shares.filter(share => not @has_left(share.owner, here) and not @has_left(share.delegate, here))
+}
+
+fn Departed.has_left(self, name: Str, still_here: Set<Text>) -> Bool {
+  @names.has(name) and not still_here.has(name)
+}
