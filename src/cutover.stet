@@ -140,16 +140,30 @@ fn freeze_and_switch(worker: Copier, id: Str, members: [Text], limit: Duration) 
 // Succeeds only if the group is ready to switch.
 fn freeze_and_finish(worker: Copier, id: Str, members: [Text], limit: Duration) {
   shares = worker.source.freeze(id, members, limit) else fail Obstacle.unavailable
-  if not is_self_contained(members, shares) { fail Obstacle.sharing_changed }
+  loose = shares_beyond(members, shares)
+  if not loose.all(share => worker.source.departed.is_named_in(share)) {
+    fail Obstacle.sharing_changed
+  }
 
   // After one failure the group can't switch, so nobody is kept frozen for the other changes.
   results = worker.work_through(worker.survey(members), max_failures: 1)
   if copier.rejections(results) is some(reason) { fail Obstacle.fault(reason) }
   if worker.first_that_differs(members) is some(name) { fail Obstacle.still_differs(name) }
+
+  // This comes last, to leave the least time for a leaver to come back unseen.
+  if not are_leftovers(worker.source, loose) { fail Obstacle.sharing_changed }
 }
 
 // Each share involves a member, even if it spells their name in a way that we don't know.
-fn is_self_contained(members: [Text], shares: [Share]) -> Bool {
+fn shares_beyond(members: [Text], shares: [Share]) -> List<Share> {
   inside = Set.of(members)
-  shares.all(share => inside.has(share.owner) and inside.has(share.delegate))
+  shares.filter(share => not inside.has(share.owner) or not inside.has(share.delegate))
+}
+
+// Whether each share names a leaver. The directory that the group came from may be hours old, and
+// somebody on the list may have been given a mailbox since.
+fn are_leftovers(source: OldSystem, shares: [Share]) -> Bool {
+  if shares.is_empty() { return true }
+  directory = source.directory() catch e { fail service.fault("read the directory", e) }
+  source.departed.shares_that_count(shares, directory.mailboxes).is_empty()
 }

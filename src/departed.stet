@@ -10,6 +10,10 @@ pub fn Departed.parse(text: Str) -> Departed {
   Departed { names: Set.of(plans.significant_lines(text).map(((_, name)) => copy name)) }
 }
 
+pub fn Departed.is_named_in(self, share: Share) -> Bool {
+  @names.has(share.owner) or @names.has(share.delegate)
+}
+
 // Returns the names on the list that aren't leavers.
 pub fn Departed.still_here(self, mailboxes: [Account]) -> Set<Text> {
   Set.of(mailboxes.filter(account => @names.has(account.name)).map(account => account.name))

@@ -19,6 +19,7 @@ pub data Freeze {
   ends: Moment,
   limit: Duration = 0s,
   is_switched: Bool = false,
+  leavers: Set<Text> = Set(),  // the departed who had no mailbox in a directory sent during it
 }
 
 pub data Letter { folder: Text, is_read: Bool, content: List<u8> }
@@ -148,6 +149,7 @@ pub shared type Campus {
   held_answers: Map<Int, Duration> = Map(),
   streams: List<Stream> = [],
   links: List<Link> = [],
+  departed: List<Text> = [],
   late_changes: List<(Text, StaffChange)> = [],  // each comes just before that person's next freeze
   timed_changes: List<(Int, StaffChange)> = [],
   imports: Int = 0,
@@ -161,6 +163,9 @@ pub fn Campus.new() -> Campus { Campus {} }
 pub fn Campus.hire(edit self, name: Str) { @people.get_or_insert(name, Person {}).has_left = false }
 
 pub fn Campus.share(edit self, owner: Str, delegate: Str) { @links.push(Link { owner, delegate }) }
+
+// The workers have been told that these people have left, so a group may switch without them.
+pub fn Campus.list_as_departed(edit self, names: [Text]) { @departed = names }
 
 // As if an earlier run had switched them.
 pub fn Campus.switch(edit self, name: Str) { @people[name].is_switched = true }
@@ -308,6 +313,8 @@ fn Campus.answer_as_old(edit self, request: PeerRequest) -> FakeResponse {
       var names = Set.of(mailboxes.map(entry => entry.name))
       for link in @links { names.extend([link.owner, link.delegate]) }
       @directories.push(names)
+      leavers = @departed.filter(name => not staff.has(name))
+      for _, edit freeze in @freezes { freeze.leavers.extend(leavers) }
       FakeResponse { body: json.encode(Staff { mailboxes, shares: @links }) }
     }
     ["GET", "mailbox"] => {
@@ -369,6 +376,7 @@ fn Campus.end_freeze(edit self, id: Str, wants_switch: Bool, now: Moment) -> Fak
     }
 
     for link in @links {
+      if freeze.leavers.has(link.owner) or freeze.leavers.has(link.delegate) { continue }
       expect is_among(link.owner, members) == is_among(link.delegate, members)  // Rule 2
     }
   }

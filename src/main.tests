@@ -1750,11 +1750,13 @@ test "a group that has switched is reported as switched, whatever its wave" {
   })
 }
 
-// Runs a move through arts, and calls `meanwhile` during everyone's first pass.
-fn move_arts_while(meanwhile: fn()) -> CommandResult {
+fn move_arts_while(meanwhile: fn()) -> CommandResult { move_while(move_through_arts, meanwhile) }
+
+// Runs a move, and calls `meanwhile` during everyone's first pass.
+fn move_while(command: Str, meanwhile: fn()) -> CommandResult {
   Peers.slow_uploads(1s)
   (run, _) = tasks.all(
-    () => run_command(move_through_arts),
+    () => run_command(command),
     () => {
       _ = tasks.sleep(500ms)
       expect Peers.uploads > 0 and Peers.freezes.is_empty()
@@ -2003,17 +2005,27 @@ test "a list of leavers that isn't UTF-8 is named, even if it's only in a commen
   })
 }
 
-const leavers_list = "# Leavers\nleft2019\nOld Desk\nleft2020\nleft2019\n"
+fn write_leavers(names: [Text]) {
+  write_file("leavers.txt", "# Leavers\n{names.join("\n")}\n")
+  Peers.list_as_departed(names)
+}
+
+const most_leavers: List<Text> = ["left2019", "Old Desk", "left2020", "left2019"]
+const all_leavers: List<Text> = most_leavers + ["Left2020"]
 
 // Ann is linked to Bo. The list is in leavers.txt, and doesn't have Left2020 as Di's share spells
 // it.
 fn on_campus_with_leavers(scene: fn()) {
-  for name in ["dean", "di"] { Peers.hire(name) }
+  for name in ["dean", "di"] {
+    Peers.hire(name)
+    fill_mailbox(name, 1)
+  }
+
   for name in ["ann", "cy"] { Peers.share(name, "left2019") }
   Peers.share("Old Desk", "dean")
   Peers.share("di", "Left2020")
   on_campus(() => {
-    write_file("leavers.txt", leavers_list)
+    write_leavers(most_leavers)
     scene()
   })
 }
@@ -2061,5 +2073,113 @@ test "somebody on the list who has a mailbox isn't a leaver, and is named" {
 
         """,
     }
+  })
+}
+
+const move_past_leavers = "--departed leavers.txt move"
+
+test "a leaver's share doesn't stop a switch, even if it first shows up during the move" {
+  is_shared_late = each(false, true)
+  on_campus_with_leavers(() => {
+    write_leavers(all_leavers)
+    run = move_while(move_past_leavers, () => {
+      write_file("leavers.txt", "")  // The list has been read by now, and isn't read again.
+      if is_shared_late { Peers.share("cy", "left2020") }
+    })
+
+    expect run.exit_code == 0
+    expect without_times(run.stdout) == """
+      Switched: 4 groups, 5 mailboxes
+        ann, bo: switched after a freeze of T (1 pass, 1 freeze)
+        cy: switched after a freeze of T (1 pass, 1 freeze)
+        dean: switched after a freeze of T (1 pass, 1 freeze)
+        di: switched after a freeze of T (1 pass, 1 freeze)
+      Never caught up: 0 groups, 0 mailboxes
+
+      """
+  })
+}
+
+test "somebody on hold who's linked to a leaver is just left for later" {
+  on_campus_with_leavers(() => {
+    write_leavers(all_leavers)
+    write_file("plan.txt", "hold dean")
+    run = run_command("--plan plan.txt {move_past_leavers}")
+    expect run.exit_code == 0 and Peers.switched().sorted() == ["ann", "bo", "cy", "di"]
+    expect run.stdout.ends_with("Left for later: 1 group, 1 mailbox\n  dean: on hold\n")
+    expect not run.stdout.contains("Not tried")
+  })
+}
+
+test "a leaver doesn't link anyone to somebody who has switched" {
+  on_campus_with_leavers(() => {
+    Peers.switch("cy")
+    expect run_command("--departed leavers.txt groups").stdout.contains("\ncy: on the new system\n")
+
+    run = run_command(move_past_leavers)
+    expect run.exit_code == 1 and switches().sorted() == ["ann, bo", "dean"]
+    expect run.stdout.ends_with("""
+      Not tried: 1 group, 2 mailboxes
+        Left2020, di: linked to a mailbox that isn't in the directory
+
+      """)
+  })
+}
+
+test "a new share with somebody on the list who has a mailbox joins their groups" {
+  on_campus(() => {
+    write_leavers(["bo"])
+    run = move_while(move_past_leavers, () => Peers.share("cy", "bo"))
+    expect run.exit_code == 0 and switches() == ["ann, bo, cy"]
+  })
+}
+
+test "a leaver who comes back during the move switches with those they're linked to" {
+  on_campus_with_leavers(() => {
+    write_leavers(all_leavers)
+    run = move_while(move_past_leavers, () => Peers.hire("left2019"))
+    expect run.exit_code == 0 and switches().sorted() == ["ann, bo, cy, left2019", "dean", "di"]
+  })
+}
+
+test "so does one who comes back during the freeze's copying" {
+  on_campus(() => {
+    write_leavers(["left2019"])
+    Peers.share("ann", "left2019")
+    run = start_long_freeze("--departed leavers.txt")
+    wait(2s)
+    Peers.hire("left2019")
+    expect run.wait_for_exit(1m) == 0 and switches() == ["cy", "ann, bo, left2019"]
+  })
+}
+
+test "somebody on the list becomes a leaver if their mailbox goes during the move" {
+  on_campus(() => {
+    write_leavers(["bo"])
+    run = move_while(move_past_leavers, () => Peers.change(:leave("bo")))
+    expect run.exit_code == 0 and mentions(run.stdout).keys() == ["ann", "cy"]
+  })
+}
+
+test "a freeze that can't read the directory to pass a share over is lifted, and tried again" {
+  on_campus(() => {
+    write_leavers(["left2019"])
+    Peers.share("cy", "left2019")
+    run = move_while(move_past_leavers, () => Peers.break_call(:directory, 500, tries_per_call))
+    expect run.exit_code == 0 and run.stderr.contains("cy: pass 1: can't read the directory: ")
+    expect freezes_of("cy") == 2 and freezes_of("ann") == 1
+  })
+}
+
+test "a directory that hangs doesn't keep anyone frozen past the limit" {
+  on_campus(() => {
+    write_leavers(["left2019"])
+    Peers.share("cy", "left2019")
+    run = move_while("{move_past_leavers} --freeze-limit 5s --freezes 1", () => {
+      set_peer_behavior("old", Behavior { path: "/directory", delay: 20s })
+    })
+
+    expect run.exit_code == 1 and Peers.switched() == ["ann", "bo"]
+    expect run.stdout.contains("  cy: the freeze reached its time limit")
   })
 }
