@@ -13,6 +13,8 @@ data Session is Json { id: Text, mailbox: Rows }
 data FreezeOrder is Json { mailboxes: List<Text>, limit_ms: Int }
 data Links is Json { shares: List<Link> }
 
+fn Link.has_any(self, names: Set<Text>) -> Bool { names.has(@owner) or names.has(@delegate) }
+
 pub data Freeze {
   members: List<Text>,
   began: Moment,
@@ -135,7 +137,7 @@ pub shared type Campus {
   pub calls: Int = 0,
   pub uploads: Int = 0,
   pub listings: List<(Text, Moment)> = [],  // whose import was opened, and when
-  pub directories: List<Set<Text>> = [],    // the names in each directory that has been sent
+  pub directories: List<Set<Text>> = [],    // the names in each directory sent, but for leavers
   pub asked_about: Set<Text> = Set(),       // the mailboxes that calls have named, earliest first
   pub freezes: Map<Text, Freeze> = Map(),
   forgets_read_marks: Bool = false,
@@ -311,10 +313,13 @@ fn Campus.answer_as_old(edit self, request: PeerRequest) -> FakeResponse {
       staff = @people.filter((_, person) => not person.has_left)
       mailboxes = staff.map((name, person) => Entry { name, is_switched: person.is_switched })
       var names = Set.of(mailboxes.map(entry => entry.name))
-      for link in @links { names.extend([link.owner, link.delegate]) }
+      leavers = Set.of(@departed.filter(name => not staff.has(name)))
+      for link in @links {
+        if not link.has_any(leavers) { names.extend([link.owner, link.delegate]) }
+      }
+
       @directories.push(names)
-      leavers = @departed.filter(name => not staff.has(name))
-      for _, edit freeze in @freezes { freeze.leavers.extend(leavers) }
+      for _, edit freeze in @freezes { freeze.leavers.add_all(leavers) }
       FakeResponse { body: json.encode(Staff { mailboxes, shares: @links }) }
     }
     ["GET", "mailbox"] => {
@@ -376,7 +381,7 @@ fn Campus.end_freeze(edit self, id: Str, wants_switch: Bool, now: Moment) -> Fak
     }
 
     for link in @links {
-      if freeze.leavers.has(link.owner) or freeze.leavers.has(link.delegate) { continue }
+      if link.has_any(freeze.leavers) { continue }
       expect is_among(link.owner, members) == is_among(link.delegate, members)  // Rule 2
     }
   }

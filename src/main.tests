@@ -2183,3 +2183,76 @@ test "a directory that hangs doesn't keep anyone frozen past the limit" {
     expect run.stdout.contains("  cy: the freeze reached its time limit")
   })
 }
+
+// ## Any list of leavers
+
+// Whether each of the staff is chosen.
+type Choice = [Bool; 5]
+
+fn chosen(choice: Choice) -> List<Text> {
+  Staff.all.filter(who => choice[Int(who)]).map(who => "{who.name}")
+}
+
+test "listing leavers has the effect of removing their shares by hand" (
+  listed: Choice,
+  hired: Choice,
+  shares: [(Staff, Staff)?; 4],
+  switched: Staff?,
+  held: Staff?,
+) {
+  on_empty_campus(() => {
+    staff = chosen(hired)
+    for name in staff { Peers.hire(name) }
+    if switched is some(who) and staff.has(who.name) { Peers.switch(who.name) }
+    write_file("plan.txt", "")
+    if held is some(who) and staff.has(who.name) { write_file("plan.txt", "hold {who.name}") }
+
+    leavers = chosen(listed).filter(name => not staff.has(name))
+    links = shares.filter_map(share => share)
+    for (owner, delegate) in links {
+      if leavers.has(owner.name) or leavers.has(delegate.name) { continue }
+      Peers.share(owner.name, delegate.name)
+    }
+
+    by_hand = ["groups", "preload"].map(command => run_command("--plan plan.txt {command}"))
+    for (owner, delegate) in links { Peers.share(owner.name, delegate.name) }
+    write_leavers(chosen(listed))
+    options = "--plan plan.txt --departed leavers.txt"
+    for at, command in ["groups", "preload"] {
+      run = run_command("{options} {command}")
+      expect run.stdout == by_hand[at].stdout and run.exit_code == by_hand[at].exit_code
+    }
+
+    on_hold = [held].filter_map(who => "{(try who).name}")
+    moved = checked_move("{options} move", 30s, not_due: on_hold)
+    copied = by_hand[1].stdout.lines().filter_map(line => copy try line.strip_suffix(": copied"))
+    expect switches().sorted() == copied and moved.exit_code == by_hand[1].exit_code
+  })
+}
+
+test "as leavers and their shares come and go, two moves part no group and report truly" (
+  listed: Choice,
+  events: Events,
+  head_start: u8,
+  is_flaky: Bool,
+) {
+  on_campus(() => {
+    Peers.share("cy", "ed")
+    write_leavers(chosen(listed))
+    schedule(events)
+    for peer in ["old", "new"] {
+      set_peer(peer, if is_flaky { :flaky(15) } else { :ok }, optional: true)
+    }
+
+    _ = tasks.all(
+      () => checked_move("--parallel 1 {move_past_leavers} --pause 50ms", 30s),
+      () => {
+        _ = tasks.sleep(1ms * head_start)
+        checked_move("{move_past_leavers} --pause 70ms", 31s)
+      },
+    )
+
+    for peer in ["old", "new"] { set_peer(peer, :ok) }
+    finish_move()
+  })
+}
