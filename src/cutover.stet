@@ -2,6 +2,7 @@
 import tasks
 import uuid
 import ./copier { Copier }
+import ./departed { Departed }
 import ./groups { Share }
 import ./new_system { NewSystem }
 import ./old_system { OldSystem }
@@ -27,13 +28,31 @@ spec fn is_ended(frozen_id: Str) -> Bool {
   OldSystem.switch(id: frozen_id) returned true or OldSystem.lift(id: frozen_id) called
 }
 
+// Whether the share is within the group, or names a leaver by a directory that this attempt read.
+spec fn allows_switch(share: Share, members: [Text], departed: Departed) -> Bool {
+  (members.has(share.owner) and members.has(share.delegate))
+    or (last OldSystem.directory returned found and departed.is_leftover(share, found.mailboxes))
+}
+
 pub fn attempt(worker: Copier, members: [Text], limit: Duration, patience: Patience) -> Ending {
   // A switch needs a check that found no difference, and that was made under the same freeze.
   claim before OldSystem.switch(_, switched_id) {
     last Copier.first_that_differs(members: members) returned none
       and last OldSystem.freeze(id: switched_id, members: members) returned some(shares)
-      and every share in shares { members.has(share.owner) and members.has(share.delegate) }
+      and every share in shares { allows_switch(share, members, worker.source.departed) }
   }
+
+  // A group only stays for a share that names nobody on the list, or was found to name no leaver.
+  claim if result is :stayed(:sharing_changed) {
+    last OldSystem.freeze returned some(shares) and any share in shares {
+      not allows_switch(share, members, worker.source.departed)
+        and (OldSystem.directory returned _ or not worker.source.departed.is_leftover(share, []))
+    }
+  }
+
+  // Any directory is read once the group is frozen, and none is read without a list.
+  claim before OldSystem.directory { OldSystem.freeze returned some(_) }
+  claim if worker.source.departed.names.is_empty() { OldSystem.directory never called }
 
   claim before Copier.first_that_differs(_, _) { OldSystem.freeze returned some(_) }
   claim before NewSystem.write { Copier.first_that_differs never called }

@@ -6,6 +6,14 @@ import ./plans
 // be using it, so they switch with those they're linked to.
 pub data Departed { names: Set<Text> = Set() }
 
+spec fn Departed.is_leaver(self, name: Str, mailboxes: [Account]) -> Bool {
+  @names.has(name) and every account in mailboxes { account.name != name }
+}
+
+pub spec fn Departed.is_leftover(self, share: Share, mailboxes: [Account]) -> Bool {
+  @is_leaver(share.owner, mailboxes) or @is_leaver(share.delegate, mailboxes)
+}
+
 pub fn Departed.parse(text: Str) -> Departed {
   Departed { names: Set.of(plans.significant_lines(text).map(((_, name)) => copy name)) }
 }
@@ -21,6 +29,20 @@ pub fn Departed.still_here(self, mailboxes: [Account]) -> Set<Text> {
 
 // Returns the shares that name no leaver.
 pub fn Departed.shares_that_count(self, shares: [Share], mailboxes: [Account]) -> List<Share> {
+  claim every share: Share {
+    result.has(share) == (shares.has(share) and not @is_leftover(share, mailboxes))
+  }
+
+  claim if @names.is_empty() { result == shares }
+
+  // Whatever is on the list, it never cuts a link between two mailboxes.
+  claim every share in shares {
+    if mailboxes.any(account => account.name == share.owner)
+        and mailboxes.any(account => account.name == share.delegate) {
+      result.has(share)
+    }
+  }
+
   here = @still_here(mailboxes)
   shares.filter(share => not @has_left(share.owner, here) and not @has_left(share.delegate, here))
 }

@@ -132,7 +132,7 @@ fn move(worker: Copier, plan: Plan, parallel: Count, policy: Policy) -> u8 {
 
   // Success is only declared on a directory that was read after all the work was done.
   claim if succeeds and result == 0 {
-    after catch_up.move_group returned _ { OldSystem.directory returned _ }
+    after catch_up.move_group returned _ { migration.read_again returned _ }
   }
 
   // And only if everyone in the report who's due has switched.
@@ -178,6 +178,11 @@ fn run(options: Options) -> u8 {
   claim before Copier.preload(_, members) { are_due(members) }
   claim before catch_up.make_pass(_, members) { are_due(members) }
   claim before OldSystem.freeze(_, _, members) { are_due(members) }
+
+  // Without `--departed`, nobody is on the list.
+  claim before OldSystem.directory(asked) {
+    options.departed is not none or asked.departed.names.is_empty()
+  }
 
   plan = read_plan(options)
   departed = read_departed(options)

@@ -60,7 +60,7 @@ pub fn move_all(
   }
 
   claim if result.is_complete {
-    after catch_up.move_group returned _ { OldSystem.directory returned _ }
+    after catch_up.move_group returned _ { read_again returned _ }
   }
 
   var directory = first_read, outcomes = Map<List<Text>, Outcome>(), is_complete = false
@@ -104,6 +104,8 @@ pub fn move_all(
 }
 
 fn read_again(source: OldSystem, policy: Policy) -> Directory {
+  claim if succeeds { OldSystem.directory returned _ }
+
   policy.patience().wait_out(service.is_outage, () => source.directory())
 }
 

@@ -15,6 +15,12 @@ pub fn OldSystem.from_env(timeout: Duration, take departed: Departed) -> OldSyst
 
 // Leavers' shares are left out.
 pub fn OldSystem.directory(self) -> Directory {
+  claim if succeeds {
+    last web.Response.parse_json<Directory> returned sent
+      and result.mailboxes == sent.mailboxes
+      and result.shares == @departed.shares_that_count(sent.shares, sent.mailboxes)
+  }
+
   call = web.Request { max_body: service.max_answer_bytes }
   Directory { mailboxes, shares } = @api.request("/directory", call).parse_json<Directory>()
   Directory { shares: @departed.shares_that_count(shares, mailboxes), mailboxes }
