@@ -38,6 +38,7 @@ Both systems have to offer the calls in [API.md](API.md). Set `OLD_MAIL_URL`, `O
 | `--stop-after` | never | When the whole move stops |
 | `--parallel`, `--connections` | 8, 4 | Groups at once, and calls at once for each |
 | `--plan`, `--through` | none, `rest` | The plan of waves, and the last wave that's due |
+| `--departed` | none | The list of people who have left, whose shares are passed over |
 | `--timeout` | 60s | The time for one call, which has to be enough for the largest message |
 
 A change that can't be made, such as a message that can't be read, is named, and keeps its group from being frozen. The other changes are still made, but **20 failures in a row end the pass,** so that a system that's down isn't asked for every message. Changes that the new system rejects don't count toward the 20.
@@ -52,7 +53,7 @@ Send standard error to a file for a long move. If whatever reads it stops, as a 
 |-|-|
 | 0 | Every group has switched, or for `preload`, has switched or was copied. Those with nobody due don't count |
 | 1 | Some didn't |
-| 2 | An option, a setting or the plan is wrong |
+| 2 | An option, a setting or the plan is wrong, or the list of leavers can't be read |
 | 3 | The directory couldn't be read, or the report couldn't be written. Or everyone in the report has switched or is left for later, but the move couldn't look for new mailboxes afterwards, so run it again |
 | 4 | The old system never said whether a switch went through. Once the freeze limit has passed, `groups` tells you |
 | 128 + N | Signal N stopped it |
@@ -99,6 +100,19 @@ Copy the pilot's mail ahead of time, and then switch it:
 
 That exits with 0, since nobody who's "Left for later" is due. The next weekend's move is `--through arts`, and the last has no `--through`. By then Ed is due, but the help desk keeps him back, so their line goes under "Not tried" and the exit code is 1, as it is for `preload`. If he's meant to stay, add `hold ed`. Type `exit` to end the demo.
 
+## People who have left
+A share that names somebody with no mailbox keeps its whole group back, since the name may be a misspelling. If they've left, put them on a list, and give every command `--departed FILE`, with or without a plan:
+
+    # Leavers
+    left2019
+    Old Desk
+
+The list is UTF-8 text, read once, with one exact name on each line. Blank lines, comments and white space are treated as in a plan. It may be empty, repeat a name, or have names that are in no share.
+
+A share whose owner or delegate is a leaver is passed over, even if it first shows up during the move. It neither joins groups nor stops a switch, and leavers are in no line or total.
+
+**Somebody on the list who has a mailbox isn't a leaver.** They move like anyone else, with those they're linked to, and are named on standard error as the run begins. In case a leaver comes back during the move, a freeze that passes a share over reads the directory just before its switch. If that reading fails or runs out of time, the freeze is lifted and the group tries again. It isn't in the estimate, so keep `--freeze-limit` above three times what `groups` takes. With the demo's systems and 100,000 mailboxes, such a freeze took up to 0.3 seconds.
+
 ## What's proved, and what isn't
 The numbers are those of the rules in [NOTES.md](NOTES.md). Each proof is about one worker, and holds whatever the systems answer.
 
@@ -108,7 +122,7 @@ The numbers are those of the rules in [NOTES.md](NOTES.md). Each proof is about 
    - *Proved:* A group isn't frozen after a pass whose copying reported a change as rejected or failed.
    - *Only tested:* Carrying the changes out, in a safe order, and going on past those that can't be made.
 2. **Switching together**
-   - *Proved:* A switch is never asked for if the old system's answer to the freeze has a share that names anyone outside the group.
+   - *Proved:* A switch is never asked for if the old system's answer to the freeze has a share that names anyone outside the group, unless it names somebody on the `--departed` list who has no mailbox in a directory read after that answer. The list never removes a share between two of a directory's mailboxes.
    - *Only tested:* Finding the groups, and finding them again as shares and mailboxes come and go.
 3. **The time limit**
    - *Proved:* Only `move` asks for a freeze, and always with `--freeze-limit`. Unless the switch is confirmed, the worker asks to lift the freeze, even if the call to freeze failed. If that gets no answer, the freeze counts as unconfirmed or not lifted, unless the old system had refused it.
@@ -140,9 +154,15 @@ The numbers are those of the rules in [NOTES.md](NOTES.md). Each proof is about 
 11. **Without a plan**
     - *Proved:* Everyone is due.
     - *Only tested:* What's printed.
+12. **Leavers**
+    - *Proved:* Each reading of the directory keeps every mailbox, and drops just the shares that name a leaver. A freeze is only given up for its sharing if it has a share that reaches outside the group and names no leaver.
+    - *Only tested:* Reading the list, that leavers are in no group or line, and that their groups do switch, which needs the directory to answer during the freeze.
+13. **Without `--departed`**
+    - *Proved:* The directory is read with an empty list. An empty list drops no share, and has no freeze read the directory.
+    - *Only tested:* What's printed.
 
 **Also only tested:** the HTTP calls and their JSON, and that groups do switch in the end. The tests run against fake systems, with lost and late calls, kills, a directory that keeps changing, and up to three workers at once. It has never been run against a real mail system.
 
 **Checked at run time:** a listing is refused if it repeats a message's id, has a message in a folder that it doesn't list, or is over 1 GiB.
 
-**Taken on trust:** that the systems keep to API.md. In particular, the old one holds a frozen mailbox still, ends a freeze at its limit and switches a group in one step, and the new one refuses writes to an import that has ended.
+**Taken on trust:** that the systems keep to API.md. In particular, the old one holds a frozen mailbox still, ends a freeze at its limit and switches a group in one step, and the new one refuses writes to an import that has ended. Also, that no leaver is given a mailbox in the moment between a freeze's reading of the directory and its switch. Their group would then be reported as partly switched.

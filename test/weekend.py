@@ -57,6 +57,21 @@ def test_pilot():
     assert campus.wrongly_switched == [], campus.wrongly_switched
 
 
+def test_leavers():
+    """Each of 100 leavers has a share with a group of four, and the list has many more."""
+    names = [f"staff{number}" for number in range(2000)]
+    shares = [(names[number], names[number % 100]) for number in range(100, 400)]
+    campus = Campus(names, shares + [(names[number], f"left{number}") for number in range(100)])
+    Path("leavers.txt").write_text("".join(f"left{number}\n" for number in range(100_000)))
+
+    run = move(campus, "")
+    assert run.returncode == 1 and campus.switched == set(names[400:]), run.stderr[-2000:]
+    run = move(campus, "--departed leavers.txt")
+    assert run.returncode == 0 and campus.switched == set(names), run.stderr[-2000:]
+    assert run.stdout.startswith("Switched: 1,700 groups, 2,000 mailboxes\n")
+
+
 test_large_campus()
 test_busy_campus()
 test_pilot()
+test_leavers()
