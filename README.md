@@ -114,40 +114,40 @@ A share whose owner or delegate is a leaver is passed over, even if it first sho
 **Somebody on the list who has a mailbox isn't a leaver.** They move like anyone else, with those they're linked to, and are named on standard error as the run begins. In case a leaver comes back during the move, a freeze that passes a share over reads the directory just before its switch. If that reading fails or runs out of time, the freeze is lifted and the group tries again. It isn't in the estimate, so keep `--freeze-limit` above three times what `groups` takes. With the demo's systems and 100,000 mailboxes, such a freeze took up to 0.3 seconds.
 
 ## What's proved, and what isn't
-The numbers are those of the rules in [NOTES.md](NOTES.md). Each proof is about one worker, and holds whatever the systems answer.
+The numbers are those of the rules in [NOTES.md](NOTES.md). Each proof is about one worker, and holds whatever the systems answer. In 9 and 10, "due" means due as the worker works it out from the plan and `--through`. That it gets this right is only tested, except for people on hold and runs without a plan.
 
 1. **Identical mail**
    - *Proved:* A switch is only asked for after every member's messages, folders and read marks were listed on both sides during the freeze, and were identical. That freeze starts no write after the check has begun. Once a listing's JSON has been read, nothing in it is left out of the comparison.
    - *Proved:* The changes worked out from two listings cover every message to copy, refile or remove, and every folder to add or remove. None is needless, and none removes anything that the old system listed.
-   - *Proved:* A group isn't frozen after a pass whose copying reported a change as rejected or failed.
+   - *Proved:* A pass doesn't go on to a freeze if its copying reported a change as rejected or failed.
    - *Only tested:* Carrying the changes out, in a safe order, and going on past those that can't be made.
 2. **Switching together**
-   - *Proved:* A switch is never asked for if the old system's answer to the freeze has a share that names anyone outside the group, unless it names somebody on the `--departed` list who has no mailbox in a directory read after that answer. The list never removes a share between two of a directory's mailboxes.
+   - *Proved:* A switch is only asked for if every share that the old system gave for the freeze is within the group, or names a leaver. Who's a leaver goes by a directory that was read after that answer. The `--departed` list never removes a share between two of a directory's mailboxes.
    - *Only tested:* Finding the groups, and finding them again as shares and mailboxes come and go.
 3. **The time limit**
    - *Proved:* Only `move` asks for a freeze, and always with `--freeze-limit`. Unless the switch is confirmed, the worker asks to lift the freeze, even if the call to freeze failed. If that gets no answer, the freeze counts as unconfirmed or not lifted, unless the old system had refused it.
    - *Only tested:* Giving up at the limit and at Ctrl-C, and asking again if a call to lift fails or hangs.
 4. **The estimate**
-   - *Proved:* A group is only frozen if its estimate is at most two thirds of the limit. That estimate is of all the changes that every member had left, by listings made after the pass's copying.
-   - *Proved:* An estimate has time for two listings, and for both the longest change and a connection's share of them all, at the recorded speed. That's to within a microsecond, for times from zero to 36,000 years.
+   - *Proved:* A group is only frozen if its estimate is at most two thirds of the limit. That estimate is of all the changes that every member had left, by listings made after the pass's copying. It leaves out reading the directory for a leaver's share.
+   - *Proved:* An estimate allows for listing both sides twice, and for the changes at the recorded speed. The time for those is at least the longest one's, and at least their total divided by `--connections`.
    - *Only tested:* Timing the calls and listings that it goes by, noticing that the systems have slowed, and that it isn't needlessly long.
 5. **Mail that's in use**
    - *Proved:* In comparing a mailbox, its import is opened before the old side is listed.
    - *Only tested:* The rule itself, which rests on that order. A `preload` is held up at each of its calls in turn while a `move` switches the same mailboxes.
 6. **The report**
    - *Proved:* A freeze counts as a switch just when the old system says so. Once a switch has been asked for, it takes the old system's word to count the group as having stayed, too.
-   - *Proved:* However the directory changes, everyone whose switch was confirmed gets the verdict "Switched", and everyone whose switch wasn't settled gets that or "Unconfirmed". Nobody gets "Switched" without the old system's word, from a freeze or a directory. Nobody has two verdicts, and everyone in the groups that the report is made from has one.
+   - *Proved:* However the directory changes, everyone whose switch was confirmed gets the verdict (the report's heading) "Switched", and everyone whose switch wasn't settled gets that or "Unconfirmed". Nobody gets "Switched" without the old system's word, from a freeze or a directory. Nobody has two verdicts, and everyone in the groups that the report is made from has one.
    - *Proved:* A move that prints its report and gets no signal exits with 0 or 3 just when every verdict is "Switched" or "Left for later", with 4 just when one is "Unconfirmed", and otherwise with 1. It's only 0 if the directory was read after the last group's work ended.
    - *Only tested:* Turning the verdicts into text and totals, that those groups cover the last directory, and what `groups` and `preload` print.
 7. **Taking turns**
-   - *Proved:* Within one turn, a group only gets another pass if the last ended behind, with fewer changes than it began with.
+   - *Proved:* A group only keeps its place for another pass if the last ended behind, with fewer changes than it began with.
    - *Only tested:* The queue's order, the pauses, that a group that's gaining does keep its place, and that no place stands idle.
 8. **Outages**
    - *Proved:* A pass that's put down to an outage has copied nothing and frozen nobody.
-   - *Only tested:* Telling an outage from other failures, `--outage-limit`, and the rule itself. Each system is taken down at each call of a move in turn.
+   - *Only tested:* Telling an outage from other failures, `--outage-limit`, and the rule itself. Each system is made to answer 503, starting at each call of a move in turn. That doesn't cover writes that hang, which can cost a group more passes (see [REVIEWS.md](REVIEWS.md)).
 9. **Only those who are due**
-   - *Proved:* A group only gets a preload, a pass or a freeze if all of its members are due, by the plan that was read. Those list and copy no mailbox outside the group, and nothing else lists or copies one. Nobody whom that plan has on hold is due.
-   - *Only tested:* Reading the plan and `--through`, the order of its waves, and refusing its mistakes. So are the queue's wave order and the labels.
+   - *Proved:* A mailbox is only listed, copied or frozen as part of a group whose members are all due. Nobody who's on hold in the plan, as it was read, is due.
+   - *Only tested:* Reading the plan, refusing its mistakes, the queue's wave order and the labels.
 10. **Exiting with 0**
     - *Proved:* `move` only exits with 0 if everyone who's due and has a verdict is "Switched". Nobody who's due is "Left for later".
     - *Only tested:* That the verdicts cover the last directory, as in 6, and that a line with nobody due does go under "Left for later".
@@ -155,8 +155,8 @@ The numbers are those of the rules in [NOTES.md](NOTES.md). Each proof is about 
     - *Proved:* Everyone is due.
     - *Only tested:* What's printed.
 12. **Leavers**
-    - *Proved:* Each reading of the directory keeps every mailbox, and drops just the shares that name a leaver. A freeze is only given up for its sharing if it has a share that reaches outside the group and names no leaver.
-    - *Only tested:* Reading the list, that leavers are in no group or line, and that their groups do switch, which needs the directory to answer during the freeze.
+    - *Proved:* Each reading of the directory keeps every mailbox, and drops just the shares that name a leaver. A freeze only ends with "it became linked to another mailbox" if a share reaches outside the group and names no leaver.
+    - *Only tested:* Reading the list, that leavers are in no group or line, and the rule itself. A leaver's share does keep a group from switching if the directory doesn't answer in time during its freezes.
 13. **Without `--departed`**
     - *Proved:* The directory is read with an empty list. An empty list drops no share, and has no freeze read the directory.
     - *Only tested:* What's printed.
