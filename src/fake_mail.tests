@@ -143,6 +143,7 @@ pub shared type Campus {
   forgets_read_marks: Bool = false,
   rejected: Set<Text> = Set(),
   mislaid: Set<Text> = Set(),
+  spellings: Map<Text, Text> = Map(),
   broken: Map<Call, Breakage> = Map(),
   downtime: Downtime? = none,
   upload_ms: Int = 0,
@@ -216,6 +217,9 @@ pub fn Campus.reject(edit self, subject: Str) { @rejected.add(subject) }
 // The old system goes on listing messages with this id, but can't find their bytes.
 pub fn Campus.mislay(edit self, id: Str) { @mislaid.add(id) }
 
+// Both systems' JSON has this between the quotes, wherever it would have that text.
+pub fn Campus.spell(edit self, text: Str, spelling: Str) { @spellings[text] = spelling }
+
 // The call isn't carried out, and gets this status. With 0, its connection is dropped.
 pub fn Campus.break_call(edit self, call: Call, code: Int, times: Int = Int.max_value()) {
   @broken[call] = Breakage { code, times }
@@ -266,6 +270,10 @@ pub Campus is Peers {
     }
 
     @calls += 1
+    for text, spelling in @spellings {
+      response.body = response.body.replace(json.encode(text), "\"{spelling}\"")
+    }
+
     if @held_answers.get(@calls) is some(time) { response.delay_ms = time.ms() }
     if @unanswered.has(request.route[request.route.size - 1]) { status(0) } else { response }
   }
@@ -396,7 +404,7 @@ fn Campus.answer_as_new(edit self, request: PeerRequest) -> FakeResponse {
       @imports += 1
       @listings.push((request.query["mailbox"], request.at))
       id = "import-{@imports}"
-      edit person = @people[request.query["mailbox"]]
+      edit person = @people.get(request.query["mailbox"]) else return status(404)
       person.import_id = id
       FakeResponse { body: json.encode(Session { id, mailbox: person.on_new.rows() }) }
     }

@@ -188,6 +188,55 @@ test "preload names a group that it leaves out, unless it has switched" {
   })
 }
 
+// ## Names that aren't text
+
+// Ann has a message in each folder, which is given by its name and its spelling in JSON.
+fn hire_with_folders(folders: [(Text, Text)]) {
+  for name in ["ann", "bo"] { Peers.hire(name) }
+  for at, (folder, spelling) in folders {
+    Peers.act("ann", :receive("{at}", "a letter".bytes))
+    Peers.act("ann", :file("{at}", folder))
+    Peers.spell(folder, spelling)
+  }
+}
+
+test "a listing with half a surrogate pair is refused, and keeps back only its own group" {
+  folders: List<(Text, Text)> =
+    each([("Müller", `M\udcfcller`), ("Möller", `M\udcf6ller`)], [("Trips", `Trips \ud83d`)])
+  on_empty_campus(() => {
+    hire_with_folders(folders)
+    reason = "can't list ann on the old system: the listing has half a surrogate pair"
+    expect run_command("preload")
+      == CommandResult { exit_code: 1, stdout: "ann: {reason}\nbo: copied\n" }
+
+    run = checked_move("move --pause 10ms", 30s)
+    expect run.exit_code == 1 and Peers.switched() == ["bo"]
+    expect heading_of("ann", run.stdout) == "Never caught up"
+    expect mentions(run.stdout)["ann"].news == "{reason} (10 passes, 0 freezes)"
+    expect Peers.people["ann"].on_new == Mail {}
+  })
+}
+
+test "folders whose names only look like that are switched" {
+  on_empty_campus(() => {
+    hire_with_folders([
+      ("Trips \u{1f600}", `Trips \ud83d\ude00`),
+      ("M\u{fffd}ller", `M\ufffdller`),
+      (`a\udcfc`, `a\\udcfc`),
+    ])
+    expect run_command("move").exit_code == 0 and Peers.is_copied("ann")
+  })
+}
+
+test "half a surrogate pair in the directory keeps back only its own group" {
+  on_campus(() => {
+    Peers.hire("Müller")
+    Peers.share("cy", "Müller")
+    Peers.spell("Müller", `M\udcfcller`)
+    expect run_command("move").exit_code == 1 and Peers.switched() == ["ann", "bo"]
+  })
+}
+
 // ## Changes that can't be made
 
 // The messages' ids count from 1.
