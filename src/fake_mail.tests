@@ -201,6 +201,11 @@ pub fn Campus.act(edit self, name: Str, action: Action) {
   if person.is_switched { person.on_new.act(action) } else { person.on_old.act(action) }
 }
 
+// As if an earlier copy had left this there.
+pub fn Campus.leave_on_new(edit self, name: Str, action: Action) {
+  @people[name].on_new.act(action)
+}
+
 pub fn Campus.act_before_freeze(edit self, name: Str, action: Action) {
   @last_minute.push((name, action))
 }

@@ -237,6 +237,45 @@ test "half a surrogate pair in the directory keeps back only its own group" {
   })
 }
 
+// What a string in JSON is made of. Two halves in order are an emoji.
+table Piece   | spelling: Str | text: Str {
+  high_half   | `\ud83d`      | "<high>"
+  low_half    | `\uDE00`      | "<low>"
+  replacement | `\ufffd`      | "\u{fffd}"
+  backslash   | `\\`          | `\`
+  letters     | "udcfc"       | "udcfc"
+}
+
+type Pieces = List<Piece> where it.size <= 4
+type Spot = old_folder | old_message | new_folder | new_message
+
+test "however either side spells a name, its owner switches with exactly that name, or stays" (
+  pieces: Pieces,
+  spot: Spot,
+) {
+  name = "a" + pieces.map(piece => piece.text).join("").replace("<high><low>", "\u{1f600}")
+  is_text = not name.contains("<")
+  on_empty_campus(() => {
+    Peers.hire("ann")
+    Peers.spell(name, "a" + pieces.map(piece => piece.spelling).join(""))
+    action: Action = if spot is :old_folder | :new_folder {
+      :file("1", name)
+    } else {
+      :receive(name, [])
+    }
+
+    if spot is :old_folder | :old_message {
+      Peers.act("ann", action)
+    } else {
+      Peers.leave_on_new("ann", action)
+    }
+
+    run = checked_move("move --passes 1", 30s)
+    expect (Peers.switched() == ["ann"]) == is_text and Peers.is_copied("ann") == is_text
+    expect is_text or (Peers.freezes.is_empty() and run.stdout.contains("ann: can't list ann "))
+  })
+}
+
 // ## Changes that can't be made
 
 // The messages' ids count from 1.
