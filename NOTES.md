@@ -4,7 +4,7 @@
 - Is somebody on the `--departed` list a leaver if the directory has their mailbox? They're taken not to be, since passing them over would break rules 2, 6 and 10. They're grouped, moved and reported like anyone else, and named on standard error if they have the mailbox when the run begins. To keep such a mailbox where it is, put it on hold in a plan.
 
 ## Rules that must always hold
-1. When I'm switched, the new system has exactly my messages, folders and read marks.
+1. When I'm switched, the new system has exactly my messages, folders and read marks, and my folders have exactly the names that they had.
 2. I switch together with everyone I'm linked to by shared access, or none of us does.
 3. I'm never frozen for longer than the limit, and if time runs out the old system is still in charge.
 4. I'm frozen only when what's left to copy is estimated to fit in the limit.
@@ -30,6 +30,7 @@
 - Outside a freeze, a change whose call fails is treated as rejected, up to README.md's limit of 20 in a row. Those are counted in the order that they end, and any change that's made or really rejected starts the count again. A write to an import that has ended ends the pass. In a freeze, any failure does.
 - A group is given up for an outage at the first pass that *begins* once `--outage-limit` is up, and fails in the same way. If the move is stopped before that, it's "Never caught up" too. An answer that's too large or makes no sense isn't an outage. If listings work and only other calls are out, passes and freezes count as usual.
 - A listing or a directory of over 1 GiB, which is some six million messages, is refused.
+- Half a surrogate pair anywhere in a mailbox's listing has it refused. In the directory it's read as U+FFFD, so that it only keeps back the group with that name.
 - A freeze that the old system refuses, as when a killed run's is still on, doesn't count against `--freezes`.
 - A message that's gone by the time it's read is passed over. If the old system goes on listing it, it counts as a rejected change.
 - A move reads the directory again when it has been through the groups, including all the passes of those that are falling behind. Any group that's new, or has other members now, gets its own passes and freezes. One whose freeze was lifted for a share that has gone again by then carries on with the tries that it has left.

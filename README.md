@@ -163,6 +163,6 @@ The numbers are those of the rules in [NOTES.md](NOTES.md). Each proof is about 
 
 **Also only tested:** the HTTP calls and their JSON, and that groups do switch in the end. The tests run against fake systems, with lost and late calls, kills, a directory that keeps changing, and up to three workers at once. It has never been run against a real mail system.
 
-**Checked at run time:** a listing is refused if it repeats a message's id, has a message in a folder that it doesn't list, or is over 1 GiB.
+**Checked at run time:** a mailbox's listing, on either side, is refused if it isn't UTF-8, has half a surrogate pair (such as a lone `\udcfc`), repeats a message's id, has a message in a folder that it doesn't list, or is over 1 GiB. Its group then stays, and its line says whose listing it was and why.
 
 **Taken on trust:** that the systems keep to API.md. In particular, the old one holds a frozen mailbox still, ends a freeze at its limit and switches a group in one step, and the new one refuses writes to an import that has ended. Also, that no leaver is given a mailbox in the moment between a freeze's reading of the directory and its switch. Their group would then be reported as partly switched.

@@ -32,7 +32,7 @@ pub fn NewSystem.open_import(self, name: Str) -> Import {
   call = web.Request { method: "POST", effect: :repeatable, max_body: service.max_answer_bytes }
   {
     Opened { id, mailbox: listing } =
-      @api.request("/imports?mailbox={name}", call).parse_json<Opened>()
+      service.parse_listing<Opened>(@api.request("/imports?mailbox={name}", call))
     Import { id, contents: listing.to_mailbox() }
   } catch e {
     fail fault("list {name} on the new system", e)

@@ -32,7 +32,7 @@ pub fn OldSystem.list(self, name: Str) -> Mailbox {
   }
 
   call = web.Request { max_body: service.max_answer_bytes }
-  @api.request("/mailbox?name={name}", call).parse_json<Listing>().to_mailbox() catch e {
+  service.parse_listing<Listing>(@api.request("/mailbox?name={name}", call)).to_mailbox() catch e {
     fail fault("list {name} on the old system", e)
   }
 }

@@ -29,6 +29,17 @@ pub fn is_outage(failure: error.Error) -> Bool {
   failure.cause is :gone | :timed_out and not failure.operator_message().contains("too large")
 }
 
+// Half a surrogate pair would be read as U+FFFD. That changes a name, and can make two names alike,
+// where no comparison of the two sides would show it.
+pub fn parse_listing<T: Json + Owned>(response: web.Response) -> T {
+  parsed = response.parse_json<T>()
+  if json.has_lone_surrogate(response.body) {
+    fail error.other("the listing has half a surrogate pair")
+  }
+
+  parsed
+}
+
 pub data Listed is Json { id: Text, folder: Text, is_read: Bool, size: u32, sha256: Text }
 pub data Listing is Json { folders: List<Text>, messages: List<Listed> }
 
