@@ -1629,6 +1629,22 @@ test "a mistake in the plan or its options is found before the settings are look
   })
 }
 
+test "a second --plan, --through or --departed is refused" {
+  (arguments, option) = each(
+    ("--plan holds.txt --plan waves.txt move", "--plan"),
+    ("--departed leavers.txt preload --departed=leavers.txt", "--departed"),
+    ("--plan plan.txt --through pilot move --through rest", "--through"),
+  )
+  scenarios.run(main, autostart: false, () => {
+    write_file("holds.txt", "hold dean\n")
+    write_file("waves.txt", "waves pilot\npilot ann\n")
+    write_file("plan.txt", "waves pilot no#1\nno#1 ann\nhold #desk\n")
+    run = run_command(arguments)
+    expect run.exit_code == 2 and run.stdout == ""
+    expect run.stderr.contains("{option} is given more than once")
+  })
+}
+
 test "a plan that isn't UTF-8 is named, even if it's only in a comment" {
   scenarios.run(main, autostart: false, () => {
     write_file("spring.txt", ['#', 0xe9])
