@@ -1645,6 +1645,36 @@ test "a second --plan, --through or --departed is refused" {
   })
 }
 
+// No such file exists, so a run that reads one ends with another message.
+table Setting | value: Str | says_who_moves: Bool {
+  plan        | "absent"   | true
+  through     | "rest"     | true
+  departed    | "absent"   | true
+  parallel    | "2"        | false
+}
+
+type Settings = List<(Setting, Bool)> where it.size <= 5
+
+test "wherever the options are, none that says who moves is dropped for a later one" (
+  settings: Settings,
+  command_at: u8,
+) {
+  var words = settings.map(
+    ((setting, is_joined)) => "--{setting.name}{if is_joined { "=" } else { " " }}{setting.value}"
+  )
+  words.insert(Int(command_at) % (words.size + 1), ["groups", "preload", "move"][command_at % 3])
+  repeated = Setting.all.filter(
+    setting => setting.says_who_moves and settings.count(given => given.0 == setting) > 1
+  )
+  scenarios.run(main, autostart: false, () => {
+    run = run_command(words.join(" "))
+    refused =
+      Setting.all.filter(setting => run.stderr.contains("--{setting.name} is given more than once"))
+    expect run.exit_code == 2 and run.stdout == ""
+    expect refused.is_empty() == repeated.is_empty() and refused.all(each => repeated.has(each))
+  })
+}
+
 test "a plan that isn't UTF-8 is named, even if it's only in a comment" {
   scenarios.run(main, autostart: false, () => {
     write_file("spring.txt", ['#', 0xe9])
