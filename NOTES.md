@@ -40,6 +40,7 @@
 - The worker tries to lift a freeze for up to 20 seconds, even after Ctrl-C, and then leaves it to end at its limit, and says so. That group's next pass waits for a whole `--freeze-limit`.
 - A plan's lines end with LF, CR LF or CR alone. The white space around a line is any of Unicode's, such as a no-break space. A `#` only begins a comment at the start of a line, and waves' names are compared exactly.
 - A plan with no lines is still a plan, with everyone in `rest`. A mailbox that has switched can be named in one.
+- Any option but `--plan`, `--through` and `--departed` may be repeated, and its last value counts.
 - A line that's about only some of a group is "Left for later" if none of those people is due, whoever else is in the group. If the plan keeps that group back, the line reads like `di: its group (cy, di) is in wave rest because of di`.
 - A group that's due, but that a stopped move didn't get to, is "on the old system", with no label.
 - `preload` says nothing of a group that has wholly switched, whoever in it is due.

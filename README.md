@@ -41,6 +41,8 @@ Both systems have to offer the calls in [API.md](API.md). Set `OLD_MAIL_URL`, `O
 | `--departed` | none | The list of people who have left, whose shares are passed over |
 | `--timeout` | 60s | The time for one call, which has to be enough for the largest message |
 
+Giving `--plan`, `--through` or `--departed` more than once, even with the same value, ends the run with 2 before any file is read.
+
 A change that can't be made, such as a message that can't be read, is named, and keeps its group from being frozen. The other changes are still made, but **20 failures in a row end the pass,** so that a system that's down isn't asked for every message. Changes that the new system rejects don't count toward the 20.
 
 It's an *outage* when a call can't connect, is cut off or times out, or gets 502, 503 or 504. A pass whose opening listing fails by one isn't counted. A group that has had only such passes for `--outage-limit` is given up at the next, but that time starts afresh whenever any group's opening listing succeeds. Reading the directory again waits out an outage too, trying every `--pause` for up to that limit, but the first reading fails at once.

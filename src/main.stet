@@ -6,6 +6,7 @@ import cli
 import client
 import io
 import sockets
+import system
 import tasks
 import web
 import ./catch_up { Policy }
@@ -63,6 +64,16 @@ type Failure = bad_setting(LogLine) | unknown_names(List<Text>) | no_report(LogL
 
 fn print(text: Str) {
   io.write_stdout(text) catch e { fail Failure.no_report("can't write the report: {e}") }
+}
+
+// Only an option's last value is kept, and for these that could drop a hold or a leaver. Counting
+// the arguments is enough, since no value that stands alone can begin with a dash.
+fn refuse_repeats() {
+  for option in ["--plan", "--through", "--departed"] {
+    if Env.args().count(argument => argument.cut('=').0 == option) > 1 {
+      fail Failure.bad_setting("{system.unquoted_line(option)} is given more than once")
+    }
+  }
 }
 
 fn read_plan(options: Options) -> Plan {
@@ -184,6 +195,7 @@ fn run(options: Options) -> u8 {
     options.departed is not none or asked.departed.names.is_empty()
   }
 
+  refuse_repeats()
   plan = read_plan(options)
   departed = read_departed(options)
   source = OldSystem.from_env(options.timeout, departed) catch e { fail Failure.bad_setting("{e}") }
