@@ -1616,6 +1616,8 @@ test "a mistake in the plan or its options is found before the settings are look
     ("--plan plan.txt move", "# Spring\nwaves pilot\n\npilot ann\nheld dean\n", "line 5"),
     ("--plan plan.txt groups", "waves pilot\npilot dean\nhold dean\nhold\n", "line 3"),
     ("--plan plan.txt groups", "hold dean\nwaves pilot\n", "line 2"),
+    ("--plan plan.txt groups", "# Spring\nwaves pilot #2\npilot ann\n#2 bo\n", "line 2"),
+    ("--plan plan.txt --through no#1 move", "waves no#1\nno#1 ann\nhold #desk\n", "OLD_MAIL_URL"),
     ("--plan plan.txt --through science move", "waves pilot arts\npilot ann\n", "science"),
     ("groups --plan plan.txt --through hold", "", "--through hold "),
     ("--through pilot move", "", "needs --plan"),
