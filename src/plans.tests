@@ -68,3 +68,23 @@ test "whatever comes before it, a line that holds somebody is obeyed or refused"
   plan = Plan.parse("{before}\nhold dean", through) catch _ { return }
   expect not plan.is_due("dean")
 }
+
+// These are the characters that mean something at the edge of a line, and one that doesn't.
+table Letter | text: Str {
+  plain      | "a"
+  hash       | "#"
+  wide_space | "\u{a0}"
+  order_mark | "\u{feff}"
+}
+
+type Word = List<Letter> where 1 <= it.size <= 3
+
+test "any wave that can be declared can have somebody put in it" (word: Word) {
+  wave = word.map(letter => letter.text).join("")
+  plan = Plan.parse("waves {wave} last\n{wave} ann", wave) catch mistake {
+    expect mistake is :bad_line(_, _) and word[0] is :hash | :wide_space
+    return
+  }
+
+  expect plan.is_due("ann")
+}
