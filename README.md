@@ -71,7 +71,7 @@ Every command takes `--plan FILE` and `--through WAVE`. A plan is UTF-8 text, li
     arts dean
     hold helpdesk
 
-Blank lines and lines that begin with `#` are ignored. The first line left may declare the waves, in order. After those come `rest`, which has anyone unnamed, and then `hold`. Every other line is a wave and then, to the line's end, one mailbox's exact name.
+Blank lines and lines that begin with `#` are ignored. The first line left may declare the waves, in order. A wave's name can't begin with `#`, though it can have one elsewhere. After those come `rest`, which has anyone unnamed, and then `hold`. Every other line is a wave and then, to the line's end, one mailbox's exact name.
 
 Somebody is *due* if their wave is no later than `--through`, which can't be `hold`. A group's wave is the latest of its members', so a link never brings anyone forward. `preload` and `move` only work on groups whose members are all due. Those queue in wave order, but no wave waits for an earlier one to finish.
 

@@ -79,6 +79,7 @@ pub type Flaw =
   | no_waves
   | repeated_wave(wave: Text)
   | reserved_wave(wave: Text)
+  | wave_like_comment(wave: Text)
 
 pub Mistake is Shown {
   fn text(self) -> LogLine {
@@ -98,6 +99,7 @@ fn Flaw.message(self) -> LogLine {
     :no_waves => "it declares no waves"
     :repeated_wave(wave) => "the wave {wave} is declared twice"
     :reserved_wave(wave) => "{wave} can't be declared as a wave"
+    :wave_like_comment(wave) => "{wave} can't be a wave, since its lines would be comments"
   }
 }
 
@@ -136,11 +138,13 @@ pub fn significant_lines(text: Str) -> List<(Int, Str)> {
   var found = List<(Int, Str)>()
   for at, whole in text.lines().flat_map(line => line.split('\r').list()) {
     line = unicode.trim(whole)
-    if not line.is_empty() and not line.starts_with("#") { found.push((at + 1, line)) }
+    if not line.is_empty() and not is_comment(line) { found.push((at + 1, line)) }
   }
 
   found
 }
+
+fn is_comment(line: Str) -> Bool { unicode.trim(line).starts_with("#") }
 
 fn declare(edit waves: Map<Text, Wave>, names: Str) {
   claim if only_hold_is_last(old waves) { only_hold_is_last(waves) }
@@ -148,6 +152,7 @@ fn declare(edit waves: Map<Text, Wave>, names: Str) {
   if names.is_empty() { fail Flaw.no_waves }
   for rank, name in names.split_in(separators).filter(word => not word.is_empty()) {
     if name is "rest" | "hold" | "waves" { fail Flaw.reserved_wave(name) }
+    if is_comment(name) { fail Flaw.wave_like_comment(name) }
     if waves.has(name) { fail Flaw.repeated_wave(name) }
     waves[name] = Wave { name, rank }
   }

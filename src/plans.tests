@@ -40,6 +40,8 @@ test "the first mistake is given, counting every line" {
     ("waves pilot rest", 1, :reserved_wave("rest")),
     ("waves hold", 1, :reserved_wave("hold")),
     ("waves waves", 1, :reserved_wave("waves")),
+    ("waves #1 #2\n#1 ann", 1, :wave_like_comment("#1")),
+    ("waves \u{a0}#1", 1, :wave_like_comment("\u{a0}#1")),
   )
   _ = Plan.parse(text, "science") catch mistake {
     expect mistake == :bad_line(number, flaw)
