@@ -128,6 +128,7 @@ pub const tries_per_call = 4
 
 data Breakage { code: Int, times: Int }
 data Downtime { peer: Text, after_call: Int, length: Duration, code: Int, ends: Moment? = none }
+data Crash { calls_left: Int, length: Duration, ends: Moment? = none }
 
 // A steady flow of new mail to one person.
 data Stream { name: Text, next: Moment, gap: Duration }
@@ -146,6 +147,7 @@ pub shared type Campus {
   spellings: Map<Text, Text> = Map(),
   broken: Map<Call, Breakage> = Map(),
   downtime: Downtime? = none,
+  crashes: Map<Text, Crash> = Map(),
   upload_ms: Int = 0,
   last_minute: List<(Text, Action)> = [],  // what people do just before their next freeze
   unanswered: Set<Text> = Set(),
@@ -235,6 +237,12 @@ pub fn Campus.go_down(edit self, peer: Str, after_call: Int, length: Duration, c
   @downtime = Downtime { peer, after_call, length, code }
 }
 
+// Once the old system has answered this many calls about the mailbox or its freezes, it answers 503
+// to those for a time.
+pub fn Campus.crash_server(edit self, name: Str, after_calls: Int, length: Duration) {
+  @crashes[name] = Crash { calls_left: after_calls, length }
+}
+
 pub fn Campus.slow_uploads(edit self, time: Duration) { @upload_ms = time.ms() }
 
 // Calls whose path ends in this word are carried out, and then the connection is dropped.
@@ -291,10 +299,30 @@ fn Campus.failure_for(edit self, request: PeerRequest) -> Int? {
     if request.at < ends { return down.code }
   }
 
+  if request.peer == "old" and @meets_crash(request) { return 503 }
+
   edit breakage = @broken.get(try call_in(request)) else return none
   if breakage.times == 0 { return none }
   breakage.times -= 1
   breakage.code
+}
+
+fn Campus.meets_crash(edit self, request: PeerRequest) -> Bool {
+  var names = mailboxes_in(request)
+  if request.route is ["POST", "freezes", id, _] and @freezes.get(id) is some(freeze) {
+    names = freeze.members
+  }
+
+  for name in names {
+    edit crash = @crashes.get(name) else continue
+    crash.calls_left -= 1
+    if crash.calls_left >= 0 { continue }
+    ends = crash.ends else (request.at + crash.length)
+    crash.ends = ends
+    if request.at < ends { return true }
+  }
+
+  false
 }
 
 // Mail is held during a freeze, and then goes to whichever system is in charge.

@@ -755,6 +755,24 @@ test "whatever holds the others up, and whenever time runs out, nobody loses the
   })
 }
 
+// The old system gets four listings and a freeze for an empty mailbox.
+const calls_before_switch = 5
+
+test "groups whose switch is unsettled don't keep the others from switching" {
+  on_empty_campus(() => {
+    stranded = List.filled_by(8, number => "a{number}")
+    for name in stranded {
+      Peers.hire(name)
+      Peers.crash_server(name, calls_before_switch, 24h)
+    }
+
+    idle = hire_idle(20)
+    run = checked_move("move --stop-after 1m", 30s)
+    expect run.exit_code == 4 and Peers.switched() == idle
+    expect stranded.all(name => heading_of(name, run.stdout) == "Unconfirmed")
+  })
+}
+
 // ## Outages
 
 test "an outage at the start costs nobody a pass" {
