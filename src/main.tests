@@ -773,6 +773,23 @@ test "groups whose switch is unsettled don't keep the others from switching" {
   })
 }
 
+test "whichever call a server goes down at, others switch meanwhile, and its own people after" {
+  calls = each(0..=calls_before_switch)
+  places = each(1, 2)
+  on_empty_campus(() => {
+    for name in ["ann", "bo"][..places] {
+      Peers.hire(name)
+      Peers.crash_server(name, calls, 5m)
+    }
+
+    idle = hire_idle(3)
+    run = start_command("--parallel {places} move")
+    wait(30s)
+    expect Peers.switched() == idle
+    expect run.wait_for_exit(6m) == 0 and Peers.switched().size == places + idle.size
+  })
+}
+
 // ## Outages
 
 test "an outage at the start costs nobody a pass" {
