@@ -10,7 +10,7 @@
 4. I'm frozen only when what's left to copy is estimated to fit in the limit.
 5. The move never changes the mail that I'm using: not on the old system, and not on the new one once I've switched.
 6. The report lists everyone once, and is never wrong about whether the run switched me.
-7. Somebody else's falling behind never costs me my turn.
+7. Somebody else's trouble never costs me my turn.
 8. An outage shorter than `--outage-limit` costs my group at most the pass and the freeze that it interrupts.
 9. Unless I'm due, the run never lists, copies, freezes or switches my mailbox, on either system, however sharing changes.
 10. `move` exits with 0 only if everyone who's due has switched.
@@ -36,7 +36,7 @@
 - A move reads the directory again when it has been through the groups, including all the passes of those that are falling behind. Any group that's new, or has other members now, gets its own passes and freezes. One whose freeze was lifted for a share that has gone again by then carries on with the tries that it has left.
 - The report covers the last directory that was read, and everyone whom the run switched or may have. Those are listed with the people they were frozen with, however their sharing has changed since. The rest of their new group get a line of their own.
 - A group that's found partly switched, or linked to a name that's neither a mailbox in the directory nor a leaver, stays put. `move` reports it under "Not tried", unless it had tried that group before, and `preload` gives it the line that `groups` does. It has no label. If nobody on its line is due, it's "Left for later", and `preload` says nothing.
-- A group that an earlier run switched is reported as switched. One whose switch is unconfirmed gets no more passes. Before it's called that, the worker waits up to `--outage-limit` for the old system to answer a listing, and asks again how the freeze ended.
+- A group that an earlier run switched is reported as switched. One whose switch is unconfirmed gets no more passes. Before it's called that, the worker waits up to `--outage-limit` for the old system to answer a listing, and asks again how the freeze ended. The group holds no place during that wait. It does during the 20 seconds of trying to lift, so that a fault in the freezes' calls doesn't leave everyone unconfirmed at once.
 - The worker tries to lift a freeze for up to 20 seconds, even after Ctrl-C, and then leaves it to end at its limit, and says so. That group's next pass waits for a whole `--freeze-limit`.
 - A plan's lines end with LF, CR LF or CR alone. The white space around a line is any of Unicode's, such as a no-break space. A `#` only begins a comment at the start of a line, and waves' names are compared exactly.
 - A plan with no lines is still a plan, with everyone in `rest`. A mailbox that has switched can be named in one.

@@ -3,6 +3,7 @@ import cli
 import io
 import semaphore
 import tasks
+import uuid
 import ./copier { Copier }
 import ./cutover { Ending }
 import ./estimate { Pace }
@@ -29,7 +30,9 @@ pub type State =
   | failed(reason: Text)
   | outage(reason: Text, lasted: Duration)  // it stopped the opening listing
   | stopped
-  | tried_freeze(ending: Ending, time: Duration)
+  | tried_freeze(ending: Ending, freeze: Freeze)
+
+pub data Freeze { id: Text, time: Duration }
 
 fn State.is_gaining(self) -> Bool { self is :behind(left, _, began_with) and left < began_with }
 
@@ -67,6 +70,13 @@ pub fn Outcome.can_resume(self, policy: Policy) -> Bool {
 // There's a place for each group that may be worked on at once. The rest queue for them in order.
 pub shared port Places = semaphore.Semaphore
 
+// An attempt that's unconfirmed ends however it's settled.
+pub spec fn freeze_ended(members: [Text], wanted: Ending) -> Bool {
+  (wanted is not :unconfirmed
+      and any cutover.attempt(_, frozen) returned ending { frozen == members and ending == wanted })
+    or any cutover.settle(_, frozen) returned ending { frozen == members and ending == wanted }
+}
+
 // The tries in an `earlier` outcome count against the policy. There's no outcome if the move was
 // stopped before the group got a place.
 pub fn move_group(worker: Copier, members: [Text], policy: Policy, earlier: Outcome?) -> Outcome? {
@@ -74,23 +84,42 @@ pub fn move_group(worker: Copier, members: [Text], policy: Policy, earlier: Outc
     frozen == members and limit == policy.freeze_limit
   }
 
-  claim every cutover.attempt(_, frozen, _) returned ending {
-    frozen == members
-      and (ending is :stayed(_) or (result is some(outcome) and outcome.ending() == ending))
+  // A switch that's unconfirmed is always settled, by asking about that very freeze.
+  claim after cutover.attempt(_, frozen, _, id) returned :unconfirmed {
+    cutover.settle(members: frozen, id: id) returned _
+  }
+
+  claim before cutover.settle(_, frozen, id) {
+    frozen == members and cutover.attempt(members: frozen, id: id) returned :unconfirmed
+  }
+
+  claim every frozen: List<Text> {
+    every ending: Ending {
+      if freeze_ended(frozen, ending) {
+        frozen == members
+          and (ending is :stayed(_) or (result is some(outcome) and outcome.ending() == ending))
+      }
+    }
   }
 
   claim if result is some(outcome) and outcome.ending() is some(reported) {
-    any cutover.attempt(_, frozen, _) returned ending { frozen == members and ending == reported }
+    freeze_ended(members, reported)
   }
 
   var latest: Outcome? = none
   loop {
     so_far = latest else earlier
-    outcome = semaphore.with_permit(
+    var outcome = semaphore.with_permit(
       Places,
       () => take_turn(worker, members, policy, so_far),
     ) catch _ {
       return latest
+    }
+
+    // This may take as long as an outage does, so the group has given up its place.
+    if outcome.state is :tried_freeze(:unconfirmed, freeze) {
+      outcome.state = settle(worker, members, freeze, policy)
+      io.print_error(report.progress(members, outcome.passes, outcome.state))
     }
 
     // It only joins the queue once its pause is over, so no place is kept waiting for it.
@@ -100,6 +129,12 @@ pub fn move_group(worker: Copier, members: [Text], policy: Policy, earlier: Outc
 
     latest = outcome
   }
+}
+
+fn settle(worker: Copier, members: [Text], freeze: Freeze, policy: Policy) -> State {
+  began = Clock.monotonic()
+  ending = cutover.settle(worker.source, members, freeze.id, policy.patience())
+  :tried_freeze(ending, Freeze { ..freeze, time: freeze.time + (Clock.monotonic() - began) })
 }
 
 // Makes a pass, and more for as long as the group is gaining.
@@ -119,17 +154,18 @@ fn take_turn(worker: Copier, members: [Text], policy: Policy, earlier: Outcome?)
     any cutover.attempt(_, frozen, _) returned ending { frozen == members and ending == reported }
   }
 
-  patience = policy.patience()
   var pace = earlier?.pace else Pace {}
   var passes = earlier?.passes else 0, freezes = earlier?.freezes else 0
   loop {
-    state = make_pass(worker, members, policy.freeze_limit, patience, edit pace) catch fault {
+    state = make_pass(worker, members, policy.freeze_limit, edit pace) catch fault {
       if tasks.is_canceled() { :stopped } else { :failed(fault.reason) }
     }
 
     if state is not :outage(_, _) { passes += 1 }
     if state is :tried_freeze(ending, _) and ending is not :stayed(:unavailable) { freezes += 1 }
-    io.print_error(report.progress(members, passes, state))
+    if state is not :tried_freeze(:unconfirmed, _) {
+      io.print_error(report.progress(members, passes, state))
+    }
 
     outcome = Outcome { state, passes, freezes, pace }
     keeps_place = state.is_gaining() and outcome.is_due_another_pass(policy)
@@ -138,13 +174,7 @@ fn take_turn(worker: Copier, members: [Text], policy: Policy, earlier: Outcome?)
 }
 
 // Copies what's outstanding, and freezes the group if what happened meanwhile fits the limit.
-fn make_pass(
-  worker: Copier,
-  members: [Text],
-  limit: Span,
-  patience: Patience,
-  edit pace: Pace,
-) -> State {
+fn make_pass(worker: Copier, members: [Text], limit: Span, edit pace: Pace) -> State {
   // No call is about anyone outside the group.
   claim before NewSystem.open_import(_, name) { members.has(name) }
   claim before NewSystem.write(_, name) { members.has(name) }
@@ -205,7 +235,8 @@ fn make_pass(
     return :behind(left.size, needed, began_with)
   }
 
+  id = "{uuid.v4(Random.bytes(16))}"
   freeze_began = Clock.monotonic()
-  ending = cutover.attempt(worker, members, limit, patience)
-  :tried_freeze(ending, Clock.monotonic() - freeze_began)
+  ending = cutover.attempt(worker, members, limit, id)
+  :tried_freeze(ending, Freeze { id, time: Clock.monotonic() - freeze_began })
 }

@@ -1,6 +1,5 @@
 // One freeze of a group, which ends in a switch or is lifted.
 import tasks
-import uuid
 import ./copier { Copier }
 import ./departed { Departed }
 import ./groups { Share }
@@ -17,6 +16,7 @@ pub type Obstacle =
   | stopped
   | unavailable
   | sharing_changed
+  | switch_lost
   | still_differs(name: Text)
   | fault(reason: Text)
   | not_lifted(reason: Text)
@@ -34,7 +34,8 @@ spec fn allows_switch(share: Share, members: [Text], departed: Departed) -> Bool
     or (last OldSystem.directory returned found and departed.is_leftover(share, found.mailboxes))
 }
 
-pub fn attempt(worker: Copier, members: [Text], limit: Duration, patience: Patience) -> Ending {
+// `id` has to be new. If the result is `unconfirmed`, it's still to be settled.
+pub fn attempt(worker: Copier, members: [Text], limit: Duration, id: Str) -> Ending {
   // A switch needs a check that found no difference, and that was made under the same freeze.
   claim before OldSystem.switch(_, switched_id) {
     last Copier.first_that_differs(members: members) returned none
@@ -59,7 +60,7 @@ pub fn attempt(worker: Copier, members: [Text], limit: Duration, patience: Patie
 
   // There's one freeze, which has the limit, and is never just left.
   claim OldSystem.freeze.calls.size <= 1
-  claim before OldSystem.freeze(_, _, _, asked) { asked == limit }
+  claim before OldSystem.freeze(_, frozen_id, _, asked) { frozen_id == id and asked == limit }
   claim after OldSystem.freeze(_, frozen_id) returned _ { is_ended(frozen_id) }
   claim after OldSystem.freeze(_, frozen_id) failed _ { is_ended(frozen_id) }
 
@@ -77,21 +78,19 @@ pub fn attempt(worker: Copier, members: [Text], limit: Duration, patience: Patie
       == (OldSystem.lift never returned _ and OldSystem.freeze never returned none)
   }
 
-  id = "{uuid.v4(Random.bytes(16))}"
   ending = tasks.limit_waits(limit, () => freeze_and_switch(worker, id, members, limit))
   if ending is :switched { return :switched }
 
   // A call to freeze that failed may still have been carried out, so it's lifted too. Lifting also
   // settles a switch whose answer was lost.
   is_lifted = tasks.uncanceled(time_to_lift, () => lift(worker.source, id)) catch fault {
-    if ending is :stayed(:unavailable) { return ending }
-    if ending is not :unconfirmed { return :stayed(:not_lifted(fault.reason)) }
-    lift_after_outage(worker.source, id, members[0], patience) catch _ { return :unconfirmed }
+    if ending is :stayed(:unavailable) | :unconfirmed { return ending }
+    return :stayed(:not_lifted(fault.reason))
   }
 
   if not is_lifted { return :switched }
   match ending {
-    :unconfirmed => :stayed(:fault("the switch didn't go through"))
+    :unconfirmed => :stayed(:switch_lost)
     :stayed(:out_of_time) if tasks.is_canceled() => :stayed(:stopped)
     else => ending
   }
@@ -135,12 +134,18 @@ fn keep_lifting(source: OldSystem, id: Str) -> LiftResult {
   }
 }
 
-// Asks once more, when the old system is back. Any answer to a listing shows that it is. Waiting
-// for the lift itself would keep other groups from their copying if only the freezes were out of
-// order.
-fn lift_after_outage(source: OldSystem, id: Str, member: Str, patience: Patience) -> Bool {
-  _ = patience.wait_out(fault => fault.is_outage, () => source.list(member)) catch _ {}
-  tasks.limit_waits(time_to_lift, () => source.lift(id))
+// Asks once more how an unconfirmed switch ended, when the old system is back. Any answer to a
+// listing shows that it is. Waiting for the lift itself would keep the move from ending if only the
+// freezes were out of order.
+pub fn settle(source: OldSystem, members: [Text], id: Str, patience: Patience) -> Ending {
+  claim before OldSystem.list(_, name) { members.has(name) }
+  claim before OldSystem.lift(_, lifted_id) { lifted_id == id }
+  claim (result is :switched) == (OldSystem.lift returned false)
+  claim (result is :stayed(_)) == (OldSystem.lift returned true)
+
+  _ = patience.wait_out(fault => fault.is_outage, () => source.list(members[0])) catch _ {}
+  is_lifted = tasks.limit_waits(time_to_lift, () => source.lift(id)) catch _ { return :unconfirmed }
+  if is_lifted { :stayed(:switch_lost) } else { :switched }
 }
 
 fn freeze_and_switch(worker: Copier, id: Str, members: [Text], limit: Duration) -> Ending {

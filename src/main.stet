@@ -50,10 +50,10 @@ claim never uses OldSystem.freeze except [cutover.attempt]
 claim never uses OldSystem.switch except [cutover.attempt]
 claim never uses cutover.attempt except [catch_up.make_pass]
 
-// Nor is there a way to list or copy a mailbox that goes around the claims of these two.
+// Nor is there a way to list or copy a mailbox that goes around the claims of these.
 claim never uses NewSystem.open_import except [Copier.preload, catch_up.make_pass]
 claim never uses NewSystem.write except [Copier.preload, catch_up.make_pass]
-claim never uses OldSystem.list except [Copier.preload, catch_up.make_pass]
+claim never uses OldSystem.list except [Copier.preload, catch_up.make_pass, cutover.settle]
 claim never uses OldSystem.fetch except [Copier.preload, catch_up.make_pass]
 
 // Memory is reserved for the length that an answer gives, so none may be above the largest
@@ -188,6 +188,7 @@ fn run(options: Options) -> u8 {
   // A group is only worked on if all of its members are due.
   claim before Copier.preload(_, members) { are_due(members) }
   claim before catch_up.make_pass(_, members) { are_due(members) }
+  claim before cutover.settle(_, members) { are_due(members) }
   claim before OldSystem.freeze(_, _, members) { are_due(members) }
 
   // Without `--departed`, nobody is on the list.

@@ -70,7 +70,7 @@ fn describe(state: State) -> Text {
     }
     :failed(reason) | :outage(reason, _) => reason
     :stopped => "the move was stopped"
-    :tried_freeze(:switched, time) => "switched after a freeze of {seconds(time)}"
+    :tried_freeze(:switched, freeze) => "switched after a freeze of {seconds(freeze.time)}"
     :tried_freeze(:stayed(obstacle), _) => describe_obstacle(obstacle)
     :tried_freeze(:unconfirmed, _) => "the old system didn't say whether the switch went through"
   }
@@ -82,6 +82,7 @@ fn describe_obstacle(obstacle: Obstacle) -> Text {
     :stopped => "the move was stopped during its freeze"
     :unavailable => "another run has frozen or switched it"
     :sharing_changed => "it became linked to another mailbox"
+    :switch_lost => "the switch didn't go through"
     :still_differs(name) => "{name}'s mailbox still differed after it was copied"
     :fault(reason) => reason
     :not_lifted(reason) => "it may be frozen until the limit: {reason}"
