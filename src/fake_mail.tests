@@ -141,6 +141,7 @@ pub shared type Campus {
   pub directories: List<Set<Text>> = [],    // the names in each directory sent, but for leavers
   pub asked_about: Set<Text> = Set(),       // the mailboxes that calls have named, earliest first
   pub freezes: Map<Text, Freeze> = Map(),
+  pub clashes: Int = 0,  // writes and freezes that were refused because of other work on a mailbox
   forgets_read_marks: Bool = false,
   rejected: Set<Text> = Set(),
   mislaid: Set<Text> = Set(),
@@ -153,6 +154,7 @@ pub shared type Campus {
   unanswered: Set<Text> = Set(),
   held_answers: Map<Int, Duration> = Map(),
   streams: List<Stream> = [],
+  floods: Map<Text, Duration> = Map(),
   links: List<Link> = [],
   departed: List<Text> = [],
   late_changes: List<(Text, StaffChange)> = [],  // each comes just before that person's next freeze
@@ -215,6 +217,9 @@ pub fn Campus.act_before_freeze(edit self, name: Str, action: Action) {
 pub fn Campus.send_mail_every(edit self, gap: Duration, name: Str, start: Moment) {
   @streams.push(Stream { name, next: start, gap })
 }
+
+// Each of their messages takes this long to read, and two more arrive meanwhile.
+pub fn Campus.flood(edit self, name: Str, read_time: Duration) { @floods[name] = read_time }
 
 pub fn Campus.forget_read_marks(edit self) { @forgets_read_marks = true }
 
@@ -373,7 +378,15 @@ fn Campus.answer_as_old(edit self, request: PeerRequest) -> FakeResponse {
       person = @people.get(request.query["mailbox"]) else return status(404)
       letter = person.on_old.letters.get(request.query["id"]) else return status(404)
       if @mislaid.has(request.query["id"]) { return status(404) }
-      FakeResponse { binary_body: letter.content }
+      var response = FakeResponse { binary_body: letter.content }
+      if @floods.get(request.query["mailbox"]) is some(read_time) {
+        response.delay_ms = read_time.ms()
+        for part in ["a", "b"] {
+          @act(request.query["mailbox"], :receive("{@calls}{part}", [0]))
+        }
+      }
+
+      response
     }
     ["PUT", "freezes", id] => @freeze(id, freeze_order(request), request.at)
     ["POST", "freezes", id, "switch"] => @end_freeze(id, true, request.at)
@@ -391,6 +404,7 @@ fn Campus.freeze(edit self, id: Str, order: FreezeOrder, now: Moment) -> FakeRes
   members = order.mailboxes
   if not @freezes.has(id) {
     if members.any(name => @people[name].is_switched or @is_frozen(name, now)) {
+      @clashes += 1
       return status(409)
     }
 
@@ -444,8 +458,11 @@ fn Campus.answer_as_new(edit self, request: PeerRequest) -> FakeResponse {
     [method, "imports", id, kind] => {
       is_upload = method == "PUT" and kind == "message"
       if is_upload { @uploads += 1 }
-      name =
-        @people.keys().first_where(each => @people[each].import_id == id) else return status(409)
+      name = @people.keys().first_where(each => @people[each].import_id == id) else {
+        @clashes += 1
+        return status(409)
+      }
+
       edit person = @people[name]
       expect not person.is_switched  // Rule 5
       subject = request.query[if kind == "folder" { "name" } else { "id" }]

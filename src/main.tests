@@ -790,6 +790,18 @@ test "whichever call a server goes down at, others switch meanwhile, and its own
   })
 }
 
+test "a group that a new share forms doesn't wait for one that's falling behind" {
+  on_empty_campus(() => {
+    for name in ["ann", "bo", "desk"] { Peers.hire(name) }
+    for name in ["ann", "bo"] { Peers.change_before_freeze(name, :share("ann", "bo")) }
+    fill_mailbox("desk", 100)
+    Peers.flood("desk", 30ms)
+    run = checked_move("move --pause 100ms --stop-after 20s", 1s)
+    expect run.exit_code == 1 and switches() == ["ann, bo"]
+    expect heading_of("desk", run.stdout) == "Never caught up"
+  })
+}
+
 // ## Outages
 
 test "an outage at the start costs nobody a pass" {
