@@ -1653,6 +1653,57 @@ test "as shares and mailboxes come and go, two moves and a preload lose nothing 
   })
 }
 
+// Somebody whose first pass outlasts the move.
+fn hire_endless() {
+  Peers.hire("desk")
+  fill_mailbox("desk", 1)
+  Peers.flood("desk", 24h)
+}
+
+// How many seconds of copying each of the staff has.
+type Load = Int where 0 <= it <= 3
+type LateShares = List<(Staff, Staff)> where it.size <= 4
+
+test "whoever becomes linked, they switch beside a group that never ends, in one group at a time" (
+  loads: [Load; 5],
+  shares: LateShares,
+  places: PlaceCount,
+) {
+  on_empty_campus(() => {
+    hire_endless()
+    Peers.slow_uploads(1s)
+    for at, who in Staff.all {
+      Peers.hire(who.name)
+      fill_mailbox(who.name, loads[at])
+    }
+
+    for (owner, delegate) in shares {
+      Peers.change_before_freeze(owner.name, :share(owner.name, delegate.name))
+    }
+
+    run = checked_move("--parallel {places + 1} --connections 1 move --stop-after 1m", 30s)
+    expect Peers.clashes == 0 and heading_of("desk", run.stdout) == "Never caught up"
+    for line in run_command("groups").stdout.lines() {
+      expect line.starts_with("desk") or not line.ends_with("on the old system")
+    }
+  })
+}
+
+test "as shares and mailboxes come and go, nobody is worked on in two groups at once" (
+  loads: [Load; 5],
+  events: Events,
+  places: PlaceCount,
+) {
+  on_campus(() => {
+    schedule(events)
+    Peers.slow_uploads(1s)
+    for at, who in Staff.all[..4] { fill_mailbox(who.name, loads[at]) }
+    Peers.break_call(:write("1"), 500, times: loads[4] * tries_per_call)
+    _ = checked_move("--parallel {places} --connections 1 move --pause 1s", 30s)
+    expect Peers.clashes == 0
+  })
+}
+
 // ## Mistakes in a plan
 
 test "a mistake in the plan or its options is found before the settings are looked at" {
