@@ -6,7 +6,9 @@ Moves mailboxes to a new mail system while people keep using them. Mailboxes tha
 3. Freezes the group once that fits the limit, copies the rest, and compares both sides.
 4. Switches the whole group if they're identical. Otherwise, or if time runs out, it lifts the freeze and makes another pass.
 
-Groups queue for `--parallel` places. One keeps its place, through the pause, only while it's gaining: its pass ended behind, but with fewer changes than it began with. After any other pass it goes to the back of the queue, with its counts and its measured speed. A group that forms during the move, by a new mailbox or share, only joins the queue when the directory is read again, after all the others have ended. So if `--stop-after` comes first, run it again.
+Groups queue for `--parallel` places. One keeps its place, through the pause, only while it's gaining: its pass ended behind, but with fewer changes than it began with. After any other pass it goes to the back of the queue, with its counts and its measured speed. One that's waiting to hear whether its switch went through holds no place.
+
+When a freeze finds a new share, the directory is read again, and the group that the share forms joins the queue. It only waits for any turn that one of its own members is having. Otherwise a new mailbox or group is only found once all the others have ended, so if `--stop-after` comes first, run it again.
 
 ## Trying it
 The demo starts two pretend mail systems, with a help desk that gets mail faster than it can be copied.
@@ -143,7 +145,7 @@ The numbers are those of the rules in [NOTES.md](NOTES.md). Each proof is about 
    - *Only tested:* Turning the verdicts into text and totals, that those groups cover the last directory, and what `groups` and `preload` print.
 7. **Taking turns**
    - *Proved:* A group only keeps its place for another pass if the last ended behind, with fewer changes than it began with.
-   - *Only tested:* The queue's order, the pauses, that a group that's gaining does keep its place, and that no place stands idle.
+   - *Only tested:* The queue's order, the pauses, that a group that's gaining does keep its place, that no place stands idle or is kept while a switch is settled, and that a new share's group doesn't wait for unrelated ones.
 8. **Outages**
    - *Proved:* A pass that's put down to an outage has copied nothing and frozen nobody.
    - *Only tested:* Telling an outage from other failures, `--outage-limit`, and the rule itself. Each system is made to answer 503, starting at each call of a move in turn. That doesn't cover writes that hang, which can cost a group more passes (see [REVIEWS.md](REVIEWS.md)).
@@ -162,6 +164,8 @@ The numbers are those of the rules in [NOTES.md](NOTES.md). Each proof is about 
 13. **Without `--departed`**
     - *Proved:* The directory is read with an empty list. An empty list drops no share, and has no freeze read the directory.
     - *Only tested:* What's printed.
+14. **One group at a time**
+    - *Only tested:* The rule itself, as shares and mailboxes come and go.
 
 **Also only tested:** the HTTP calls and their JSON, and that groups do switch in the end. The tests run against fake systems, with lost and late calls, kills, a directory that keeps changing, and up to three workers at once. It has never been run against a real mail system.
 

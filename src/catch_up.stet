@@ -10,6 +10,7 @@ import ./estimate { Pace }
 import ./outages { Outages, Patience }
 import ./ranges { Count, Span }
 import ./report
+import ./roster { Roster, Ticket }
 import ./new_system { NewSystem }
 import ./old_system { OldSystem }
 
@@ -47,7 +48,7 @@ fn Outcome.has_tries_left(self, policy: Policy) -> Bool {
   @passes < policy.passes and @freezes < policy.freezes
 }
 
-fn Outcome.is_due_another_pass(self, policy: Policy) -> Bool {
+pub fn Outcome.is_due_another_pass(self, policy: Policy) -> Bool {
   match @state {
     // A group whose sharing has changed is about to become part of another.
     :tried_freeze(:switched | :unconfirmed | :stayed(:sharing_changed), _) => false
@@ -56,15 +57,16 @@ fn Outcome.is_due_another_pass(self, policy: Policy) -> Bool {
   }
 }
 
-// A freeze that wasn't lifted has to run out first, or the next ones would be refused.
-fn Outcome.pause(self, policy: Policy) -> Duration {
+// A freeze that wasn't lifted has to run out before the next pass, or later ones would be refused.
+fn Outcome.time_to_thaw(self, policy: Policy) -> Duration {
   may_be_frozen = @ending() is some(:stayed(:not_lifted(_)))
-  if may_be_frozen { max(policy.pause, policy.freeze_limit) } else { policy.pause }
+  if may_be_frozen and @has_tries_left(policy) { policy.freeze_limit } else { 0s }
 }
 
 // A group that was set aside for a new share carries on if it turns out to be a group after all.
 pub fn Outcome.can_resume(self, policy: Policy) -> Bool {
-  @ending() is some(:stayed(:sharing_changed)) and @has_tries_left(policy)
+  @is_due_another_pass(policy)
+    or (@ending() is some(:stayed(:sharing_changed)) and @has_tries_left(policy))
 }
 
 // There's a place for each group that may be worked on at once. The rest queue for them in order.
@@ -77,9 +79,10 @@ pub spec fn freeze_ended(members: [Text], wanted: Ending) -> Bool {
     or any cutover.settle(_, frozen) returned ending { frozen == members and ending == wanted }
 }
 
-// The tries in an `earlier` outcome count against the policy. There's no outcome if the move was
-// stopped before the group got a place.
-pub fn move_group(worker: Copier, members: [Text], policy: Policy, earlier: Outcome?) -> Outcome? {
+// Any tries that the group has had before count against the policy. There's no outcome if the move
+// was stopped, or the ticket lapsed, before the group got a place.
+pub fn move_group(worker: Copier, ticket: Ticket, policy: Policy) -> Outcome? {
+  spec members = ticket.members
   claim before cutover.attempt(_, frozen, limit) {
     frozen == members and limit == policy.freeze_limit
   }
@@ -93,13 +96,14 @@ pub fn move_group(worker: Copier, members: [Text], policy: Policy, earlier: Outc
     frozen == members and cutover.attempt(members: frozen, id: id) returned :unconfirmed
   }
 
-  claim every frozen: List<Text> {
-    every ending: Ending {
-      if freeze_ended(frozen, ending) {
-        frozen == members
-          and (ending is :stayed(_) or (result is some(outcome) and outcome.ending() == ending))
-      }
-    }
+  claim every cutover.attempt(_, frozen) returned ending {
+    ending is not :switched
+      or (frozen == members and result is some(outcome) and outcome.ending() == ending)
+  }
+
+  claim every cutover.settle(_, frozen) returned ending {
+    ending is :stayed(_)
+      or (frozen == members and result is some(outcome) and outcome.ending() == ending)
   }
 
   claim if result is some(outcome) and outcome.ending() is some(reported) {
@@ -108,22 +112,25 @@ pub fn move_group(worker: Copier, members: [Text], policy: Policy, earlier: Outc
 
   var latest: Outcome? = none
   loop {
-    so_far = latest else earlier
-    var outcome = semaphore.with_permit(
-      Places,
-      () => take_turn(worker, members, policy, so_far),
-    ) catch _ {
-      return latest
+    turn = semaphore.with_permit(Places, () => {
+      if not Roster.begin_turn(ticket) { return none }
+      some(take_turn(worker, ticket.members, policy, Roster.latest_outcome(ticket.members)))
+    }) catch _ {
+      none
     }
 
-    // This may take as long as an outage does, so the group has given up its place.
+    // It has given up its place by now, so its waiting holds up nobody else.
+    var outcome = turn else return latest
     if outcome.state is :tried_freeze(:unconfirmed, freeze) {
-      outcome.state = settle(worker, members, freeze, policy)
-      io.print_error(report.progress(members, outcome.passes, outcome.state))
+      outcome.state = settle(worker, ticket.members, freeze, policy)
+      io.print_error(report.progress(ticket.members, outcome.passes, outcome.state))
     }
 
-    // It only joins the queue once its pause is over, so no place is kept waiting for it.
-    if not outcome.is_due_another_pass(policy) or tasks.sleep(outcome.pause(policy)) is not :woke {
+    // This is part of the turn, so that it holds back any new group that its members are in too.
+    thaw = outcome.time_to_thaw(policy)
+    if thaw > 0s { _ = tasks.sleep(thaw) }
+    has_next_turn = Roster.end_turn(ticket, outcome)
+    if not has_next_turn or tasks.sleep(max(policy.pause - thaw, 0s)) is not :woke {
       return outcome
     }
 

@@ -802,6 +802,45 @@ test "a group that a new share forms doesn't wait for one that's falling behind"
   })
 }
 
+test "nor does it wait for a member's earlier group to reach the front of the queue" {
+  on_empty_campus(() => {
+    for name in ["ann", "zed"] { Peers.hire(name) }
+    hire_swamped("desk")
+    Peers.change_before_freeze("ann", :share("ann", "zed"))
+    run = checked_move("--parallel 1 --connections 1 move --pause 1ms --stop-after 1m", 30s)
+    expect run.exit_code == 1 and switches() == ["ann, zed"] and freezes_of("zed") == 1
+  })
+}
+
+test "if the directory can't be read after a new share, it's asked for again after the pause" {
+  on_empty_campus(() => {
+    for name in ["ann", "bo"] { Peers.hire(name) }
+    for name in ["ann", "bo"] { Peers.change_before_freeze(name, :share("ann", "bo")) }
+    hire_endless()
+    Peers.hold_answer(1, 1s)
+    run = start_command("move --stop-after 1m")
+    wait(500ms)
+    Peers.break_call(:directory, 500, times: tries_per_call)
+    wait(10s)
+    expect Peers.switched().is_empty()
+    wait(5s)
+    expect switches() == ["ann, bo"] and run.wait_for_exit(1m) == 1
+  })
+}
+
+test "a new group waits for a member's freeze that couldn't be lifted to run out" {
+  on_empty_campus(() => {
+    for name in ["ann", "bo"] { Peers.hire(name) }
+    fill_mailbox("bo", 1)
+    Peers.slow_uploads(40s)
+    Peers.crash_server("ann", calls_before_switch - 2, 25s)
+    Peers.change_before_freeze("ann", :share("bo", "ann"))
+    run = checked_move("move --passes 2", 5m)
+    expect run.stderr.starts_with("ann: pass 1: it may be frozen until the limit")
+    expect run.exit_code == 0 and switches() == ["ann, bo"] and Peers.clashes == 0
+  })
+}
+
 // ## Outages
 
 test "an outage at the start costs nobody a pass" {

@@ -1,7 +1,7 @@
 // Moves all the groups, several at a time.
 import semaphore
 import tasks
-import ./catch_up { Outcome, Places, Policy }
+import ./catch_up { Places, Policy, freeze_ended }
 import ./copier { Copier }
 import ./cutover { Ending }
 import ./groups { Directory }
@@ -9,14 +9,18 @@ import ./old_system { OldSystem }
 import ./outages { OutageTimers, Outages }
 import ./plans { Plan }
 import ./ranges { Count }
+import ./roster { Register, Roster, Ticket }
 import ./service
-import ./verdicts { Entry, is_listed_as, times_listed }
+import ./verdicts { Effort, Entry, is_listed_as, times_listed }
 
 // They're complete if the directory was read once the work was over, and had no group to try.
 pub data Findings { entries: List<Entry>, is_complete: Bool }
 
+// An attempt that's unconfirmed ends however it's settled.
 spec fn had_freeze_end(name: Text, wanted: Ending) -> Bool {
-  any cutover.attempt(_, members, _) returned ending { members.has(name) and ending == wanted }
+  (wanted is not :unconfirmed and any cutover.attempt(_, members) returned ending {
+    members.has(name) and ending == wanted
+  }) or any cutover.settle(_, members) returned ending { members.has(name) and ending == wanted }
 }
 
 // Mailboxes and shares come and go during a move, so this reads the directory again until it has
@@ -63,44 +67,33 @@ pub fn move_all(
     after catch_up.move_group returned _ { read_again returned _ }
   }
 
-  var directory = first_read, outcomes = Map<List<Text>, Outcome>(), is_complete = false
-  loop {
-    invariant every cutover.attempt(_, members, _) returned ending {
-      ending is :stayed(_)
-        or (outcomes.get(members) is some(outcome) and outcome.ending() == ending)
-    }
+  var directory = first_read, efforts = List<Effort>(), is_complete = false
+  places = semaphore.Semaphore.new(min(parallel, Size.max_items()))
+  with Places = places, Outages = OutageTimers {}, Roster = Register.new(policy) {
+    loop {
+      invariant has_every_switch(efforts) and has_only_real_endings(efforts)
+      invariant directory == old first_read
+        or any OldSystem.directory returned later { later == directory }
 
-    invariant every members, outcome in outcomes {
-      if outcome.ending() is some(ending) { was_attempted(members, ending) }
-    }
+      due = admit_groups(directory, plan)
+      is_complete = due.is_empty()
+      if is_complete { break }
 
-    invariant directory == old first_read
-      or any OldSystem.directory returned later { later == directory }
+      efforts.append(move_each(worker, due, edit directory, plan, policy))
+      if tasks.is_canceled() {
+        Log.line("mailmove: the move was stopped, so new mailboxes may be missed")
+        break
+      }
 
-    due = groups_due(directory, plan, outcomes, policy)
-    is_complete = due.is_empty()
-    if is_complete { break }
-
-    results = move_each(worker, due, outcomes, policy, parallel)
-    record(edit outcomes, due, results)
-    if tasks.is_canceled() {
-      Log.line("mailmove: the move was stopped, so new mailboxes may be missed")
-      break
-    }
-
-    directory = read_again(worker.source, policy) catch e {
-      Log.line("mailmove: can't read the directory again, so new mailboxes may be missed: {e}")
-      break
+      Roster.begin_reading()
+      directory = read_again(worker.source, policy) catch e {
+        Log.line("mailmove: can't read the directory again, so new mailboxes may be missed: {e}")
+        break
+      }
     }
   }
 
-  prove every name: Text {
-    every ending: Ending {
-      if verdicts.had_ending(outcomes, name, ending) { had_freeze_end(name, ending) }
-    }
-  }
-
-  Findings { entries: verdicts.entries_for(directory, plan, outcomes), is_complete }
+  Findings { entries: verdicts.entries_for(directory, plan, efforts), is_complete }
 }
 
 fn read_again(source: OldSystem, policy: Policy) -> Directory {
@@ -109,72 +102,88 @@ fn read_again(source: OldSystem, policy: Policy) -> Directory {
   policy.patience().wait_out(service.is_outage, () => source.directory())
 }
 
-// A group is only moved again if it stayed, or its second outcome could hide a switch.
-spec fn hides_no_switch(due: [List<Text>], outcomes: Map<List<Text>, Outcome>) -> Bool {
-  every at in 0..due.size {
-    not due[..at].has(due[at])
-      and if outcomes.get(due[at]) is some(earlier) { earlier.ending() is some(:stayed(_)) }
+fn admit_groups(directory: Directory, plan: Plan) -> List<Ticket> {
+  claim every ticket in result { are_due(ticket.members, plan) }
+
+  plan.queue(directory.groups())
+    .filter_map(members => Ticket { number: try Roster.admit(members), members })
+}
+
+spec fn are_due(members: [Text], plan: Plan) -> Bool {
+  every name in members { plan.is_due(name) }
+}
+
+spec fn has_every_switch(efforts: [Effort]) -> Bool {
+  (every cutover.attempt(_, members) returned ending {
+    ending is not :switched or has_effort(efforts, members, ending)
+  })
+    and every cutover.settle(_, members) returned ending {
+      ending is :stayed(_) or has_effort(efforts, members, ending)
+    }
+}
+
+spec fn has_effort(efforts: [Effort], members: [Text], ending: Ending) -> Bool {
+  any effort in efforts {
+    effort.members == members and effort.outcome.ending() == ending
   }
 }
 
-fn groups_due(
-  directory: Directory,
-  plan: Plan,
-  outcomes: Map<List<Text>, Outcome>,
-  policy: Policy,
-) -> List<List<Text>> {
-  claim hides_no_switch(result, outcomes)
-
-  Set.of(plan.queue(directory.groups()))
-    .keys()
-    .filter(members => outcomes.get(members)?.can_resume(policy) else true)
+spec fn has_only_real_endings(efforts: [Effort]) -> Bool {
+  every effort in efforts {
+    if effort.outcome.ending() is some(ending) { freeze_ended(effort.members, ending) }
+  }
 }
 
-// There's no outcome for a group whose turn came after the move was stopped.
+// Moves these groups, and beside them any that are found to have formed meanwhile. `directory` is
+// left as it was last read.
 fn move_each(
   worker: Copier,
-  due: [List<Text>],
-  earlier: Map<List<Text>, Outcome>,
+  due: [Ticket],
+  edit directory: Directory,
+  plan: Plan,
   policy: Policy,
-  parallel: Count,
-) -> List<Outcome?> {
-  claim result.size == due.size
-  claim every cutover.attempt(_, members, _) returned ending {
-    ending is :stayed(_) or any at in 0..due.size {
-      due[at] == members and result[at] is some(outcome) and outcome.ending() == ending
-    }
+) -> List<Effort> {
+  claim has_every_switch(result) and has_only_real_endings(result)
+  claim directory == old directory or any OldSystem.directory returned later { later == directory }
+
+  if due.is_empty() { return [] }
+  (later, outcomes) = tasks.all(
+    () => {
+      formed = wait_for_new_groups(worker.source, edit directory, plan, policy.pause)
+      move_each(worker, formed, edit directory, plan, policy)
+    },
+    () => tasks.map(due, ticket => catch_up.move_group(worker, ticket, policy)),
+  )
+
+  var efforts = List<Effort>()
+  for at, ticket in due {
+    if outcomes[at] is some(outcome) { efforts.push(Effort { members: ticket.members, outcome }) }
   }
 
-  claim every at in 0..due.size {
-    if result[at] is some(outcome) and outcome.ending() is some(ending) {
-      was_attempted(due[at], ending)
-    }
-  }
-
-  with Places = semaphore.Semaphore.new(min(parallel, due.size)), Outages = OutageTimers {} {
-    tasks.map(due, members => catch_up.move_group(worker, members, policy, earlier.get(members)))
-  }
+  efforts + later
 }
 
-spec fn was_attempted(members: [Text], wanted: Ending) -> Bool {
-  any cutover.attempt(_, frozen, _) returned ending { frozen == members and ending == wanted }
-}
+// Reads the directory whenever a new share calls for it, until some groups can join the queue.
+// There are none if all the others end first.
+fn wait_for_new_groups(
+  source: OldSystem,
+  edit directory: Directory,
+  plan: Plan,
+  pause: Duration,
+) -> List<Ticket> {
+  while roster.wait_for_regrouping() {
+    Roster.begin_reading()
+    directory = source.directory() catch e {
+      if tasks.is_canceled() { break }
+      Log.line("mailmove: can't read the directory after a new share, and will try again: {e}")
+      Roster.fail_reading()
+      roster.wait_until_idle(pause)
+      continue
+    }
 
-fn record(edit outcomes: Map<List<Text>, Outcome>, due: [List<Text>], results: [Outcome?]) {
-  proved require results.size == due.size
-  proved require hides_no_switch(due, outcomes)
-
-  claim every members, outcome in old outcomes {
-    outcome.ending() is some(:stayed(_)) or outcomes.get(members) == outcome
+    formed = admit_groups(directory, plan)
+    if not formed.is_empty() { return formed }
   }
 
-  claim every at in 0..due.size { results[at] is none or outcomes.get(due[at]) == results[at] }
-  claim every members, outcome in outcomes {
-    (old outcomes).get(members) == outcome
-      or any at in 0..due.size { due[at] == members and results[at] == outcome }
-  }
-
-  for at, members in due {
-    if results[at] is some(outcome) { outcomes[members] = outcome }
-  }
+  []
 }

@@ -12,6 +12,9 @@ pub table Verdict | heading: Str {
   left_for_later  | "Left for later"
 }
 
+// How far a group got. One that was set aside and taken up again has another, later on.
+pub data Effort { members: List<Text>, outcome: Outcome }
+
 // One line of the report. `members` are those of the group whom no other line is about. There's no
 // outcome if this run didn't work on the group.
 pub data Entry { members: List<Text>, verdict: Verdict, group: Group, outcome: Outcome? }
@@ -24,40 +27,38 @@ pub spec fn is_listed_as(entries: [Entry], name: Text, verdict: Verdict) -> Bool
   any entry in entries { entry.members.has(name) and entry.verdict == verdict }
 }
 
-pub spec fn had_ending(outcomes: Map<List<Text>, Outcome>, name: Text, ending: Ending) -> Bool {
-  any members, outcome in outcomes { members.has(name) and outcome.ending() == ending }
+pub spec fn had_ending(efforts: [Effort], name: Text, ending: Ending) -> Bool {
+  any effort in efforts {
+    effort.members.has(name) and effort.outcome.ending() == ending
+  }
 }
 
 // Sharing can change after a switch, so the last directory's groups may not be those that switched.
 // The groups that this run switched come first, then those that it may have, and then the rest.
-pub fn entries_for(
-  directory: Directory,
-  plan: Plan,
-  outcomes: Map<List<Text>, Outcome>,
-) -> List<Entry> {
+pub fn entries_for(directory: Directory, plan: Plan, efforts: [Effort]) -> List<Entry> {
   claim every name: Text { times_listed(result, name) <= 1 }
   claim every group in directory.groups() {
     every name in group.members { times_listed(result, name) == 1 }
   }
 
   claim every name: Text {
-    if had_ending(outcomes, name, :switched) { is_listed_as(result, name, :switched) }
+    if had_ending(efforts, name, :switched) { is_listed_as(result, name, :switched) }
   }
 
   claim every name: Text {
-    if had_ending(outcomes, name, :unconfirmed) {
+    if had_ending(efforts, name, :unconfirmed) {
       is_listed_as(result, name, :switched) or is_listed_as(result, name, :unconfirmed)
     }
   }
 
   claim every name: Text {
     if is_listed_as(result, name, :switched) {
-      had_ending(outcomes, name, :switched) or directory.has_switched(name)
+      had_ending(efforts, name, :switched) or directory.has_switched(name)
     }
   }
 
   claim every name: Text {
-    if is_listed_as(result, name, :unconfirmed) { had_ending(outcomes, name, :unconfirmed) }
+    if is_listed_as(result, name, :unconfirmed) { had_ending(efforts, name, :unconfirmed) }
   }
 
   claim every name: Text {
@@ -65,42 +66,45 @@ pub fn entries_for(
   }
 
   var roll = Roll {}
-  for members, outcome in outcomes {
+  for at, effort in efforts {
     invariant every name, verdict in roll.verdicts {
-      verdict == :switched and had_ending(outcomes, name, :switched)
+      verdict == :switched and had_ending(efforts, name, :switched)
     }
 
-    invariant every done, ended in outcomes {
-      if not _rest.has(done) and ended.ending() == :switched {
-        every name in done { roll.verdicts.has(name) }
+    invariant every done in efforts[..at] {
+      if done.outcome.ending() == :switched {
+        every name in done.members { roll.verdicts.has(name) }
       }
     }
 
+    Effort { members, outcome } = effort
     if outcome.ending() == :switched {
       roll.add(Group { members, standing: :switched }, outcome, plan)
     }
   }
 
   on_new = directory.switched_names()
-  for members, outcome in outcomes {
-    invariant is_true(roll.verdicts, directory, outcomes)
+  for at, effort in efforts {
+    invariant is_true(roll.verdicts, directory, efforts)
     invariant every _, verdict in roll.verdicts { verdict is :switched | :unconfirmed }
-    invariant every done, ended in outcomes {
-      if not _rest.has(done) and ended.ending() == :unconfirmed {
-        every name in done { roll.verdicts.has(name) }
+    invariant every done in efforts[..at] {
+      if done.outcome.ending() == :unconfirmed {
+        every name in done.members { roll.verdicts.has(name) }
       }
     }
 
+    Effort { members, outcome } = effort
     if outcome.ending() != :unconfirmed { continue }
     standing: Standing = if members.all(name => on_new.has(name)) { :switched } else { :waiting }
     roll.add(Group { members, standing }, outcome, plan)
   }
 
+  latest = Map.of(efforts, effort => (effort.members, effort.outcome))
   found = directory.groups()
   for at, group in found {
-    invariant is_true(roll.verdicts, directory, outcomes)
+    invariant is_true(roll.verdicts, directory, efforts)
     invariant every name: Text {
-      if had_ending(outcomes, name, :unconfirmed) {
+      if had_ending(efforts, name, :unconfirmed) {
         roll.verdicts.get(name) is some(:switched | :unconfirmed)
       }
     }
@@ -113,24 +117,20 @@ pub fn entries_for(
       every name in done.members { roll.verdicts.has(name) }
     }
 
-    roll.add(group, outcomes.get(group.members), plan)
+    roll.add(group, latest.get(group.members), plan)
   }
 
   roll.sort()
   roll.entries
 }
 
-spec fn is_true(
-  verdicts: Map<Text, Verdict>,
-  directory: Directory,
-  outcomes: Map<List<Text>, Outcome>,
-) -> Bool {
+spec fn is_true(verdicts: Map<Text, Verdict>, directory: Directory, efforts: [Effort]) -> Bool {
   every name: Text {
     match verdicts.get(name) {
-      some(:switched) => had_ending(outcomes, name, :switched) or directory.has_switched(name)
+      some(:switched) => had_ending(efforts, name, :switched) or directory.has_switched(name)
       some(:unconfirmed) =>
-        had_ending(outcomes, name, :unconfirmed) and not had_ending(outcomes, name, :switched)
-      else => not had_ending(outcomes, name, :switched)
+        had_ending(efforts, name, :unconfirmed) and not had_ending(efforts, name, :switched)
+      else => not had_ending(efforts, name, :switched)
     }
   }
 }
