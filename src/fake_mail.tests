@@ -129,6 +129,7 @@ pub const tries_per_call = 4
 data Breakage { code: Int, times: Int }
 data Downtime { peer: Text, after_call: Int, length: Duration, code: Int, ends: Moment? = none }
 data Crash { calls_left: Int, length: Duration, ends: Moment? = none }
+data Hang { after_call: Int, length: Duration, drops: Bool, ends: Moment? = none }
 
 // A steady flow of new mail to one person.
 data Stream { name: Text, next: Moment, gap: Duration }
@@ -149,12 +150,14 @@ pub shared type Campus {
   broken: Map<Call, Breakage> = Map(),
   downtime: Downtime? = none,
   crashes: Map<Text, Crash> = Map(),
+  hang: Hang? = none,
   upload_ms: Int = 0,
   last_minute: List<(Text, Action)> = [],  // what people do just before their next freeze
   unanswered: Set<Text> = Set(),
   held_answers: Map<Int, Duration> = Map(),
   streams: List<Stream> = [],
   floods: Map<Text, Duration> = Map(),
+  trickles: Map<Text, Int> = Map(),  // how many times each has been listed outside a freeze
   links: List<Link> = [],
   departed: List<Text> = [],
   late_changes: List<(Text, StaffChange)> = [],  // each comes just before that person's next freeze
@@ -221,6 +224,9 @@ pub fn Campus.send_mail_every(edit self, gap: Duration, name: Str, start: Moment
 // Each of their messages takes this long to read, and two more arrive meanwhile.
 pub fn Campus.flood(edit self, name: Str, read_time: Duration) { @floods[name] = read_time }
 
+// A message of 2 KB arrives in each of their passes, just after its opening listing.
+pub fn Campus.trickle(edit self, name: Str) { @trickles[name] = 0 }
+
 pub fn Campus.forget_read_marks(edit self) { @forgets_read_marks = true }
 
 // The new system rejects every change to the folder with this name, or the message with this id.
@@ -246,6 +252,12 @@ pub fn Campus.go_down(edit self, peer: Str, after_call: Int, length: Duration, c
 // to those for a time.
 pub fn Campus.crash_server(edit self, name: Str, after_calls: Int, length: Duration) {
   @crashes[name] = Crash { calls_left: after_calls, length }
+}
+
+// From its first PUT after this many calls, the new system holds every call for a time. Then it
+// drops those, or answers them.
+pub fn Campus.hang_new_system(edit self, after_call: Int, length: Duration, drops: Bool) {
+  @hang = Hang { after_call, length, drops }
 }
 
 pub fn Campus.slow_uploads(edit self, time: Duration) { @upload_ms = time.ms() }
@@ -279,7 +291,10 @@ pub Campus is Peers {
     @asked_about.extend(mailboxes_in(request))
     @deliver_until(request.at)
     @make_due_changes(request.at)
-    var response = if @failure_for(request) is some(code) {
+    held = @time_held(request)
+    var response = if held > 0s and @hang?.drops == true {
+      status(0)
+    } else if @failure_for(request) is some(code) {
       status(code)
     } else if request.peer == "old" {
       @answer_as_old(request)
@@ -288,6 +303,7 @@ pub Campus is Peers {
     }
 
     @calls += 1
+    response.delay_ms += held.ms()
     for text, spelling in @spellings {
       response.body = response.body.replace(json.encode(text), "\"{spelling}\"")
     }
@@ -295,6 +311,13 @@ pub Campus is Peers {
     if @held_answers.get(@calls) is some(time) { response.delay_ms = time.ms() }
     if @unanswered.has(request.route[request.route.size - 1]) { status(0) } else { response }
   }
+}
+
+fn Campus.time_held(edit self, request: PeerRequest) -> Duration {
+  edit hang = @hang else return 0s
+  if request.peer != "new" or @calls < hang.after_call { return 0s }
+  if hang.ends is none and request.route[0] == "PUT" { hang.ends = request.at + hang.length }
+  max((hang.ends else request.at) - request.at, 0s)
 }
 
 fn Campus.failure_for(edit self, request: PeerRequest) -> Int? {
@@ -341,6 +364,14 @@ fn Campus.deliver_until(edit self, now: Moment) {
   }
 }
 
+fn Campus.trickle_in(edit self, name: Str, now: Moment) {
+  if not @trickles.has(name) or @is_frozen(name, now) { return }
+  @trickles[name] += 1
+  if @trickles[name] % 2 == 1 {
+    @act(name, :receive("late {@calls}", List.filled(2048, u8(0))))
+  }
+}
+
 fn Campus.make_due_changes(edit self, now: Moment) {
   for (call, change) in replace(edit @timed_changes, []) {
     if call <= @calls and not change.names().any(name => @is_frozen(name, now)) {
@@ -372,7 +403,9 @@ fn Campus.answer_as_old(edit self, request: PeerRequest) -> FakeResponse {
       person = @people.get(request.query["name"]) else return status(404)
       if person.is_switched { return status(410) }
       if person.has_left { return status(404) }
-      FakeResponse { body: json.encode(person.on_old.rows()) }
+      response = FakeResponse { body: json.encode(person.on_old.rows()) }
+      @trickle_in(request.query["name"], request.at)
+      response
     }
     ["GET", "message"] => {
       person = @people.get(request.query["mailbox"]) else return status(404)

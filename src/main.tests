@@ -869,6 +869,38 @@ test "whenever an outage begins, it costs at most the pass and the freeze that i
   })
 }
 
+// Ann has been preloaded, and has a new message of each of these sizes. Another comes in each pass.
+fn hire_with_news(sizes: [Int]) {
+  Peers.hire("ann")
+  fill_mailbox("ann", 1)
+  expect run_command("preload").exit_code == 0
+
+  for at, size in sizes {
+    Peers.act("ann", :receive("new {at}", List.filled(size, u8(0))))
+  }
+
+  Peers.trickle("ann")
+}
+
+const impatient_move = "--timeout 6s move --pause 100ms"
+
+test "writes that hang for a while cost a group only that pass" {
+  on_empty_campus(() => {
+    hire_with_news([2048; 4])
+    Peers.hang_new_system(0, 9s, drops: true)
+    run = checked_move(impatient_move, 3s)
+    expect run.exit_code == 0 and run.stdout.contains("(2 passes, 1 freeze)")
+  })
+}
+
+test "writes that stay slow keep it from being frozen" {
+  on_empty_campus(() => {
+    hire_with_news([2048; 4])
+    Peers.slow_uploads(2.5s)
+    expect checked_move(impatient_move, 3s).exit_code == 1 and Peers.freezes.is_empty()
+  })
+}
+
 test "a listing is only excused if it gets no answer, or 502, 503 or 504" {
   (peer, path) = each(("old", "/mailbox"), ("new", "/imports"))
   (behavior, passes) = each(
