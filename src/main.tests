@@ -901,6 +901,21 @@ test "writes that stay slow keep it from being frozen" {
   })
 }
 
+type Sizes = List<u16> where 1 <= it.size <= 6
+
+test "whenever writes hang, for however long, it costs at most the pass that it interrupts" (
+  sizes: Sizes,
+  after_calls: PlaceCount,
+  seconds: u8,
+  drops: Bool,
+) {
+  on_empty_campus(() => {
+    hire_with_news(sizes.map(size => Int(size) + 2048))
+    Peers.hang_new_system(Peers.calls + 3 * after_calls, 1s * seconds, drops: drops)
+    expect checked_move("{impatient_move} --passes 2", 3s).exit_code == 0
+  })
+}
+
 test "a listing is only excused if it gets no answer, or 502, 503 or 504" {
   (peer, path) = each(("old", "/mailbox"), ("new", "/imports"))
   (behavior, passes) = each(
