@@ -27,6 +27,7 @@
 - Messages are identical if their ids, sizes and SHA-256 digests match. Empty folders count too.
 - An estimate fits if it's at most two thirds of the limit. It includes listing both sides twice, so a group with a great deal of mail needs a longer limit even if it's idle.
 - A group isn't frozen for changes whose speed hasn't been measured yet. It gets another pass. If a pass takes half as long again as the average speed says it should, earlier passes no longer count in that average.
+- The estimate goes by the average speed or by that of the latest pass that made changes, whichever gives the shorter time. If that pass's copies were slower for each call than its other changes, only they count in its speed.
 - A change that the new system rejects doesn't stop the other copying, but its group isn't frozen, and the pass counts. Messages wait for a folder that was rejected, and a folder stays while a rejected message is in it.
 - Outside a freeze, a change whose call fails is treated as rejected, up to README.md's limit of 20 in a row. Those are counted in the order that they end, and any change that's made or really rejected starts the count again. A write to an import that has ended ends the pass. In a freeze, any failure does.
 - A group is given up for an outage at the first pass that *begins* once `--outage-limit` is up, and fails in the same way. If the move is stopped before that, it's "Never caught up" too. An answer that's too large or makes no sense isn't an outage. If listings work and only other calls are out, passes and freezes count as usual.

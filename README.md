@@ -133,8 +133,8 @@ The numbers are those of the rules in [NOTES.md](NOTES.md). Each proof is about 
    - *Only tested:* Giving up at the limit and at Ctrl-C, and asking again if a call to lift fails or hangs.
 4. **The estimate**
    - *Proved:* A group is only frozen if its estimate is at most two thirds of the limit. That estimate is of all the changes that every member had left, by listings made after the pass's copying. It leaves out reading the directory for a leaver's share.
-   - *Proved:* An estimate allows for listing both sides twice, and for the changes at the recorded speed. The time for those is at least the longest one's, and at least their total divided by `--connections`.
-   - *Only tested:* Timing the calls and listings that it goes by, noticing that the systems have slowed, and that it isn't needlessly long.
+   - *Proved:* An estimate allows for listing both sides twice, and for the changes at a recorded speed, which is the group's average or its latest pass's. The time for those is at least the longest one's, and at least their total divided by `--connections`.
+   - *Only tested:* Timing the calls and listings that it goes by, noticing that the systems have slowed or recovered, and that it isn't needlessly long.
 5. **Mail that's in use**
    - *Proved:* In comparing a mailbox, its import is opened before the old side is listed.
    - *Only tested:* The rule itself, which rests on that order. A `preload` is held up at each of its calls in turn while a `move` switches the same mailboxes.
@@ -148,7 +148,7 @@ The numbers are those of the rules in [NOTES.md](NOTES.md). Each proof is about 
    - *Only tested:* The queue's order, the pauses, that a group that's gaining does keep its place, that no place stands idle or is kept while a switch is settled, and that a new share's group doesn't wait for unrelated ones.
 8. **Outages**
    - *Proved:* A pass that's put down to an outage has copied nothing and frozen nobody.
-   - *Only tested:* Telling an outage from other failures, `--outage-limit`, and the rule itself. Each system is made to answer 503, starting at each call of a move in turn. That doesn't cover writes that hang, which can cost a group more passes (see [REVIEWS.md](REVIEWS.md)).
+   - *Only tested:* Telling an outage from other failures, `--outage-limit`, and the rule itself. Each system is made to answer 503, starting at each call of a move in turn. The new system's writes are also made to hang. That doesn't cover a call to freeze that lands late, which can cost a group more passes (see [REVIEWS.md](REVIEWS.md)).
 9. **Only those who are due**
    - *Proved:* A mailbox is only listed, copied or frozen as part of a group whose members are all due. Nobody who's on hold in the plan, as it was read, is due.
    - *Only tested:* Reading the plan, refusing its mistakes, the queue's wave order and the labels.

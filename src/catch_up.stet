@@ -6,7 +6,7 @@ import tasks
 import uuid
 import ./copier { Copier }
 import ./cutover { Ending }
-import ./estimate { Pace }
+import ./estimate { Paces }
 import ./outages { Outages, Patience }
 import ./ranges { Count, Span }
 import ./report
@@ -37,7 +37,7 @@ pub data Freeze { id: Text, time: Duration }
 
 fn State.is_gaining(self) -> Bool { self is :behind(left, _, began_with) and left < began_with }
 
-pub data Outcome { state: State, passes: Int, freezes: Int, pace: Pace }
+pub data Outcome { state: State, passes: Int, freezes: Int, paces: Paces }
 
 // It's none if the last pass didn't get as far as a freeze.
 pub fn Outcome.ending(self) -> Ending? {
@@ -161,10 +161,10 @@ fn take_turn(worker: Copier, members: [Text], policy: Policy, earlier: Outcome?)
     any cutover.attempt(_, frozen, _) returned ending { frozen == members and ending == reported }
   }
 
-  var pace = earlier?.pace else Pace {}
+  var paces = earlier?.paces else Paces {}
   var passes = earlier?.passes else 0, freezes = earlier?.freezes else 0
   loop {
-    state = make_pass(worker, members, policy.freeze_limit, edit pace) catch fault {
+    state = make_pass(worker, members, policy.freeze_limit, edit paces) catch fault {
       if tasks.is_canceled() { :stopped } else { :failed(fault.reason) }
     }
 
@@ -174,14 +174,14 @@ fn take_turn(worker: Copier, members: [Text], policy: Policy, earlier: Outcome?)
       io.print_error(report.progress(members, passes, state))
     }
 
-    outcome = Outcome { state, passes, freezes, pace }
+    outcome = Outcome { state, passes, freezes, paces }
     keeps_place = state.is_gaining() and outcome.is_due_another_pass(policy)
     if not keeps_place or tasks.sleep(policy.pause) is not :woke { return outcome }
   }
 }
 
 // Copies what's outstanding, and freezes the group if what happened meanwhile fits the limit.
-fn make_pass(worker: Copier, members: [Text], limit: Span, edit pace: Pace) -> State {
+fn make_pass(worker: Copier, members: [Text], limit: Span, edit paces: Paces) -> State {
   // No call is about anyone outside the group.
   claim before NewSystem.open_import(_, name) { members.has(name) }
   claim before NewSystem.write(_, name) { members.has(name) }
@@ -192,12 +192,12 @@ fn make_pass(worker: Copier, members: [Text], limit: Span, edit pace: Pace) -> S
   claim before cutover.attempt(_, frozen, allowed) {
     allowed == limit
       and last Copier.survey(members: frozen) returned jobs
-      and last Pace.freeze_time(_, estimated, _, worker.connections) returned some(time)
+      and last Paces.freeze_time(_, estimated, _, worker.connections) returned some(time)
       and estimated == jobs.map(job => job.change)
       and time.micros() * 3 <= limit.micros() * 2
   }
 
-  claim before Pace.freeze_time {
+  claim before Paces.freeze_time {
     after Copier.work_through returned _ { Copier.survey returned _ }
   }
 
@@ -232,12 +232,12 @@ fn make_pass(worker: Copier, members: [Text], limit: Span, edit pace: Pace) -> S
   Outages.reset_all()
   began_with = outstanding.size
   results = worker.work_through(outstanding)
-  pace.record_pass(copier.timings(results))
+  paces.record_pass(copier.timings(results))
   if copier.rejections(results) is some(reason) { return :failed(reason) }
 
   listing_began = Clock.monotonic()
   left = worker.survey(members).map(job => job.change)
-  needed = pace.freeze_time(left, Clock.monotonic() - listing_began, worker.connections)
+  needed = paces.freeze_time(left, Clock.monotonic() - listing_began, worker.connections)
   if not (needed is some(time) and estimate.fits(time, limit)) {
     return :behind(left.size, needed, began_with)
   }

@@ -19,12 +19,9 @@ fn bytes_for(change: Change) -> Total {
 // Takes each change that a pass made, with how long it took. If the average would have let them
 // into a freeze that they'd have overrun, the systems have slowed, and earlier passes are
 // forgotten.
-pub fn Pace.record_pass(edit self, made: [(Change, Duration)]) {
-  var latest = Pace {}
-  for (change, took) in made {
-    @record(change, took)
-    latest.record(change, took)
-  }
+fn Pace.record_pass(edit self, made: [(Change, Duration)]) {
+  latest = Pace.of(made)
+  for (change, took) in made { @record(change, took) }
 
   var expected = 0s
   for (change, _) in made {
@@ -32,6 +29,16 @@ pub fn Pace.record_pass(edit self, made: [(Change, Duration)]) {
   }
 
   if latest.time > 0s and fits(expected, latest.time) { self = latest }
+}
+
+fn Pace.of(made: [(Change, Duration)]) -> Pace {
+  var pace = Pace {}
+  for (change, took) in made { pace.record(change, took) }
+  pace
+}
+
+fn Pace.time_per_call(self) -> Duration {
+  if @calls == 0 { 0s } else { @time / @calls }
 }
 
 fn Pace.record(edit self, change: Change, took: Duration) {
@@ -72,7 +79,7 @@ fn portion(time: Duration, part: Total, whole: Total) -> Duration? {
 spec fn Pace.micros_for(self, change: Change) -> Int { (@time_for(change) else 0s).micros() }
 
 // Estimates a freeze, which lists both sides, makes the changes, and lists both sides again.
-pub fn Pace.freeze_time(
+fn Pace.freeze_time(
   self,
   changes: [Change],
   listing_time: Duration,
@@ -106,6 +113,36 @@ pub fn Pace.freeze_time(
 
   // At worst, the longest change starts when the connections have shared out all the others.
   listing_time * 2 + (total - longest) / connections + longest
+}
+
+// A group's average pace has more to go on, but one hang spoils it for good. So the pace of the
+// latest pass that made any changes is kept too.
+pub data Paces { average: Pace = Pace {}, latest: Pace = Pace {} }
+
+pub fn Paces.record_pass(edit self, made: [(Change, Duration)]) {
+  if made.is_empty() { return }
+  @average.record_pass(made)
+
+  // Quick read marks mustn't make it look as if slow copying had recovered.
+  whole = Pace.of(made)
+  copies = Pace.of(made.filter(((change, _)) => change is :copy_message(_, _)))
+  @latest = if copies.time_per_call() > whole.time_per_call() { copies } else { whole }
+}
+
+// It goes by whichever pace gives the shorter time.
+pub fn Paces.freeze_time(
+  self,
+  changes: [Change],
+  listing_time: Duration,
+  connections: Int,
+) -> Duration? {
+  require connections >= 1
+  claim result == @average.freeze_time(changes, listing_time, connections)
+    or result == @latest.freeze_time(changes, listing_time, connections)
+
+  by_average = @average.freeze_time(changes, listing_time, connections)
+  by_latest = @latest.freeze_time(changes, listing_time, connections) else return by_average
+  min(by_average else by_latest, by_latest)
 }
 
 // Half as much again is kept spare, for freezing, for switching and for mail that's yet to arrive.
