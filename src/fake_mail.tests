@@ -152,6 +152,8 @@ pub shared type Campus {
   crashes: Map<Text, Crash> = Map(),
   hang: Hang? = none,
   upload_ms: Int = 0,
+  directory_times: List<Duration> = [],  // the last goes for all later readings
+  directory_free_at: Moment = Moment.epoch(),
   last_minute: List<(Text, Action)> = [],  // what people do just before their next freeze
   unanswered: Set<Text> = Set(),
   held_answers: Map<Int, Duration> = Map(),
@@ -259,6 +261,9 @@ pub fn Campus.crash_server(edit self, name: Str, after_calls: Int, length: Durat
 pub fn Campus.hang_new_system(edit self, after_call: Int, length: Duration, drops: Bool) {
   @hang = Hang { after_call, length, drops }
 }
+
+// The directory's readings are served one at a time, and take these times in turn.
+pub fn Campus.slow_directory(edit self, times: [Duration]) { @directory_times = times }
 
 pub fn Campus.slow_uploads(edit self, time: Duration) { @upload_ms = time.ms() }
 
@@ -397,7 +402,10 @@ fn Campus.answer_as_old(edit self, request: PeerRequest) -> FakeResponse {
 
       @directories.push(names)
       for _, edit freeze in @freezes { freeze.leavers.add_all(leavers) }
-      FakeResponse { body: json.encode(Staff { mailboxes, shares: @links }) }
+      FakeResponse {
+        body: json.encode(Staff { mailboxes, shares: @links }),
+        delay_ms: @serve_directory(request.at).ms(),
+      }
     }
     ["GET", "mailbox"] => {
       person = @people.get(request.query["name"]) else return status(404)
@@ -426,6 +434,14 @@ fn Campus.answer_as_old(edit self, request: PeerRequest) -> FakeResponse {
     ["POST", "freezes", id, "lift"] => @end_freeze(id, false, request.at)
     else => panic("the old system has no such call")
   }
+}
+
+// Returns how long the caller has to wait.
+fn Campus.serve_directory(edit self, now: Moment) -> Duration {
+  time = @directory_times.first() else return 0s
+  if @directory_times.size > 1 { _ = @directory_times.remove(0) }
+  @directory_free_at = max(@directory_free_at, now) + time
+  @directory_free_at - now
 }
 
 // Like most mail systems, this one ignores case in a share's names.

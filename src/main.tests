@@ -2504,6 +2504,27 @@ test "a directory that hangs doesn't keep anyone frozen past the limit" {
   })
 }
 
+// ## Leavers and a slow directory
+
+fn hire_with_leaver(people: Int) -> List<Text> {
+  write_leavers(["left2019"])
+  idle = hire_idle(people)
+  for name in idle { Peers.share(name, "left2019") }
+  idle
+}
+
+fn move_briefly(options: Str = "") -> CommandResult {
+  checked_move("{move_past_leavers} --pause 1s {options}", 3s)
+}
+
+test "people with a leaver's share don't wait for each other's readings until time runs out" {
+  on_empty_campus(() => {
+    idle = hire_with_leaver(40)
+    Peers.slow_directory([500ms])
+    expect move_briefly().exit_code == 0 and Peers.switched() == idle and Peers.freezes.size == 40
+  })
+}
+
 // ## Any list of leavers
 
 // Whether each of the staff is chosen.
