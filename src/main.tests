@@ -2525,6 +2525,24 @@ test "people with a leaver's share don't wait for each other's readings until ti
   })
 }
 
+type Crowd = Int where 1 <= it <= 12
+type Tenths = Int where 0 <= it <= 9
+
+test "however many need a quick enough directory at once, each is frozen once and switches" (
+  people: Crowd,
+  tenths: Tenths,
+  loads: [Load; 4],
+) {
+  on_empty_campus(() => {
+    idle = hire_with_leaver(people)
+    for at, name in idle { fill_mailbox(name, loads[at % 4]) }
+    Peers.slow_uploads(300ms)
+    Peers.slow_directory([100ms * tenths])
+    run = move_briefly("--connections 1 --passes 1")
+    expect run.exit_code == 0 and Peers.freezes.size == people
+  })
+}
+
 // ## Any list of leavers
 
 // Whether each of the staff is chosen.
