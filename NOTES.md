@@ -50,4 +50,4 @@
 - Somebody who's due, but is no longer in the directory or its shares, doesn't keep `move` from exiting with 0.
 - A name that's only in a share, and isn't a leaver's, is in `rest`. So if dean is on hold and linked to one, a `move` through `rest` has their line under "Not tried", and exits with 1.
 - A leaver is a name on the `--departed` list that has no mailbox, switched or not, in the directory. That's decided afresh at each reading. A plan can't name a leaver, since it can only name mailboxes.
-- If a switch depends on passing a share over, the directory is read once more, in the freeze and just before the switch. If the leaver has a mailbox by then, the freeze is lifted as it is for a new share. If the reading fails, it's lifted as for any failure. So where the directory can't be read within a freeze, rule 2 outranks rule 12. That reading isn't in the estimate.
+- If a switch depends on passing a share over, the directory is read once more, in the freeze and just before the switch. Freezes read it one at a time, and those that are waiting when a reading begins all go by it. If the leaver has a mailbox by then, the freeze is lifted as it is for a new share. If the reading fails, it's lifted as for any failure. So where the directory can't be read within a freeze, rule 2 outranks rule 12. That reading isn't in the estimate.

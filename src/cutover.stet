@@ -6,6 +6,7 @@ import ./groups { Share }
 import ./new_system { NewSystem }
 import ./old_system { OldSystem }
 import ./outages { Patience }
+import ./readings
 import ./service { Fault }
 
 // How long to go on trying to lift a freeze, even after the run has been told to stop.
@@ -28,10 +29,10 @@ spec fn is_ended(frozen_id: Str) -> Bool {
   OldSystem.switch(id: frozen_id) returned true or OldSystem.lift(id: frozen_id) called
 }
 
-// Whether the share is within the group, or names a leaver by a directory that this attempt read.
+// Whether the share is within the group, or names a leaver by a directory read for this attempt.
 spec fn allows_switch(share: Share, members: [Text], departed: Departed) -> Bool {
   (members.has(share.owner) and members.has(share.delegate))
-    or (last OldSystem.directory returned found and departed.is_leftover(share, found.mailboxes))
+    or (last readings.fresh returned found and departed.is_leftover(share, found.mailboxes))
 }
 
 // `id` has to be new. If the result is `unconfirmed`, it's still to be settled.
@@ -47,12 +48,13 @@ pub fn attempt(worker: Copier, members: [Text], limit: Duration, id: Str) -> End
   claim if result is :stayed(:sharing_changed) {
     last OldSystem.freeze returned some(shares) and any share in shares {
       not allows_switch(share, members, worker.source.departed)
-        and (OldSystem.directory returned _ or not worker.source.departed.is_leftover(share, []))
+        and (readings.fresh returned _ or not worker.source.departed.is_leftover(share, []))
     }
   }
 
   // Any directory is read once the group is frozen, and none is read without a list.
   claim before OldSystem.directory { OldSystem.freeze returned some(_) }
+  claim before readings.fresh { OldSystem.freeze returned some(_) }
   claim if worker.source.departed.names.is_empty() { OldSystem.directory never called }
 
   claim before Copier.first_that_differs(_, _) { OldSystem.freeze returned some(_) }
@@ -188,6 +190,5 @@ fn shares_beyond(members: [Text], shares: [Share]) -> List<Share> {
 // somebody on the list may have been given a mailbox since.
 fn are_leftovers(source: OldSystem, shares: [Share]) -> Bool {
   if shares.is_empty() { return true }
-  directory = source.directory() catch e { fail service.fault("read the directory", e) }
-  source.departed.shares_that_count(shares, directory.mailboxes).is_empty()
+  source.departed.shares_that_count(shares, readings.fresh(source).mailboxes).is_empty()
 }

@@ -2543,6 +2543,23 @@ test "however many need a quick enough directory at once, each is frozen once an
   })
 }
 
+test "a freeze doesn't go by a reading that was already under way" {
+  on_empty_campus(() => {
+    _ = hire_with_leaver(1)
+    write_leavers(["left2019", "left2020"])
+    Peers.hire("zed")
+    Peers.share("zed", "left2020")
+    Peers.act_before_freeze("zed", :receive("1", "late news".bytes))
+    Peers.slow_uploads(1s)
+    Peers.slow_directory([0s, 2s, 0s])
+    run = start_command(move_past_leavers)
+    wait(500ms)
+    expect Peers.directories.size == 2 and Peers.is_frozen("zed", Clock.now())
+    Peers.hire("left2020")
+    expect run.wait_for_exit(1m) == 0 and switches() == ["u00", "left2020, zed"]
+  })
+}
+
 // ## Any list of leavers
 
 // Whether each of the staff is chosen.

@@ -9,6 +9,7 @@ import ./old_system { OldSystem }
 import ./outages { OutageTimers, Outages }
 import ./plans { Plan }
 import ./ranges { Count }
+import ./readings { Reader, ReadingLog, Readings }
 import ./roster { Register, Roster, Ticket }
 import ./service
 import ./verdicts { Effort, Entry, is_listed_as, times_listed }
@@ -69,7 +70,11 @@ pub fn move_all(
 
   var directory = first_read, efforts = List<Effort>(), is_complete = false
   places = semaphore.Semaphore.new(min(parallel, Size.max_items()))
-  with Places = places, Outages = OutageTimers {}, Roster = Register.new(policy) {
+  with Places = places,
+      Outages = OutageTimers {},
+      Roster = Register.new(policy),
+      Readings = ReadingLog.new(),
+      Reader = semaphore.Semaphore.new(1) {
     loop {
       invariant has_every_switch(efforts) and has_only_real_endings(efforts)
       invariant directory == old first_read
