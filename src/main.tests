@@ -2560,6 +2560,28 @@ test "a freeze doesn't go by a reading that was already under way" {
   })
 }
 
+test "nobody is frozen for a reading that's known to take too long" {
+  on_empty_campus(() => {
+    _ = hire_with_leaver(1)
+    Peers.slow_directory([3.5s])
+    run = move_briefly()
+    expect run.exit_code == 1 and Peers.freezes.is_empty()
+    u00 = mentions(run.stdout)["u00"]
+    expect u00.heading == "Never caught up" and u00.news.contains("directory")
+    expect u00.news.ends_with("(10 passes, 0 freezes)")
+  })
+}
+
+test "one slow reading doesn't keep them back, or even cost them a pass" {
+  options = each("", "--passes 1")
+  on_empty_campus(() => {
+    _ = hire_with_leaver(1)
+    Peers.slow_directory([3.5s, 0s])
+    run = move_briefly(options)
+    expect run.exit_code == 0 and run.stdout.contains("(1 pass, 1 freeze)")
+  })
+}
+
 // ## Any list of leavers
 
 // Whether each of the staff is chosen.
