@@ -2582,6 +2582,31 @@ test "one slow reading doesn't keep them back, or even cost them a pass" {
   })
 }
 
+type Slowness = Int where 0 <= it <= 40
+
+test "however long a reading takes, a group is frozen once if that fits, and otherwise never" (
+  people: Crowd,
+  tenths: Slowness,
+  has_slow_listings: Bool,
+) {
+  on_empty_campus(() => {
+    idle = hire_with_leaver(people)
+    Peers.hire("zed")
+    Peers.slow_directory([100ms * tenths])
+    listing = if has_slow_listings { 400ms } else { 0s }
+    set_peer_behavior("old", Behavior { path: "/mailbox", delay: listing })
+    said = mentions(move_briefly("--passes 2").stdout)
+
+    // The calls themselves take a few milliseconds more.
+    fits = 100ms * tenths + listing * 2 < 2s
+    expect said["zed"].heading == "Switched" and Peers.freezes.all((_, each) => each.is_switched)
+    for name in idle {
+      expect (said[name].heading == "Switched") == fits
+      expect said[name].news.contains("directory") == not fits
+    }
+  })
+}
+
 // ## Any list of leavers
 
 // Whether each of the staff is chosen.
