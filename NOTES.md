@@ -1,13 +1,13 @@
 # Notes
 
 ## Open questions about the spec
-- Is somebody on the `--departed` list a leaver if the directory has their mailbox? They're taken not to be, since passing them over would break rules 2, 6 and 10. They're grouped, moved and reported like anyone else, and named on standard error if they have the mailbox when the run begins. To keep such a mailbox where it is, put it on hold in a plan.
+There are none.
 
 ## Rules that must always hold
 1. When I'm switched, the new system has exactly my messages, folders and read marks, and my folders have exactly the names that they had.
 2. I switch together with everyone I'm linked to by shared access, or none of us does.
 3. I'm never frozen for longer than the limit, and if time runs out the old system is still in charge.
-4. I'm frozen only when what's left to copy is estimated to fit in the limit.
+4. I'm frozen only when all that the freeze is known to need is estimated to fit in the limit.
 5. The move never changes the mail that I'm using: not on the old system, and not on the new one once I've switched.
 6. The report lists everyone once, and is never wrong about whether the run switched me.
 7. Somebody else's trouble never costs me my turn.
@@ -49,5 +49,8 @@
 - `preload` says nothing of a group that has wholly switched, whoever in it is due.
 - Somebody who's due, but is no longer in the directory or its shares, doesn't keep `move` from exiting with 0.
 - A name that's only in a share, and isn't a leaver's, is in `rest`. So if dean is on hold and linked to one, a `move` through `rest` has their line under "Not tried", and exits with 1.
-- A leaver is a name on the `--departed` list that has no mailbox, switched or not, in the directory. That's decided afresh at each reading. A plan can't name a leaver, since it can only name mailboxes.
-- If a switch depends on passing a share over, the directory is read once more, in the freeze and just before the switch. Freezes read it one at a time, and those that are waiting when a reading begins all go by it. If the leaver has a mailbox by then, the freeze is lifted as it is for a new share. If the reading fails, it's lifted as for any failure. So where the directory can't be read within a freeze, rule 2 outranks rule 12. That reading isn't in the estimate.
+- A leaver is a name on the `--departed` list that has no mailbox, switched or not, in the directory. That's decided afresh at each reading. To keep a listed name's mailbox where it is, put it on hold in a plan. A plan can't name a leaver, since it can only name mailboxes.
+- If a switch depends on passing a share over, the directory is read once more, in the freeze and just before the switch. Freezes read it one at a time, and those that are waiting when a reading begins all go by it. If the leaver has a mailbox by then, the freeze is lifted as it is for a new share. If the reading fails, it's lifted as for any failure. So where the directory can't be read within a freeze, rule 2 outranks rule 12.
+- A group is known to need that reading if the directory, or one of its own freezes, has shown a leaver's share that's still there. Its estimate then allows for two readings, its own and one that's under way. If only one fits, it keeps its place until no other such group is frozen, and is listed and estimated again.
+- A reading is expected to take as long as the latest did. One that fails or is cut short can only raise that time.
+- A group that only the reading keeps from fitting gives up its place, even if it's gaining, and waits for the directory to be timed again. If it would fit by the new time, that pass isn't counted, but no pass is made a third time.

@@ -115,7 +115,11 @@ The list is UTF-8 text, read once, with one exact name on each line. Blank lines
 
 A share whose owner or delegate is a leaver is passed over, even if it first shows up during the move. It neither joins groups nor stops a switch, and leavers are in no line or total.
 
-**Somebody on the list who has a mailbox isn't a leaver.** They move like anyone else, with those they're linked to, and are named on standard error as the run begins. In case a leaver comes back during the move, a freeze that passes a share over reads the directory just before its switch. If that reading fails or runs out of time, the freeze is lifted and the group tries again. It isn't in the estimate, so keep `--freeze-limit` above three times what `groups` takes. With the demo's systems and 100,000 mailboxes, such a freeze took up to 0.3 seconds.
+**Somebody on the list who has a mailbox isn't a leaver.** They move like anyone else, with those they're linked to, and are named on standard error as the run begins. In case a leaver comes back during the move, a freeze that passes a share over reads the directory just before its switch. If that reading fails or runs out of time, the freeze is lifted and the group tries again. Freezes that are waiting at the same time share a reading. With the demo's systems and 100,000 mailboxes, such a freeze took up to 0.3 seconds.
+
+A group that's known to have such a share has that reading in its estimate, at the time that the latest one took. So `--freeze-limit` has to be over one and a half times what `groups` takes, and below three times, these groups are frozen one at a time. If the reading is what keeps a group from fitting, the directory is timed again after each of its passes, and its line reads:
+
+    cy: 0 changes behind, and a freeze would take about 3.51s, 3.50s of it to read the directory for a leaver's share (10 passes, 0 freezes)
 
 ## What's proved, and what isn't
 The numbers are those of the rules in [NOTES.md](NOTES.md). Each proof is about one worker, and holds whatever the systems answer. In 9 and 10, "due" means due as the worker works it out from the plan and `--through`. That it gets this right is only tested, except for people on hold and runs without a plan.
@@ -126,15 +130,15 @@ The numbers are those of the rules in [NOTES.md](NOTES.md). Each proof is about 
    - *Proved:* A pass doesn't go on to a freeze if its copying reported a change as rejected or failed.
    - *Only tested:* Carrying the changes out, in a safe order, and going on past those that can't be made.
 2. **Switching together**
-   - *Proved:* A switch is only asked for if every share that the old system gave for the freeze is within the group, or names a leaver. Who's a leaver goes by a directory that was read after that answer. The `--departed` list never removes a share between two of a directory's mailboxes.
-   - *Only tested:* Finding the groups, and finding them again as shares and mailboxes come and go.
+   - *Proved:* A switch is only asked for if every share that the old system gave for the freeze is within the group, or names a leaver. Who's a leaver goes by a directory that the freeze read after that answer, or by another freeze's that was numbered after it. The `--departed` list never removes a share between two of a directory's mailboxes.
+   - *Only tested:* Finding the groups, finding them again as shares and mailboxes come and go, and numbering and keeping the readings that freezes share.
 3. **The time limit**
    - *Proved:* Only `move` asks for a freeze, and always with `--freeze-limit`. Unless the switch is confirmed, the worker asks to lift the freeze, even if the call to freeze failed. If that gets no answer, the freeze counts as unconfirmed or not lifted, unless the old system had refused it.
    - *Only tested:* Giving up at the limit and at Ctrl-C, and asking again if a call to lift fails or hangs.
 4. **The estimate**
-   - *Proved:* A group is only frozen if its estimate is at most two thirds of the limit. That estimate is of all the changes that every member had left, by listings made after the pass's copying. It leaves out reading the directory for a leaver's share.
+   - *Proved:* A group is only frozen if its estimate is at most two thirds of the limit. That estimate is of all the changes that every member had left, by listings made after the pass's copying. It includes the time that's on record for a reading of the directory, if the group is on record as needing one.
    - *Proved:* An estimate allows for listing both sides twice, and for the changes at a recorded speed, which is the group's average or its latest pass's. The time for those is at least the longest one's, and at least their total divided by `--connections`.
-   - *Only tested:* Timing the calls and listings that it goes by, noticing that the systems have slowed or recovered, and that it isn't needlessly long.
+   - *Only tested:* Timing the calls, listings and readings that it goes by, knowing who has a leaver's share, allowing for other freezes' readings, noticing that the systems have slowed or recovered, and that it isn't needlessly long.
 5. **Mail that's in use**
    - *Proved:* In comparing a mailbox, its import is opened before the old side is listed.
    - *Only tested:* The rule itself, which rests on that order. A `preload` is held up at each of its calls in turn while a `move` switches the same mailboxes.
@@ -160,7 +164,7 @@ The numbers are those of the rules in [NOTES.md](NOTES.md). Each proof is about 
     - *Only tested:* What's printed.
 12. **Leavers**
     - *Proved:* Each reading of the directory keeps every mailbox, and drops just the shares that name a leaver. A freeze only ends with "it became linked to another mailbox" if a share reaches outside the group and names no leaver.
-    - *Only tested:* Reading the list, that leavers are in no group or line, and the rule itself. A leaver's share does keep a group from switching if the directory doesn't answer in time during its freezes.
+    - *Only tested:* Reading the list, that leavers are in no group or line, and the rule itself. A leaver's share does keep a group from switching if the directory can't be read within a freeze.
 13. **Without `--departed`**
     - *Proved:* The directory is read with an empty list. An empty list drops no share, and has no freeze read the directory.
     - *Only tested:* What's printed.

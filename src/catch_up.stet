@@ -9,6 +9,7 @@ import ./cutover { Ending }
 import ./estimate { Paces }
 import ./outages { Outages, Patience }
 import ./ranges { Count, Span }
+import ./readings { Readings, Solo }
 import ./report
 import ./roster { Roster, Ticket }
 import ./new_system { NewSystem }
@@ -28,6 +29,7 @@ pub fn Policy.patience(self) -> Patience { Patience { pause: @pause, limit: @out
 // How a group's latest pass ended.
 pub type State =
   | behind(changes: Size, needed: Duration?, began_with: Size)
+  | slow_directory(changes: Size, rest: Duration, reading: Duration)  // the rest alone would fit
   | failed(reason: Text)
   | outage(reason: Text, lasted: Duration)  // it stopped the opening listing
   | stopped
@@ -110,7 +112,7 @@ pub fn move_group(worker: Copier, ticket: Ticket, policy: Policy) -> Outcome? {
     freeze_ended(members, reported)
   }
 
-  var latest: Outcome? = none
+  var latest: Outcome? = none, excused_pass = 0
   loop {
     turn = semaphore.with_permit(Places, () => {
       if not Roster.begin_turn(ticket) { return none }
@@ -124,6 +126,18 @@ pub fn move_group(worker: Copier, ticket: Ticket, policy: Policy) -> Outcome? {
     if outcome.state is :tried_freeze(:unconfirmed, freeze) {
       outcome.state = settle(worker, ticket.members, freeze, policy)
       io.print_error(report.progress(ticket.members, outcome.passes, outcome.state))
+    }
+
+    // If the reading turns out to be quick enough after all, the pass is made again, but only once.
+    if outcome.state is :slow_directory(_, rest, _) {
+      readings.time_again(worker.source)
+      would_fit = estimate.fits(rest + Readings.time_for(ticket.members), policy.freeze_limit)
+      if would_fit and outcome.passes != excused_pass {
+        excused_pass = outcome.passes
+        outcome.passes -= 1
+      } else {
+        io.print_error(report.progress(ticket.members, outcome.passes, outcome.state))
+      }
     }
 
     // This is part of the turn, so that it holds back any new group that its members are in too.
@@ -170,7 +184,9 @@ fn take_turn(worker: Copier, members: [Text], policy: Policy, earlier: Outcome?)
 
     if state is not :outage(_, _) { passes += 1 }
     if state is :tried_freeze(ending, _) and ending is not :stayed(:unavailable) { freezes += 1 }
-    if state is not :tried_freeze(:unconfirmed, _) {
+
+    // These two are reported once they've been followed up.
+    if state is not :tried_freeze(:unconfirmed, _) | :slow_directory(_, _, _) {
       io.print_error(report.progress(members, passes, state))
     }
 
@@ -188,13 +204,16 @@ fn make_pass(worker: Copier, members: [Text], limit: Span, edit paces: Paces) ->
   claim before OldSystem.list(_, name) { members.has(name) }
   claim before OldSystem.fetch(_, name) { members.has(name) }
 
-  // The estimate is of all that's left once the copying is over, and is at most 2/3 of the limit.
+  // The estimate is of all that's left once the copying is over, and of any reading of the
+  // directory that the group is known to need. It's at most 2/3 of the limit.
   claim before cutover.attempt(_, frozen, allowed) {
     allowed == limit
       and last Copier.survey(members: frozen) returned jobs
       and last Paces.freeze_time(_, estimated, _, worker.connections) returned some(time)
       and estimated == jobs.map(job => job.change)
-      and time.micros() * 3 <= limit.micros() * 2
+      and last Readings.time_for(members: frozen) returned reading
+      and reading >= 0s
+      and (time.micros() + reading.micros()) * 3 <= limit.micros() * 2
   }
 
   claim before Paces.freeze_time {
@@ -235,11 +254,37 @@ fn make_pass(worker: Copier, members: [Text], limit: Span, edit paces: Paces) ->
   paces.record_pass(copier.timings(results))
   if copier.rejections(results) is some(reason) { return :failed(reason) }
 
+  // A freeze may have to wait for another's reading before its own. If there's only time for one,
+  // it waits for the directory to be free first, and then looks again at what's left.
+  state = freeze_if_it_fits(worker, members, limit, paces, began_with, reading_count: 2)
+  if not (state is :slow_directory(_, rest, reading) and estimate.fits(rest + reading, limit)) {
+    return state
+  }
+
+  semaphore.with_permit(
+    Solo,
+    () => freeze_if_it_fits(worker, members, limit, paces, began_with, reading_count: 1),
+  ) catch tasks.CancelReason(_) {
+    :stopped
+  }
+}
+
+fn freeze_if_it_fits(
+  worker: Copier,
+  members: [Text],
+  limit: Span,
+  paces: Paces,
+  began_with: Size,
+  reading_count: Count,
+) -> State {
   listing_began = Clock.monotonic()
   left = worker.survey(members).map(job => job.change)
   needed = paces.freeze_time(left, Clock.monotonic() - listing_began, worker.connections)
-  if not (needed is some(time) and estimate.fits(time, limit)) {
-    return :behind(left.size, needed, began_with)
+  reading = Readings.time_for(members)
+  rest = needed else return :behind(left.size, none, began_with)
+  if not estimate.fits(rest, limit) { return :behind(left.size, rest + reading, began_with) }
+  if not estimate.fits(rest + reading * reading_count, limit) {
+    return :slow_directory(left.size, rest, reading)
   }
 
   id = "{uuid.v4(Random.bytes(16))}"

@@ -6,7 +6,7 @@ import ./groups { Share }
 import ./new_system { NewSystem }
 import ./old_system { OldSystem }
 import ./outages { Patience }
-import ./readings
+import ./readings { Readings }
 import ./service { Fault }
 
 // How long to go on trying to lift a freeze, even after the run has been told to stop.
@@ -166,10 +166,12 @@ fn freeze_and_switch(worker: Copier, id: Str, members: [Text], limit: Duration) 
 // Succeeds only if the group is ready to switch.
 fn freeze_and_finish(worker: Copier, id: Str, members: [Text], limit: Duration) {
   shares = worker.source.freeze(id, members, limit) else fail Obstacle.unavailable
-  loose = shares_beyond(members, shares)
+  loose = groups.shares_beyond(members, shares)
   if not loose.all(share => worker.source.departed.is_named_in(share)) {
     fail Obstacle.sharing_changed
   }
+
+  if loose.first() is some(share) { Readings.note_share(members[0], share) }
 
   // After one failure the group can't switch, so nobody is kept frozen for the other changes.
   results = worker.work_through(worker.survey(members), max_failures: 1)
@@ -178,12 +180,6 @@ fn freeze_and_finish(worker: Copier, id: Str, members: [Text], limit: Duration) 
 
   // This comes last, to leave the least time for a leaver to come back unseen.
   if not are_leftovers(worker.source, loose) { fail Obstacle.sharing_changed }
-}
-
-// Each share involves a member, even if it spells their name in a way that we don't know.
-fn shares_beyond(members: [Text], shares: [Share]) -> List<Share> {
-  inside = Set.of(members)
-  shares.filter(share => not inside.has(share.owner) or not inside.has(share.delegate))
 }
 
 // Whether each share names a leaver. The directory that the group came from may be hours old, and

@@ -47,6 +47,12 @@ pub fn Departed.shares_that_count(self, shares: [Share], mailboxes: [Account]) -
   shares.filter(share => not @has_left(share.owner, here) and not @has_left(share.delegate, here))
 }
 
+// Returns the others.
+pub fn Departed.leftovers(self, shares: [Share], mailboxes: [Account]) -> List<Share> {
+  here = @still_here(mailboxes)
+  shares.filter(share => @has_left(share.owner, here) or @has_left(share.delegate, here))
+}
+
 fn Departed.has_left(self, name: Str, still_here: Set<Text>) -> Bool {
   @names.has(name) and not still_here.has(name)
 }

@@ -5,7 +5,9 @@ import json { Json }
 // The delegate has access to the owner's mailbox.
 pub data Share is Json { owner: Text, delegate: Text }
 pub data Account is Json { name: Text, is_switched: Bool }
-pub data Directory is Json { mailboxes: List<Account>, shares: List<Share> }
+
+// Leavers' shares are in `passed_over`, and link nobody.
+pub data Directory { mailboxes: List<Account>, shares: List<Share>, passed_over: List<Share> = [] }
 
 // Where the directory has a group's members. It's `incomplete` if it has no mailbox for one.
 pub table Standing | description: Str {
@@ -52,6 +54,12 @@ pub fn Directory.switched_names(self) -> Set<Text> {
   claim every name in result { @has_switched(name) }
 
   Set.of(@mailboxes.filter(account => account.is_switched).map(account => account.name))
+}
+
+// Each share involves a member, even if it spells their name in a way that we don't know.
+pub fn shares_beyond(members: [Text], shares: [Share]) -> List<Share> {
+  inside = Set.of(members)
+  shares.filter(share => not inside.has(share.owner) or not inside.has(share.delegate))
 }
 
 fn standing(members: [Text], on_old: Set<Text>, on_new: Set<Text>) -> Standing {

@@ -19,6 +19,7 @@ import ./new_system { NewSystem }
 import ./old_system { OldSystem }
 import ./plans { Plan }
 import ./ranges { Count, Span }
+import ./readings { ReadingLog, Readings }
 import ./report
 import ./verdicts
 
@@ -55,6 +56,9 @@ claim never uses NewSystem.open_import except [Copier.preload, catch_up.make_pas
 claim never uses NewSystem.write except [Copier.preload, catch_up.make_pass]
 claim never uses OldSystem.list except [Copier.preload, catch_up.make_pass, cutover.settle]
 claim never uses OldSystem.fetch except [Copier.preload, catch_up.make_pass]
+
+// Every reading of the directory is timed.
+claim never uses OldSystem.directory except [readings.timed]
 
 // Memory is reserved for the length that an answer gives, so none may be above the largest
 // message's.
@@ -99,7 +103,10 @@ fn read_departed(options: Options) -> Departed {
 
 // This is a run's first reading, which is the only one that the plan has to match.
 fn read_directory(source: OldSystem, plan: Plan) -> Directory {
-  directory = source.directory() catch e { fail Failure.no_report("can't read the directory: {e}") }
+  directory = readings.read_directory(source) catch e {
+    fail Failure.no_report("can't read the directory: {e}")
+  }
+
   unknown = plan.unknown_names(directory)
   if not unknown.is_empty() { fail Failure.unknown_names(unknown) }
 
@@ -209,7 +216,7 @@ fn run(options: Options) -> u8 {
 
 fn main() -> u8 {
   options = cli.read<Options>("mailmove") catch e { return cli.report(e) }
-  with Http = client.new_pool(quiet: true) {
+  with Http = client.new_pool(quiet: true), Readings = ReadingLog.new() {
     run(options) catch failure {
       match failure {
         :bad_setting(message) => io.report(2, "mailmove: {message}")

@@ -2607,6 +2607,38 @@ test "however long a reading takes, a group is frozen once if that fits, and oth
   })
 }
 
+test "a share that a freeze finds is known from then on, however it spells the member's name" {
+  name = each("cy", "Cy")
+  on_empty_campus(() => {
+    write_leavers(["left2019"])
+    Peers.hire("cy")
+    Peers.change_before_freeze("cy", :share(name, "left2019"))
+    Peers.slow_directory([each(0s, 3.5s), 3.5s])
+    run = move_briefly()
+    expect run.exit_code == 1 and freezes_of("cy") == 1
+    expect mentions(run.stdout)["cy"].news.contains("directory")
+  })
+}
+
+test "a share that has been removed no longer counts in the estimate" {
+  on_empty_campus(() => {
+    _ = hire_with_leaver(1)
+    Peers.slow_directory([3.5s])
+    Peers.change_after_call(1, :unshare("u00", "left2019"))
+    expect move_briefly().exit_code == 0
+  })
+}
+
+test "groups that wait for a slow directory to be timed again hold no place" {
+  on_empty_campus(() => {
+    _ = hire_with_leaver(40)
+    Peers.hire("zed")
+    Peers.slow_directory([20s])
+    _ = move_briefly("--parallel 2 --stop-after 1s")
+    expect Peers.switched() == ["zed"] and Peers.freezes.size == 1
+  })
+}
+
 // ## Any list of leavers
 
 // Whether each of the staff is chosen.

@@ -9,7 +9,7 @@ import ./old_system { OldSystem }
 import ./outages { OutageTimers, Outages }
 import ./plans { Plan }
 import ./ranges { Count }
-import ./readings { Reader, ReadingLog, Readings }
+import ./readings { Reader, Solo }
 import ./roster { Register, Roster, Ticket }
 import ./service
 import ./verdicts { Effort, Entry, is_listed_as, times_listed }
@@ -73,7 +73,7 @@ pub fn move_all(
   with Places = places,
       Outages = OutageTimers {},
       Roster = Register.new(policy),
-      Readings = ReadingLog.new(),
+      Solo = semaphore.Semaphore.new(1),
       Reader = semaphore.Semaphore.new(1) {
     loop {
       invariant has_every_switch(efforts) and has_only_real_endings(efforts)
@@ -104,7 +104,7 @@ pub fn move_all(
 fn read_again(source: OldSystem, policy: Policy) -> Directory {
   claim if succeeds { OldSystem.directory returned _ }
 
-  policy.patience().wait_out(service.is_outage, () => source.directory())
+  policy.patience().wait_out(service.is_outage, () => readings.read_directory(source))
 }
 
 fn admit_groups(directory: Directory, plan: Plan) -> List<Ticket> {
@@ -178,7 +178,7 @@ fn wait_for_new_groups(
 ) -> List<Ticket> {
   while roster.wait_for_regrouping() {
     Roster.begin_reading()
-    directory = source.directory() catch e {
+    directory = readings.read_directory(source) catch e {
       if tasks.is_canceled() { break }
       Log.line("mailmove: can't read the directory after a new share, and will try again: {e}")
       Roster.fail_reading()

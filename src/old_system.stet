@@ -2,7 +2,7 @@
 import json { Json }
 import web
 import ./departed { Departed }
-import ./groups { Directory, Share }
+import ./groups { Account, Directory, Share }
 import ./mailbox { Mailbox }
 import ./service { Listing, fault }
 
@@ -13,17 +13,24 @@ pub fn OldSystem.from_env(timeout: Duration, take departed: Departed) -> OldSyst
   OldSystem { api: service.with_retries(api, timeout), departed }
 }
 
-// Leavers' shares are left out.
+data DirectoryReply is Json { mailboxes: List<Account>, shares: List<Share> }
+
+// Leavers' shares are set apart.
 pub fn OldSystem.directory(self) -> Directory {
   claim if succeeds {
-    last web.Response.parse_json<Directory> returned sent
+    last web.Response.parse_json<DirectoryReply> returned sent
       and result.mailboxes == sent.mailboxes
       and result.shares == @departed.shares_that_count(sent.shares, sent.mailboxes)
   }
 
   call = web.Request { max_body: service.max_answer_bytes }
-  Directory { mailboxes, shares } = @api.request("/directory", call).parse_json<Directory>()
-  Directory { shares: @departed.shares_that_count(shares, mailboxes), mailboxes }
+  DirectoryReply { mailboxes, shares } =
+    @api.request("/directory", call).parse_json<DirectoryReply>()
+  Directory {
+    shares: @departed.shares_that_count(shares, mailboxes),
+    passed_over: @departed.leftovers(shares, mailboxes),
+    mailboxes,
+  }
 }
 
 pub fn OldSystem.list(self, name: Str) -> Mailbox {

@@ -64,9 +64,10 @@ fn describe_entry(entry: Entry, plan: Plan) -> Text {
 
 fn describe(state: State) -> Text {
   match state {
-    :behind(changes, needed, _) => {
-      time = if needed is some(known) { "about {seconds(known)}" } else { "an unknown time" }
-      "{changes.with_noun("change", "changes")} behind, and a freeze would take {time}"
+    :behind(changes, needed, _) => describe_backlog(changes, needed)
+    :slow_directory(changes, rest, reading) => {
+      cause = "{seconds(reading)} of it to read the directory for a leaver's share"
+      "{describe_backlog(changes, rest + reading)}, {cause}"
     }
     :failed(reason) | :outage(reason, _) => reason
     :stopped => "the move was stopped"
@@ -74,6 +75,11 @@ fn describe(state: State) -> Text {
     :tried_freeze(:stayed(obstacle), _) => describe_obstacle(obstacle)
     :tried_freeze(:unconfirmed, _) => "the old system didn't say whether the switch went through"
   }
+}
+
+fn describe_backlog(changes: Size, needed: Duration?) -> Text {
+  time = if needed is some(known) { "about {seconds(known)}" } else { "an unknown time" }
+  "{changes.with_noun("change", "changes")} behind, and a freeze would take {time}"
 }
 
 fn describe_obstacle(obstacle: Obstacle) -> Text {

@@ -190,8 +190,12 @@ fn verdict_on(standing: Standing, outcome: Outcome?, is_anyone_due: Bool) -> Ver
   match tried.state {
     :tried_freeze(:switched, _) => :switched
     :tried_freeze(:unconfirmed, _) => :unconfirmed
-    :tried_freeze(:stayed(_), _) | :behind(_, _, _) | :failed(_) | :outage(_, _) | :stopped =>
-      :never_caught_up
+    :tried_freeze(:stayed(_), _)
+      | :behind(_, _, _)
+      | :slow_directory(_, _, _)
+      | :failed(_)
+      | :outage(_, _)
+      | :stopped => :never_caught_up
   }
 }
 
