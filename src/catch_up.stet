@@ -50,7 +50,7 @@ fn Outcome.has_tries_left(self, policy: Policy) -> Bool {
   @passes < policy.passes and @freezes < policy.freezes
 }
 
-pub fn Outcome.is_due_another_pass(self, policy: Policy) -> Bool {
+fn Outcome.is_due_another_pass(self, policy: Policy) -> Bool {
   match @state {
     // A group whose sharing has changed is about to become part of another.
     :tried_freeze(:switched | :unconfirmed | :stayed(:sharing_changed), _) => false
@@ -85,7 +85,8 @@ pub spec fn freeze_ended(members: [Text], wanted: Ending) -> Bool {
 // was stopped, or the ticket lapsed, before the group got a place.
 pub fn move_group(worker: Copier, ticket: Ticket, policy: Policy) -> Outcome? {
   spec members = ticket.members
-  claim before cutover.attempt(_, frozen, limit) {
+  claim before make_pass(_, passed) { passed == members }
+  claim before OldSystem.freeze(_, _, frozen, limit) {
     frozen == members and limit == policy.freeze_limit
   }
 
@@ -143,11 +144,12 @@ pub fn move_group(worker: Copier, ticket: Ticket, policy: Policy) -> Outcome? {
     // This is part of the turn, so that it holds back any new group that its members are in too.
     thaw = outcome.time_to_thaw(policy)
     if thaw > 0s { _ = tasks.sleep(thaw) }
-    has_next_turn = Roster.end_turn(ticket, outcome)
-    if not has_next_turn or tasks.sleep(max(policy.pause - thaw, 0s)) is not :woke {
-      return outcome
-    }
+    is_last = not outcome.is_due_another_pass(policy)
+    is_valid = Roster.end_turn(ticket, outcome, is_last)
+    if is_last or not is_valid { return outcome }
 
+    // It only joins the queue once its pause is over, so no place is kept waiting for it.
+    if tasks.sleep(max(policy.pause - thaw, 0s)) is not :woke { return outcome }
     latest = outcome
   }
 }
@@ -169,6 +171,10 @@ fn take_turn(worker: Copier, members: [Text], policy: Policy, earlier: Outcome?)
   // A freeze that switched the group, or may have, is always the one in the outcome.
   claim every cutover.attempt(_, frozen, _) returned ending {
     frozen == members and (ending is :stayed(_) or result.ending() == ending)
+  }
+
+  claim every cutover.attempt(_, _, _, id) returned ending {
+    ending is not :unconfirmed or (result.state is :tried_freeze(_, freeze) and freeze.id == id)
   }
 
   claim if result.ending() is some(reported) {

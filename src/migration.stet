@@ -102,7 +102,9 @@ pub fn move_all(
 }
 
 fn read_again(source: OldSystem, policy: Policy) -> Directory {
-  claim if succeeds { OldSystem.directory returned _ }
+  claim if succeeds {
+    any OldSystem.directory returned found { found == result }
+  }
 
   policy.patience().wait_out(service.is_outage, () => readings.read_directory(source))
 }
@@ -148,24 +150,40 @@ fn move_each(
   plan: Plan,
   policy: Policy,
 ) -> List<Effort> {
+  proved require every ticket in due { are_due(ticket.members, plan) }
+
+  claim before catch_up.make_pass(_, members) { are_due(members, plan) }
+  claim before cutover.settle(_, members) { are_due(members, plan) }
+  claim before OldSystem.freeze(_, _, members, limit) {
+    are_due(members, plan) and limit == policy.freeze_limit
+  }
+
+  claim before OldSystem.directory(asked) { asked.departed == worker.source.departed }
   claim has_every_switch(result) and has_only_real_endings(result)
   claim directory == old directory or any OldSystem.directory returned later { later == directory }
 
   if due.is_empty() { return [] }
-  (later, outcomes) = tasks.all(
+  (later, own) = tasks.all(
     () => {
       formed = wait_for_new_groups(worker.source, edit directory, plan, policy.pause)
       move_each(worker, formed, edit directory, plan, policy)
     },
-    () => tasks.map(due, ticket => catch_up.move_group(worker, ticket, policy)),
+    () => move_side_by_side(worker, due, policy),
   )
 
-  var efforts = List<Effort>()
-  for at, ticket in due {
-    if outcomes[at] is some(outcome) { efforts.push(Effort { members: ticket.members, outcome }) }
-  }
+  own + later
+}
 
-  efforts + later
+// There's no effort for a group that never had a turn.
+fn move_side_by_side(worker: Copier, due: [Ticket], policy: Policy) -> List<Effort> {
+  claim has_every_switch(result) and has_only_real_endings(result)
+
+  efforts = tasks.map(due, ticket => {
+    catch_up.move_group(worker, ticket, policy)
+      .map(outcome => Effort { members: ticket.members, outcome })
+  })
+
+  efforts.filter_map(effort => effort)
 }
 
 // Reads the directory whenever a new share calls for it, until some groups can join the queue.
@@ -176,6 +194,9 @@ fn wait_for_new_groups(
   plan: Plan,
   pause: Duration,
 ) -> List<Ticket> {
+  claim every ticket in result { are_due(ticket.members, plan) }
+  claim directory == old directory or any OldSystem.directory returned later { later == directory }
+
   while roster.wait_for_regrouping() {
     Roster.begin_reading()
     directory = readings.read_directory(source) catch e {

@@ -63,12 +63,12 @@ fn Register.begin_turn(edit self, ticket: Ticket) -> Bool {
   true
 }
 
-// Returns whether the group is to have another.
-fn Register.end_turn(edit self, ticket: Ticket, outcome: Outcome) -> Bool {
+// Returns whether the ticket is still good.
+fn Register.end_turn(edit self, ticket: Ticket, outcome: Outcome, is_last: Bool) -> Bool {
   for name in ticket.members { @in_turn.swap_remove(name) }
   @outcomes[ticket.members] = outcome
   if outcome.ending() is some(:stayed(:sharing_changed)) { @has_new_share = true }
-  if not outcome.is_due_another_pass(@policy) { _ = @valid.swap_remove(ticket.number) }
+  if is_last { _ = @valid.swap_remove(ticket.number) }
   turn_ended.wake_all()
   @valid.has(ticket.number)
 }
