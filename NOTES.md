@@ -36,7 +36,7 @@ There are none.
 - A freeze that the old system refuses, as when a killed run's is still on, doesn't count against `--freezes`.
 - A message that's gone by the time it's read is passed over. If the old system goes on listing it, it counts as a rejected change.
 - A move reads the directory again when a freeze finds a new share, and when all the groups have ended. Any group that's new, or has other members now, joins the back of the queue with its own passes and freezes, and its members' earlier groups get no more turns. If one of those is having a turn, or waiting to settle a switch or for a freeze to run out, the directory is read again after that. A group that was set aside for a share that has gone again carries on with the tries that it has left.
-- If the reading after a new share fails, it's tried again every `--pause` while any group is still going, and doesn't affect the exit code.
+- After a reading for a new share, the next waits for ten times as long as that took, or for `--pause` if that's shorter. If one fails, it's tried again every `--pause` while any group is still going, and doesn't affect the exit code.
 - The report covers the last directory that was read, and everyone whom the run switched or may have. Those are listed with the people they were frozen with, however their sharing has changed since. The rest of their new group get a line of their own.
 - A group that's found partly switched, or linked to a name that's neither a mailbox in the directory nor a leaver, stays put. `move` reports it under "Not tried", unless it had tried that group before, and `preload` gives it the line that `groups` does. It has no label. If nobody on its line is due, it's "Left for later", and `preload` says nothing.
 - A group that an earlier run switched is reported as switched. One whose switch is unconfirmed gets no more passes. Before it's called that, the worker waits up to `--outage-limit` for the old system to answer a listing, and asks again how the freeze ended. The group holds no place during that wait. It does during the 20 seconds of trying to lift, so that a fault in the freezes' calls doesn't leave everyone unconfirmed at once.

@@ -828,6 +828,21 @@ test "if the directory can't be read after a new share, it's asked for again aft
   })
 }
 
+test "a run of new shares doesn't have the directory read all the time" {
+  on_empty_campus(() => {
+    idle = hire_idle(40)
+    for at in 0..40 by 2 {
+      Peers.change_before_freeze(idle[at], :share(idle[at], idle[at + 1]))
+    }
+
+    Peers.slow_directory([100ms])
+    set_peer_behavior("old", Behavior { path: "/mailbox", delay: 20ms })
+    began = Clock.now()
+    expect checked_move("--parallel 1 move", 30s).exit_code == 0
+    expect Peers.directories.size <= 4 + (Clock.now() - began) / 1s
+  })
+}
+
 test "a new group waits for a member's freeze that couldn't be lifted to run out" {
   on_empty_campus(() => {
     for name in ["ann", "bo"] { Peers.hire(name) }

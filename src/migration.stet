@@ -198,16 +198,19 @@ fn wait_for_new_groups(
   claim directory == old directory or any OldSystem.directory returned later { later == directory }
 
   while roster.wait_for_regrouping() {
+    began = Clock.monotonic()
     Roster.begin_reading()
     directory = readings.read_directory(source) catch e {
       if tasks.is_canceled() { break }
       Log.line("mailmove: can't read the directory after a new share, and will try again: {e}")
-      Roster.fail_reading()
-      roster.wait_until_idle(pause)
+      Roster.end_reading(false, Clock.monotonic() + pause)
       continue
     }
 
+    // Many new shares at once mustn't have a large directory read all the time.
     formed = admit_groups(directory, plan)
+    now = Clock.monotonic()
+    Roster.end_reading(true, now + min((now - began) * 10, pause))
     if not formed.is_empty() { return formed }
   }
 

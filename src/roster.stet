@@ -11,7 +11,8 @@ pub shared port Roster = Register {
   end_turn,
   latest_outcome,
   begin_reading,
-  fail_reading,
+  end_reading,
+  rest_ends,
   is_out_of_date,
   is_idle,
 }
@@ -30,6 +31,7 @@ pub type Register {
   recent: Set<Text> = Set(),
   awaited: Set<Text> = Set(),  // those of them who are keeping a new group out of the queue
   has_new_share: Bool = false,
+  next_reading: MonotonicTime? = none,  // the directory is left alone until then
 }
 
 pub fn Register.new(policy: Policy) -> Register { Register { policy } }
@@ -81,7 +83,12 @@ fn Register.begin_reading(edit self) {
   @has_new_share = false
 }
 
-fn Register.fail_reading(edit self) { @has_new_share = true }
+fn Register.end_reading(edit self, was_answered: Bool, next_reading: MonotonicTime) {
+  if not was_answered { @has_new_share = true }
+  @next_reading = next_reading
+}
+
+fn Register.rest_ends(self) -> MonotonicTime? { @next_reading }
 
 fn Register.is_out_of_date(self) -> Bool {
   @has_new_share or @awaited.any(name => not @in_turn.has(name))
@@ -93,9 +100,9 @@ fn Register.is_idle(self) -> Bool { @valid.is_empty() and @in_turn.is_empty() }
 // all end first, or the move is stopped.
 pub fn wait_for_regrouping() -> Bool {
   _ = turn_ended.wait_until(() => Roster.is_idle() or Roster.is_out_of_date())
-  not Roster.is_idle() and not tasks.is_canceled()
-}
+  if Roster.rest_ends() is some(end) {
+    _ = turn_ended.wait_until(max(end - Clock.monotonic(), 0s), () => Roster.is_idle())
+  }
 
-pub fn wait_until_idle(timeout: Duration) {
-  _ = turn_ended.wait_until(timeout, () => Roster.is_idle())
+  not Roster.is_idle() and not tasks.is_canceled()
 }
