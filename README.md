@@ -128,7 +128,7 @@ The numbers are those of the rules in [NOTES.md](NOTES.md). Each proof is about 
    - *Proved:* A switch is only asked for after every member's messages, folders and read marks were listed on both sides during the freeze, and were identical. That freeze starts no write after the check has begun. Once a listing's JSON has been read, nothing in it is left out of the comparison.
    - *Proved:* The changes worked out from two listings cover every message to copy, refile or remove, and every folder to add or remove. None is needless, and none removes anything that the old system listed.
    - *Proved:* A pass doesn't go on to a freeze if its copying reported a change as rejected or failed.
-   - *Only tested:* Carrying the changes out, in a safe order, and going on past those that can't be made.
+   - *Only tested:* Carrying the changes out, in a safe order, going on past those that can't be made, and that names are read from the JSON and sent on exactly.
 2. **Switching together**
    - *Proved:* A switch is only asked for if every share that the old system gave for the freeze is within the group, or names a leaver. Who's a leaver goes by a directory that the freeze read after that answer, or by another freeze's that was numbered after it. The `--departed` list never removes a share between two of a directory's mailboxes.
    - *Only tested:* Finding the groups, finding them again as shares and mailboxes come and go, and numbering and keeping the readings that freezes share.

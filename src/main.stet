@@ -57,8 +57,9 @@ claim never uses NewSystem.write except [Copier.preload, catch_up.make_pass]
 claim never uses OldSystem.list except [Copier.preload, catch_up.make_pass, cutover.settle]
 claim never uses OldSystem.fetch except [Copier.preload, catch_up.make_pass]
 
-// Every reading of the directory is timed.
+// Every reading of the directory is timed, and one that freezes share comes from nowhere else.
 claim never uses OldSystem.directory except [readings.timed]
+claim never uses Readings.keep except [readings.fresh]
 
 // Memory is reserved for the length that an answer gives, so none may be above the largest
 // message's.
