@@ -6,7 +6,7 @@ Moves mailboxes to a new mail system while people keep using them. Mailboxes tha
 3. Freezes the group once that fits the limit, copies the rest, and compares both sides.
 4. Switches the whole group if they're identical. Otherwise, or if time runs out, it lifts the freeze and makes another pass.
 
-Groups queue for `--parallel` places. One keeps its place, through the pause, only while it's gaining: its pass ended behind, but with fewer changes than it began with. After any other pass it goes to the back of the queue, with its counts and its measured speed. One that's waiting to hear whether its switch went through holds no place.
+Groups queue for `--parallel` places. One keeps its place, through the pause, only while it's gaining: its pass ended behind, but with fewer changes than it began with. After any other pass it goes to the back of the queue, with its counts and its measured speed. So does one that only a slow directory keeps from being frozen (see "People who have left"). One that's waiting to hear whether its switch went through holds no place.
 
 When a freeze finds a new share, the directory is read again, and the group that the share forms joins the queue. It only waits for any turn that one of its own members is having. Otherwise a new mailbox or group is only found once all the others have ended, so if `--stop-after` comes first, run it again.
 
@@ -73,7 +73,7 @@ Every command takes `--plan FILE` and `--through WAVE`. A plan is UTF-8 text, li
     arts dean
     hold helpdesk
 
-Blank lines and lines that begin with `#` are ignored. The first line left may declare the waves, in order. A wave's name can't begin with `#`, though it can have one elsewhere. After those come `rest`, which has anyone unnamed, and then `hold`. Every other line is a wave and then, to the line's end, one mailbox's exact name.
+Blank lines and lines that begin with `#` are ignored. The first line left may declare the waves, in order. After those come `rest`, which has anyone unnamed, and then `hold`. A wave's name can't begin with `#`, though it can have one elsewhere. Every other line is a wave and then, to the line's end, one mailbox's exact name.
 
 Somebody is *due* if their wave is no later than `--through`, which can't be `hold`. A group's wave is the latest of its members', so a link never brings anyone forward. `preload` and `move` only work on groups whose members are all due. Those queue in wave order, but no wave waits for an earlier one to finish.
 
@@ -117,7 +117,7 @@ A share whose owner or delegate is a leaver is passed over, even if it first sho
 
 **Somebody on the list who has a mailbox isn't a leaver.** They move like anyone else, with those they're linked to, and are named on standard error as the run begins. In case a leaver comes back during the move, a freeze that passes a share over reads the directory just before its switch. If that reading fails or runs out of time, the freeze is lifted and the group tries again. Freezes that are waiting at the same time share a reading. With the demo's systems and 100,000 mailboxes, such a freeze took up to 0.3 seconds.
 
-A group that's known to have such a share has that reading in its estimate, at the time that the latest one took. So `--freeze-limit` has to be over one and a half times what `groups` takes, and below three times, these groups are frozen one at a time. If the reading is what keeps a group from fitting, the directory is timed again after each of its passes, and its line reads:
+A group that's known to have such a share has that reading in its estimate, at the time that the latest one took. So `--freeze-limit` has to be over one and a half times what `groups` takes. If it's under three times, these groups are frozen one at a time. If the reading is what keeps a group from fitting, the directory is timed again after each of its passes, and its line reads:
 
     cy: 0 changes behind, and a freeze would take about 3.51s, 3.50s of it to read the directory for a leaver's share (10 passes, 0 freezes)
 
