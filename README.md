@@ -115,7 +115,7 @@ The list is UTF-8 text, read once, with one exact name on each line. Blank lines
 
 A share whose owner or delegate is a leaver is passed over, even if it first shows up during the move. It neither joins groups nor stops a switch, and leavers are in no line or total.
 
-**Somebody on the list who has a mailbox isn't a leaver.** They move like anyone else, with those they're linked to, and are named on standard error as the run begins. In case a leaver comes back during the move, a freeze that passes a share over reads the directory just before its switch. If that reading fails or runs out of time, the freeze is lifted and the group tries again. Freezes that are waiting at the same time share a reading. With the demo's systems and 100,000 mailboxes, such a freeze took up to 0.3 seconds.
+**Somebody on the list who has a mailbox isn't a leaver.** They move like anyone else, with those they're linked to, and are named on standard error as the run begins. In case a leaver comes back during the move, a freeze that passes a share over reads the directory just before its switch. If that reading fails or runs out of time, the freeze is lifted and the group tries again. Freezes that are waiting at the same time share a reading. With the demo's systems and 100,000 mailboxes, eight such freezes at once took up to 0.7 seconds each.
 
 A group that's known to have such a share has that reading in its estimate, at the time that the latest one took. So `--freeze-limit` has to be over one and a half times what `groups` takes. If it's under three times, these groups are frozen one at a time. If the reading is what keeps a group from fitting, the directory is timed again after each of its passes, and its line reads:
 
