@@ -154,21 +154,16 @@ The numbers are those of the rules in [NOTES.md](NOTES.md). Each proof is about 
    - *Proved:* A pass that's put down to an outage has copied nothing and frozen nobody.
    - *Only tested:* Telling an outage from other failures, `--outage-limit`, and the rule itself. Each system is made to answer 503, starting at each call of a move in turn. The new system's writes are also made to hang. That doesn't cover a call to freeze that lands late, which can cost a group more passes (see [REVIEWS.md](REVIEWS.md)).
 9. **Only those who are due**
-   - *Proved:* A mailbox is only listed, copied or frozen as part of a group whose members are all due. Nobody who's on hold in the plan, as it was read, is due.
+   - *Proved:* A mailbox is only listed, copied or frozen as part of a group whose members are all due. Nobody who's on hold in the plan, as it was read, is due. Without a plan, everyone is due.
    - *Only tested:* Reading the plan, refusing its mistakes, the queue's wave order and the labels.
 10. **Exiting with 0**
     - *Proved:* `move` only exits with 0 if everyone who's due and has a verdict is "Switched". Nobody who's due is "Left for later".
     - *Only tested:* That the verdicts cover the last directory, as in 6, and that a line with nobody due does go under "Left for later".
-11. **Without a plan**
-    - *Proved:* Everyone is due.
-    - *Only tested:* What's printed.
-12. **Leavers**
+11. **Leavers**
     - *Proved:* Each reading of the directory keeps every mailbox, and drops just the shares that name a leaver. A freeze only ends with "it became linked to another mailbox" if a share reaches outside the group and names no leaver.
+    - *Proved:* Without `--departed`, the list is empty. An empty list drops no share, and has no freeze read the directory.
     - *Only tested:* Reading the list, that leavers are in no group or line, and the rule itself. A leaver's share does keep a group from switching if the directory can't be read within a freeze.
-13. **Without `--departed`**
-    - *Proved:* The directory is read with an empty list. An empty list drops no share, and has no freeze read the directory.
-    - *Only tested:* What's printed.
-14. **One group at a time**
+12. **One group at a time**
     - *Only tested:* The rule itself, as shares and mailboxes come and go.
 
 **Also only tested:** the HTTP calls and their JSON, and that groups do switch in the end. The tests run against fake systems, with lost and late calls, kills, a directory that keeps changing, and up to three workers at once. It has never been run against a real mail system.
