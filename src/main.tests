@@ -1069,6 +1069,23 @@ test "a group gets another try if an outage kept its switch from going through" 
   })
 }
 
+test "a switch that has to be settled gets one line of progress, once it is" {
+  on_empty_campus(() => {
+    Peers.hire("ann")
+
+    // The directory, eight listings and the freeze come before the switch.
+    Peers.go_down("old", 10, 25s, 503)
+    run = checked_move("move --pause 1s", 30s)
+    expect run.exit_code == 0
+      and mentions(run.stdout)["ann"].news.ends_with("(2 passes, 2 freezes)")
+    expect without_times(run.stderr) == """
+      ann: pass 1: the switch didn't go through
+      ann: pass 2: switched after a freeze of T
+
+      """
+  })
+}
+
 test "the wait to settle a switch ends at either limit, or at Ctrl-C" {
   (options, exit_code) = each(("--outage-limit 10s", 4), ("--stop-after 1m", 4), ("", 130))
   on_campus(() => {
@@ -1095,15 +1112,15 @@ test "only move takes --outage-limit, which is a time" {
 
 // ## The whole move
 
-// The report, with each measured time replaced by a T.
+// What was printed, with each measured time replaced by a T.
 fn without_times(text: Str) -> Text {
-  text.split(' ')
-    .map(word => if word.trim_suffix("s").to_float() is not none and word.ends_with("s") {
-      "T"
-    } else {
-      word
-    })
-    .join(" ")
+  text.split('\n').map(line => line.split(' ').map(word_without_time).join(" ")).join("\n")
+}
+
+fn word_without_time(word: Str) -> Text {
+  time = word.trim_suffix(",")
+  is_time = time.strip_suffix("s") is some(number) and number.to_float() is not none
+  if is_time { word.replace(time, "T") } else { word }
 }
 
 test "the report has the groups that switched, and those that never caught up" {
@@ -1813,6 +1830,17 @@ test "a mistake in the plan or its options is found before the settings are look
     ("--plan plan.txt --through arts move", "{spring}rest bo\r\nhold dean", "OLD_MAIL_URL"),
     ("--plan plan.txt --through rest preload", "hold dean\n", "OLD_MAIL_URL"),
     ("--plan plan.txt move", "# Spring\nwaves pilot\n\npilot ann\nheld dean\n", "line 5"),
+    ("--plan plan.txt groups", "# Spring\rwaves pilot\r\rpilot ann\rheld dean\r", "line 5"),
+    (
+      "--plan plan.txt preload",
+      "# Spring\nwaves pilot rest\npilot ann\n",
+      "can't be declared as a wave",
+    ),
+    (
+      "--plan plan.txt --through hold move",
+      "waves pilot\nhold dean\n",
+      "is neither rest nor a wave",
+    ),
     ("--plan plan.txt groups", "waves pilot\npilot dean\nhold dean\nhold\n", "line 3"),
     ("--plan plan.txt groups", "hold dean\nwaves pilot\n", "line 2"),
     ("--plan plan.txt groups", "# Spring\nwaves pilot #2\npilot ann\n#2 bo\n", "line 2"),
@@ -1843,6 +1871,13 @@ test "a second --plan, --through or --departed is refused" {
     run = run_command(arguments)
     expect run.exit_code == 2 and run.stdout == ""
     expect run.stderr.contains("{option} is given more than once")
+  })
+}
+
+test "any other option may be repeated" {
+  scenarios.run(main, autostart: false, () => {
+    run = run_command("--parallel 2 move --passes 5 --parallel 3 --passes=2")
+    expect run.exit_code == 2 and run.stdout == "" and run.stderr.contains("OLD_MAIL_URL")
   })
 }
 
@@ -2572,6 +2607,59 @@ test "a freeze doesn't go by a reading that was already under way" {
     expect Peers.directories.size == 2 and Peers.is_frozen("zed", Clock.now())
     Peers.hire("left2020")
     expect run.wait_for_exit(1m) == 0 and switches() == ["u00", "left2020, zed"]
+  })
+}
+
+test "groups that only have time for their own reading are frozen one at a time" {
+  on_empty_campus(() => {
+    _ = hire_with_leaver(3)
+    Peers.slow_directory([1.5s])
+    run = checked_move(move_past_leavers, 3s)
+    expect run.exit_code == 0 and run.stdout.count("(1 pass, 1 freeze)\n") == 3
+
+    freezes = Peers.freezes.values().sorted_by(freeze => freeze.began)
+    for at in 1..freezes.size { expect freezes[at - 1].ends <= freezes[at].began }
+  })
+}
+
+test "each pass that a slow directory keeps from a freeze gets one line of progress" {
+  on_empty_campus(() => {
+    _ = hire_with_leaver(1)
+    Peers.slow_directory([2.5s])
+    run = checked_move("{move_past_leavers} --passes 2 --pause 100ms", 3s)
+    expect run.exit_code == 1 and Peers.freezes.is_empty()
+
+    backlog = "0 changes behind, and a freeze would take about T"
+    news = "{backlog}, T of it to read the directory for a leaver's share"
+    expect without_times(run.stderr) == "u00: pass 1: {news}\nu00: pass 2: {news}\n"
+  })
+}
+
+test "a pass that's made again, since the directory has sped up, gets none" {
+  on_empty_campus(() => {
+    _ = hire_with_leaver(1)
+    Peers.slow_directory([2.5s, 0s])
+    run = checked_move("{move_past_leavers} --passes 2 --pause 100ms", 3s)
+    expect run.exit_code == 0
+    expect without_times(run.stderr) == "u00: pass 1: switched after a freeze of T\n"
+  })
+}
+
+test "a pass isn't made a third time, though the next may be made twice too" {
+  on_empty_campus(() => {
+    _ = hire_with_leaver(1)
+
+    // Each reading would have let the pass before it fit, but the listings then slow down too.
+    Peers.slow_directory([2.5s, 1.7s, 1.3s, 0.9s, 0s])
+    run = start_command("{move_past_leavers} --freeze-limit 3s --pause 1s")
+    for at, listing in [200ms, 400ms, 600ms] {
+      wait_for(1m, () => Peers.directories.size == at + 2)
+      set_peer_behavior("old", Behavior { path: "/mailbox", delay: listing })
+    }
+
+    // The first two passes are each made twice, and the directory is timed again after all four.
+    expect run.wait_for_exit(1m) == 0 and run.stdout().contains("(3 passes, 1 freeze)")
+    expect run.stderr().lines().size == 3 and Peers.directories.size == 7
   })
 }
 
