@@ -9,7 +9,7 @@ import sockets
 import system
 import tasks
 import web
-import ./catch_up { Policy }
+import ./catch_up
 import ./copier { Copier }
 import ./cutover
 import ./departed { Departed }
@@ -17,7 +17,9 @@ import ./groups { Directory }
 import ./migration
 import ./new_system { NewSystem }
 import ./old_system { OldSystem }
+import ./one_pass
 import ./plans { Plan }
+import ./policies { Policy }
 import ./ranges { Count, Span }
 import ./readings { ReadingLog, Readings }
 import ./report
@@ -49,13 +51,13 @@ Options is cli.Cli {
 // There's no way to freeze or switch a group that goes around the claims of these two.
 claim never uses OldSystem.freeze except [cutover.attempt]
 claim never uses OldSystem.switch except [cutover.attempt]
-claim never uses cutover.attempt except [catch_up.make_pass]
+claim never uses cutover.attempt except [one_pass.make_pass]
 
 // Nor is there a way to list or copy a mailbox that goes around the claims of these.
-claim never uses NewSystem.open_import except [Copier.preload, catch_up.make_pass]
-claim never uses NewSystem.write except [Copier.preload, catch_up.make_pass]
-claim never uses OldSystem.list except [Copier.preload, catch_up.make_pass, cutover.settle]
-claim never uses OldSystem.fetch except [Copier.preload, catch_up.make_pass]
+claim never uses NewSystem.open_import except [Copier.preload, one_pass.make_pass]
+claim never uses NewSystem.write except [Copier.preload, one_pass.make_pass]
+claim never uses OldSystem.list except [Copier.preload, one_pass.make_pass, cutover.settle]
+claim never uses OldSystem.fetch except [Copier.preload, one_pass.make_pass]
 
 // Every reading of the directory is timed, and one that freezes share comes from nowhere else.
 claim never uses OldSystem.directory except [readings.timed]
@@ -195,7 +197,7 @@ fn run(options: Options) -> u8 {
 
   // A group is only worked on if all of its members are due.
   claim before Copier.preload(_, members) { are_due(members) }
-  claim before catch_up.make_pass(_, members) { are_due(members) }
+  claim before one_pass.make_pass(_, members) { are_due(members) }
   claim before cutover.settle(_, members) { are_due(members) }
   claim before OldSystem.freeze(_, _, members) { are_due(members) }
 

@@ -1,13 +1,15 @@
 // Moves all the groups, several at a time.
 import semaphore
 import tasks
-import ./catch_up { Places, Policy, freeze_ended }
+import ./catch_up { Places, freeze_ended }
 import ./copier { Copier }
 import ./cutover { Ending }
 import ./groups { Directory }
 import ./old_system { OldSystem }
+import ./one_pass
 import ./outages { OutageTimers, Outages }
 import ./plans { Plan }
+import ./policies { Policy }
 import ./ranges { Count }
 import ./readings { Reader, Solo }
 import ./roster { Register, Roster, Ticket }
@@ -152,7 +154,7 @@ fn move_each(
 ) -> List<Effort> {
   proved require every ticket in due { are_due(ticket.members, plan) }
 
-  claim before catch_up.make_pass(_, members) { are_due(members, plan) }
+  claim before one_pass.make_pass(_, members) { are_due(members, plan) }
   claim before cutover.settle(_, members) { are_due(members, plan) }
   claim before OldSystem.freeze(_, _, members, limit) {
     are_due(members, plan) and limit == policy.freeze_limit

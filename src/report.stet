@@ -1,8 +1,8 @@
 // The words that the operator reads.
 import printf
-import ./catch_up { State }
 import ./cutover { Obstacle }
 import ./groups { Group }
+import ./outcomes { State }
 import ./plans { Plan }
 import ./verdicts { Entry, Verdict }
 

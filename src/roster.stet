@@ -1,6 +1,7 @@
 // Which groups are being moved, so that a new one can join them without anyone being in two.
 import tasks
-import ./catch_up { Outcome, Policy }
+import ./outcomes { Outcome }
+import ./policies { Policy }
 
 // A group's right to take turns. It lapses if one of the members is found to be in another group.
 pub data Ticket { number: Int, members: List<Text> }

@@ -1,7 +1,7 @@
 // What the report and the exit code say about each person.
-import ./catch_up { Outcome }
 import ./cutover { Ending }
 import ./groups { Directory, Group, Standing }
+import ./outcomes { Outcome }
 import ./plans { Plan }
 
 pub table Verdict | heading: Str {

@@ -1,0 +1,110 @@
+// One pass over a group's mail, which ends in a freeze if what's left fits the limit.
+import semaphore
+import tasks
+import uuid
+import ./copier { Copier }
+import ./cutover
+import ./estimate { Paces }
+import ./new_system { NewSystem }
+import ./old_system { OldSystem }
+import ./outages { Outages }
+import ./outcomes { Freeze, State }
+import ./ranges { Count, Span }
+import ./readings { Readings, Solo }
+
+// Copies what's outstanding, and freezes the group if what happened meanwhile fits the limit.
+pub fn make_pass(worker: Copier, members: [Text], limit: Span, edit paces: Paces) -> State {
+  // No call is about anyone outside the group.
+  claim before NewSystem.open_import(_, name) { members.has(name) }
+  claim before NewSystem.write(_, name) { members.has(name) }
+  claim before OldSystem.list(_, name) { members.has(name) }
+  claim before OldSystem.fetch(_, name) { members.has(name) }
+
+  // The estimate is of all that's left once the copying is over, and of any reading of the
+  // directory that the group is known to need. It's at most 2/3 of the limit.
+  claim before cutover.attempt(_, frozen, allowed) {
+    allowed == limit
+      and last Copier.survey(members: frozen) returned jobs
+      and last Paces.freeze_time(_, estimated, _, worker.connections) returned some(time)
+      and estimated == jobs.map(job => job.change)
+      and last Readings.time_for(members: frozen) returned reading
+      and reading >= 0s
+      and (time.micros() + reading.micros()) * 3 <= limit.micros() * 2
+  }
+
+  claim before Paces.freeze_time {
+    after Copier.work_through returned _ { Copier.survey returned _ }
+  }
+
+  claim before cutover.attempt {
+    last Copier.work_through returned made and every each in made { each is not :rejected(_) }
+  }
+
+  claim if succeeds and result is :behind(at_end, _, at_start) {
+    last Copier.work_through(_, first) returned _
+      and last Copier.survey returned second
+      and at_start == first.size
+      and at_end == second.size
+  }
+
+  // A pass that isn't counted has copied nothing and frozen nobody.
+  claim if succeeds and result is :outage(_, _) {
+    Copier.work_through never called
+      and cutover.attempt never called
+      and any Copier.survey failed cause { cause.is_outage }
+  }
+
+  pass_began = Clock.monotonic()
+  outstanding = worker.survey(members) catch fault {
+    if fault.is_outage and not tasks.is_canceled() {
+      return :outage(fault.reason, Outages.record(members, pass_began, Clock.monotonic()))
+    }
+
+    Outages.reset(members)
+    fail fault
+  }
+
+  Outages.reset_all()
+  began_with = outstanding.size
+  results = worker.work_through(outstanding)
+  paces.record_pass(copier.timings(results))
+  if copier.rejections(results) is some(reason) { return :failed(reason) }
+
+  // A freeze may have to wait for another's reading before its own. If there's only time for one,
+  // it waits for the directory to be free first, and then looks again at what's left.
+  state = freeze_if_it_fits(worker, members, limit, paces, began_with, reading_count: 2)
+  if not (state is :slow_directory(_, rest, reading) and estimate.fits(rest + reading, limit)) {
+    return state
+  }
+
+  semaphore.with_permit(
+    Solo,
+    () => freeze_if_it_fits(worker, members, limit, paces, began_with, reading_count: 1),
+  ) catch tasks.CancelReason(_) {
+    :stopped
+  }
+}
+
+fn freeze_if_it_fits(
+  worker: Copier,
+  members: [Text],
+  limit: Span,
+  paces: Paces,
+  began_with: Size,
+  reading_count: Count,
+) -> State {
+  listing_began = Clock.monotonic()
+  left = worker.survey(members).map(job => job.change)
+  needed = paces.freeze_time(left, Clock.monotonic() - listing_began, worker.connections)
+  reading = Readings.time_for(members)
+  rest = needed else return :behind(left.size, none, began_with)
+  if not estimate.fits(rest, limit) { return :behind(left.size, rest + reading, began_with) }
+  if not estimate.fits(rest + reading * reading_count, limit) {
+    return :slow_directory(left.size, rest, reading)
+  }
+
+  id = "{uuid.v4(Random.bytes(16))}"
+  freeze_began = Clock.monotonic()
+  ending = cutover.attempt(worker, members, limit, id)
+  :tried_freeze(ending, Freeze { id, time: Clock.monotonic() - freeze_began })
+}
