@@ -72,9 +72,9 @@ pub fn move_group(worker: Copier, ticket: Ticket, policy: Policy) -> Outcome? {
     }
 
     // If the reading turns out to be quick enough after all, the pass is made again, but only once.
-    if outcome.state is :slow_directory(_, rest, _) {
+    if outcome.state is :slow_directory(_, mail_time, _) {
       readings.time_again(worker.source)
-      would_fit = estimate.fits(rest + Readings.time_for(ticket.members), policy.freeze_limit)
+      would_fit = estimate.fits(mail_time + Readings.time_for(ticket.members), policy.freeze_limit)
       if would_fit and outcome.passes != excused_pass {
         excused_pass = outcome.passes
         outcome.passes -= 1

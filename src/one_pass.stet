@@ -9,7 +9,7 @@ import ./new_system { NewSystem }
 import ./old_system { OldSystem }
 import ./outages { Outages }
 import ./outcomes { Freeze, State }
-import ./ranges { Count, Span }
+import ./ranges { Span }
 import ./readings { Readings, Solo }
 
 // Copies what's outstanding, and freezes the group if what happened meanwhile fits the limit.
@@ -70,41 +70,60 @@ pub fn make_pass(worker: Copier, members: [Text], limit: Span, edit paces: Paces
   paces.record_pass(copier.timings(results))
   if copier.rejections(results) is some(reason) { return :failed(reason) }
 
-  // A freeze may have to wait for another's reading before its own. If there's only time for one,
-  // it waits for the directory to be free first, and then looks again at what's left.
-  state = freeze_if_it_fits(worker, members, limit, paces, began_with, reading_count: 2)
-  if not (state is :slow_directory(_, rest, reading) and estimate.fits(rest + reading, limit)) {
-    return state
-  }
-
-  semaphore.with_permit(
-    Solo,
-    () => freeze_if_it_fits(worker, members, limit, paces, began_with, reading_count: 1),
-  ) catch tasks.CancelReason(_) {
-    :stopped
+  match look_ahead(worker, members, limit, paces, began_with) {
+    :not_ready(state) => state
+    :ready => freeze(worker, members, limit)
+    :ready_alone => freeze_alone(worker, members, limit, paces, began_with)
   }
 }
 
-fn freeze_if_it_fits(
+// A freeze that reads the directory may have to wait for another's reading before its own. A group
+// is `ready_alone` if there's only time for its own.
+type Readiness = ready | ready_alone | not_ready(State)
+
+// Lists what's left, and works out whether a freeze would have time for it.
+fn look_ahead(
   worker: Copier,
   members: [Text],
   limit: Span,
   paces: Paces,
   began_with: Size,
-  reading_count: Count,
-) -> State {
+) -> Readiness {
   listing_began = Clock.monotonic()
   left = worker.survey(members).map(job => job.change)
   needed = paces.freeze_time(left, Clock.monotonic() - listing_began, worker.connections)
   reading = Readings.time_for(members)
-  rest = needed else return :behind(left.size, none, began_with)
-  if not estimate.fits(rest, limit) { return :behind(left.size, rest + reading, began_with) }
-  if not estimate.fits(rest + reading * reading_count, limit) {
-    return :slow_directory(left.size, rest, reading)
+  mail_time = needed else return :not_ready(:behind(left.size, none, began_with))
+  if not estimate.fits(mail_time, limit) {
+    :not_ready(:behind(left.size, mail_time + reading, began_with))
+  } else if not estimate.fits(mail_time + reading, limit) {
+    :not_ready(:slow_directory(left.size, mail_time, reading))
+  } else if not estimate.fits(mail_time + reading * 2, limit) {
+    :ready_alone
+  } else {
+    :ready
   }
+}
 
+fn freeze(worker: Copier, members: [Text], limit: Span) -> State {
   id = "{uuid.v4(Random.bytes(16))}"
-  freeze_began = Clock.monotonic()
+  began = Clock.monotonic()
   ending = cutover.attempt(worker, members, limit, id)
-  :tried_freeze(ending, Freeze { id, time: Clock.monotonic() - freeze_began })
+  :tried_freeze(ending, Freeze { id, time: Clock.monotonic() - began })
+}
+
+// Waits for the directory to be free. More may have changed by then, so it looks ahead once more.
+fn freeze_alone(
+  worker: Copier,
+  members: [Text],
+  limit: Span,
+  paces: Paces,
+  began_with: Size,
+) -> State {
+  semaphore.with_permit(Solo, () => {
+    readiness = look_ahead(worker, members, limit, paces, began_with)
+    if readiness is :not_ready(state) { state } else { freeze(worker, members, limit) }
+  }) catch tasks.CancelReason(_) {
+    :stopped
+  }
 }

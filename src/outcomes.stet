@@ -6,7 +6,7 @@ import ./policies { Policy }
 // How a group's latest pass ended.
 pub type State =
   | behind(changes: Size, needed: Duration?, began_with: Size)
-  | slow_directory(changes: Size, rest: Duration, reading: Duration)  // the rest alone would fit
+  | slow_directory(changes: Size, mail_time: Duration, reading: Duration)  // the mail alone fits
   | failed(reason: Text)
   | outage(reason: Text, lasted: Duration)  // it stopped the opening listing
   | stopped

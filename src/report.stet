@@ -65,9 +65,9 @@ fn describe_entry(entry: Entry, plan: Plan) -> Text {
 fn describe(state: State) -> Text {
   match state {
     :behind(changes, needed, _) => describe_backlog(changes, needed)
-    :slow_directory(changes, rest, reading) => {
+    :slow_directory(changes, mail_time, reading) => {
       cause = "{seconds(reading)} of it to read the directory for a leaver's share"
-      "{describe_backlog(changes, rest + reading)}, {cause}"
+      "{describe_backlog(changes, mail_time + reading)}, {cause}"
     }
     :failed(reason) | :outage(reason, _) => reason
     :stopped => "the move was stopped"
