@@ -44,7 +44,7 @@ There are none.
 - A directory of over 1 GiB is refused.
 - A move reads it again when a freeze finds a new share, and when all the groups have ended. If a new group's member is having a turn, which includes waiting to settle a switch or for a freeze to run out, it's read again after that. After a reading for a new share, the next waits for ten times as long as that took, or for `--pause` if that's shorter. If one fails, it's tried again every `--pause` while any group is still going, and doesn't affect the exit code.
 - A freeze that passes a share over reads it just before the switch. Freezes read it one at a time, and those that are waiting when a reading begins all go by it. If the leaver has a mailbox by then, the freeze is lifted as it is for a new share, and if the reading fails, as for any failure. So where the directory can't be read within a freeze, rule 2 outranks rule 11.
-- A group's estimate includes that reading if the directory, or one of its own freezes, has shown a leaver's share that's still there. It allows for two, its own and one that's under way, at the time that the latest took. One that fails or is cut short can only raise that time. If only one fits, the group keeps its place until no other such group is frozen, and is listed and estimated again. If none does, it gives up its place, even if it's gaining, and waits for the directory to be timed again. If it would fit by the new time, that pass isn't counted, but no pass is made a third time.
+- A group's estimate includes that reading if the directory, or one of its own freezes, has shown a leaver's share that's still there. It allows for two, its own and one that's under way, at the time that the latest took. One that fails or is cut short can only raise that time. If only one fits, the group keeps its place until no other such group is frozen, and is listed and estimated again. If none does, it gives up its place, even if it's gaining, and waits for the directory to be timed again. If it would fit by the new time, that pass isn't counted, but no pass is made a third time unless the group was set aside in between.
 
 ### The report
 - It covers the last directory that was read, and everyone whom the run switched or may have. Those are listed with the people they were frozen with, however their sharing has changed since. The others in their new group get a line of their own.

@@ -1,13 +1,14 @@
-// Takes one group through catch-up passes, until it switches or runs out of tries.
+// Takes one group through its turns, until it switches or runs out of tries. In a turn, it makes
+// passes while it holds a place, and then waits for anything that it needs no place for.
 import io
 import semaphore
 import tasks
 import ./copier { Copier }
 import ./cutover { Ending }
-import ./estimate { Paces }
+import ./estimate
 import ./old_system { OldSystem }
 import ./one_pass { make_pass }
-import ./outcomes { Freeze, Outcome, State }
+import ./outcomes { Freeze, History, Outcome, State }
 import ./policies { Policy }
 import ./readings { Readings }
 import ./report
@@ -55,45 +56,95 @@ pub fn move_group(worker: Copier, ticket: Ticket, policy: Policy) -> Outcome? {
     freeze_ended(members, reported)
   }
 
-  var latest: Outcome? = none, excused_pass = 0
+  var history = Roster.history_of(ticket.members), latest: Outcome? = none
   loop {
-    turn = semaphore.with_permit(Places, () => {
-      if not Roster.begin_turn(ticket) { return none }
-      some(take_turn(worker, ticket.members, policy, Roster.latest_outcome(ticket.members)))
-    }) catch _ {
-      none
-    }
-
-    // It has given up its place by now, so its waiting holds up nobody else.
-    var outcome = turn else return latest
-    if outcome.state is :tried_freeze(:unconfirmed, freeze) {
-      outcome.state = settle(worker, ticket.members, freeze, policy)
-      io.print_error(report.progress(ticket.members, outcome.passes, outcome.state))
-    }
-
-    // If the reading turns out to be quick enough after all, the pass is made again, but only once.
-    if outcome.state is :slow_directory(_, mail_time, _) {
-      readings.time_again(worker.source)
-      would_fit = estimate.fits(mail_time + Readings.time_for(ticket.members), policy.freeze_limit)
-      if would_fit and outcome.passes != excused_pass {
-        excused_pass = outcome.passes
-        outcome.passes -= 1
-      } else {
-        io.print_error(report.progress(ticket.members, outcome.passes, outcome.state))
-      }
-    }
-
-    // This is part of the turn, so that it holds back any new group that its members are in too.
-    thaw = outcome.time_to_thaw(policy)
-    if thaw > 0s { _ = tasks.sleep(thaw) }
-    is_last = not outcome.is_due_another_pass(policy)
-    is_valid = Roster.end_turn(ticket, outcome, is_last)
-    if is_last or not is_valid { return outcome }
-
-    // It only joins the queue once its pause is over, so no place is kept waiting for it.
-    if tasks.sleep(max(policy.pause - thaw, 0s)) is not :woke { return outcome }
+    state = take_turn(worker, ticket, policy, edit history) else return latest
+    outcome = Outcome { state, history }
+    if not wait_to_queue_again(ticket, outcome, policy) { return outcome }
     latest = outcome
   }
+}
+
+// Queues for a place, and returns how the turn's last pass ended.
+fn take_turn(worker: Copier, ticket: Ticket, policy: Policy, edit history: History) -> State? {
+  leaving = semaphore.with_permit(Places, () => {
+    if not Roster.begin_turn(ticket) { return none }
+    some(make_passes(worker, ticket.members, policy, edit history))
+  }) catch _ {
+    none
+  }
+
+  match try leaving {
+    :after_pass(state) => follow_up(worker, ticket.members, policy, state, edit history)
+    :stopped_in_pause(state) => state
+  }
+}
+
+// When a group leaves its place, and how its last pass ended.
+type Leaving =
+  | after_pass(State)        // which is still to be counted
+  | stopped_in_pause(State)  // so the pass has been counted
+
+// Makes a pass, and more for as long as the group is gaining.
+fn make_passes(worker: Copier, members: [Text], policy: Policy, edit history: History) -> Leaving {
+  claim before make_pass {
+    make_pass never failed and every make_pass returned state {
+      state is :behind(left, _, began_with) and left < began_with
+    }
+  }
+
+  // A freeze that switched the group, or may have, is always the one in the result.
+  claim every cutover.attempt(_, frozen, _, id) returned ending {
+    frozen == members
+      and (ending is :stayed(_)
+        or result is :after_pass(:tried_freeze(kept, freeze))
+          and kept == ending
+          and freeze.id == id)
+  }
+
+  claim if result is :after_pass(:tried_freeze(reported, _)) {
+    any cutover.attempt(_, frozen, _) returned ending { frozen == members and ending == reported }
+  }
+
+  claim result is not :stopped_in_pause(:tried_freeze(_, _))
+
+  loop {
+    state = make_pass(worker, members, policy.freeze_limit, edit history.paces) catch fault {
+      if tasks.is_canceled() { :stopped } else { :failed(fault.reason) }
+    }
+
+    keeps_place = state.is_gaining() and history.after(state).has_tries_left(policy)
+    if not keeps_place { return :after_pass(state) }
+    count_pass(members, state, edit history)
+    if tasks.sleep(policy.pause) is not :woke { return :stopped_in_pause(state) }
+  }
+}
+
+// Finds out what the turn's last pass left open, and then counts it. The group has left its place
+// by now, so this waiting holds up nobody else.
+fn follow_up(
+  worker: Copier,
+  members: [Text],
+  policy: Policy,
+  take state: State,
+  edit history: History,
+) -> State {
+  if state is :tried_freeze(:unconfirmed, freeze) {
+    state = settle(worker, members, freeze, policy)
+  }
+
+  // If the directory turns out to be quick enough after all, the pass is made again, but only once.
+  if state is :slow_directory(_, mail_time, _) {
+    readings.time_again(worker.source)
+    would_fit = estimate.fits(mail_time + Readings.time_for(members), policy.freeze_limit)
+    if would_fit and not history.is_repeating {
+      history.is_repeating = true
+      return state
+    }
+  }
+
+  count_pass(members, state, edit history)
+  state
 }
 
 fn settle(worker: Copier, members: [Text], freeze: Freeze, policy: Policy) -> State {
@@ -102,44 +153,21 @@ fn settle(worker: Copier, members: [Text], freeze: Freeze, policy: Policy) -> St
   :tried_freeze(ending, Freeze { ..freeze, time: freeze.time + (Clock.monotonic() - began) })
 }
 
-// Makes a pass, and more for as long as the group is gaining.
-fn take_turn(worker: Copier, members: [Text], policy: Policy, earlier: Outcome?) -> Outcome {
-  claim before make_pass {
-    make_pass never failed and every make_pass returned state {
-      state is :behind(left, _, began_with) and left < began_with
-    }
-  }
+// All of a group's progress is printed here.
+fn count_pass(members: [Text], state: State, edit history: History) {
+  history = history.after(state)
+  io.print_error(report.progress(members, history.passes, state))
+}
 
-  // A freeze that switched the group, or may have, is always the one in the outcome.
-  claim every cutover.attempt(_, frozen, _) returned ending {
-    frozen == members and (ending is :stayed(_) or result.ending() == ending)
-  }
+// Ends the turn, and sits out the pause, so that no place is kept waiting for the group. Returns
+// false if it gets no more turns.
+fn wait_to_queue_again(ticket: Ticket, outcome: Outcome, policy: Policy) -> Bool {
+  // The thaw is part of the turn, so that it holds back any new group that its members are in too.
+  thaw = outcome.time_to_thaw(policy)
+  if thaw > 0s { _ = tasks.sleep(thaw) }
 
-  claim every cutover.attempt(_, _, _, id) returned ending {
-    ending is not :unconfirmed or (result.state is :tried_freeze(_, freeze) and freeze.id == id)
-  }
-
-  claim if result.ending() is some(reported) {
-    any cutover.attempt(_, frozen, _) returned ending { frozen == members and ending == reported }
-  }
-
-  var paces = earlier?.paces else Paces {}
-  var passes = earlier?.passes else 0, freezes = earlier?.freezes else 0
-  loop {
-    state = make_pass(worker, members, policy.freeze_limit, edit paces) catch fault {
-      if tasks.is_canceled() { :stopped } else { :failed(fault.reason) }
-    }
-
-    if state is not :outage(_, _) { passes += 1 }
-    if state is :tried_freeze(ending, _) and ending is not :stayed(:unavailable) { freezes += 1 }
-
-    // These two are reported once they've been followed up.
-    if state is not :tried_freeze(:unconfirmed, _) | :slow_directory(_, _, _) {
-      io.print_error(report.progress(members, passes, state))
-    }
-
-    outcome = Outcome { state, passes, freezes, paces }
-    keeps_place = state.is_gaining() and outcome.is_due_another_pass(policy)
-    if not keeps_place or tasks.sleep(policy.pause) is not :woke { return outcome }
-  }
+  is_last = not outcome.is_due_another_pass(policy)
+  is_valid = Roster.end_turn(ticket, outcome, is_last)
+  if is_last or not is_valid { return false }
+  tasks.sleep(max(policy.pause - thaw, 0s)) is :woke
 }

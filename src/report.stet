@@ -58,8 +58,9 @@ fn describe_entry(entry: Entry, plan: Plan) -> Text {
     return standing.description
   }
 
-  passes = outcome.passes.with_noun("pass", "passes")
-  "{describe(outcome.state)} ({passes}, {outcome.freezes.with_noun("freeze", "freezes")})"
+  passes = outcome.history.passes.with_noun("pass", "passes")
+  freezes = outcome.history.freezes.with_noun("freeze", "freezes")
+  "{describe(outcome.state)} ({passes}, {freezes})"
 }
 
 fn describe(state: State) -> Text {

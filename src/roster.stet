@@ -1,6 +1,6 @@
 // Which groups are being moved, so that a new one can join them without anyone being in two.
 import tasks
-import ./outcomes { Outcome }
+import ./outcomes { History, Outcome }
 import ./policies { Policy }
 
 // A group's right to take turns. It lapses if one of the members is found to be in another group.
@@ -10,7 +10,7 @@ pub shared port Roster = Register {
   admit,
   begin_turn,
   end_turn,
-  latest_outcome,
+  history_of,
   begin_reading,
   end_reading,
   rest_ends,
@@ -76,7 +76,11 @@ fn Register.end_turn(edit self, ticket: Ticket, outcome: Outcome, is_last: Bool)
   @valid.has(ticket.number)
 }
 
-fn Register.latest_outcome(self, members: [Text]) -> Outcome? { @outcomes.get(members) }
+// A group that was set aside carries on with its counts and its measured speed.
+fn Register.history_of(self, members: [Text]) -> History {
+  outcome = @outcomes.get(members) else return History {}
+  History { ..outcome.history, is_repeating: false }
+}
 
 fn Register.begin_reading(edit self) {
   @recent = @in_turn
