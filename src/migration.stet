@@ -12,8 +12,8 @@ import ./plans { Plan }
 import ./policies { Policy }
 import ./ranges { Count }
 import ./readings { Reader, Solo }
+import ./regrouping { Finder, are_all_due }
 import ./roster { Register, Roster, Ticket }
-import ./service
 import ./verdicts { Effort, Entry, is_listed_as, times_listed }
 
 // They're complete if the directory was read once the work was over, and had no group to try.
@@ -26,8 +26,8 @@ spec fn had_freeze_end(name: Text, wanted: Ending) -> Bool {
   }) or any cutover.settle(_, members) returned ending { members.has(name) and ending == wanted }
 }
 
-// Mailboxes and shares come and go during a move, so this reads the directory again until it has
-// no group that's due a try.
+// A new mailbox gives no sign of itself, so whenever all the groups have ended, this looks for
+// more, until there are none that are due a try.
 pub fn move_all(
   worker: Copier,
   take first_read: Directory,
@@ -67,59 +67,32 @@ pub fn move_all(
   }
 
   claim if result.is_complete {
-    after catch_up.move_group returned _ { read_again returned _ }
+    after catch_up.move_group returned _ { Finder.read_again returned _ }
   }
 
-  var directory = first_read, efforts = List<Effort>(), is_complete = false
+  var finder = Finder { directory: first_read }, efforts = List<Effort>(), is_complete = false
   places = semaphore.Semaphore.new(min(parallel, Size.max_items()))
   with Places = places,
       Outages = OutageTimers {},
       Roster = Register.new(policy),
       Solo = semaphore.Semaphore.new(1),
       Reader = semaphore.Semaphore.new(1) {
+    var due = finder.admit_groups(plan)
     loop {
       invariant has_every_switch(efforts) and has_only_real_endings(efforts)
-      invariant directory == old first_read
-        or any OldSystem.directory returned later { later == directory }
+      invariant are_all_due(due, plan)
+      invariant finder.directory == old first_read
+        or any OldSystem.directory returned later { later == finder.directory }
 
-      due = admit_groups(directory, plan)
       is_complete = due.is_empty()
       if is_complete { break }
 
-      efforts.append(move_each(worker, due, edit directory, plan, policy))
-      if tasks.is_canceled() {
-        Log.line("mailmove: the move was stopped, so new mailboxes may be missed")
-        break
-      }
-
-      Roster.begin_reading()
-      directory = read_again(worker.source, policy) catch e {
-        Log.line("mailmove: can't read the directory again, so new mailboxes may be missed: {e}")
-        break
-      }
+      efforts.append(move_each(worker, due, edit finder, plan, policy))
+      due = finder.once_all_have_ended(worker.source, plan, policy) else break
     }
   }
 
-  Findings { entries: verdicts.entries_for(directory, plan, efforts), is_complete }
-}
-
-fn read_again(source: OldSystem, policy: Policy) -> Directory {
-  claim if succeeds {
-    any OldSystem.directory returned found { found == result }
-  }
-
-  policy.patience().wait_out(service.is_outage, () => readings.read_directory(source))
-}
-
-fn admit_groups(directory: Directory, plan: Plan) -> List<Ticket> {
-  claim every ticket in result { are_due(ticket.members, plan) }
-
-  plan.queue(directory.groups())
-    .filter_map(members => Ticket { number: try Roster.admit(members), members })
-}
-
-spec fn are_due(members: [Text], plan: Plan) -> Bool {
-  every name in members { plan.is_due(name) }
+  Findings { entries: verdicts.entries_for(finder.directory, plan, efforts), is_complete }
 }
 
 spec fn has_every_switch(efforts: [Effort]) -> Bool {
@@ -143,32 +116,34 @@ spec fn has_only_real_endings(efforts: [Effort]) -> Bool {
   }
 }
 
-// Moves these groups, and beside them any that are found to have formed meanwhile. `directory` is
-// left as it was last read.
+// Moves these groups, and beside them any that new shares form meanwhile. A task can't be added to
+// those that are already running, and a loop would have to wait for them to end. So the task that
+// finds more groups moves them by calling this again, which also starts the search for the next.
 fn move_each(
   worker: Copier,
   due: [Ticket],
-  edit directory: Directory,
+  edit finder: Finder,
   plan: Plan,
   policy: Policy,
 ) -> List<Effort> {
-  proved require every ticket in due { are_due(ticket.members, plan) }
+  proved require are_all_due(due, plan)
 
-  claim before one_pass.make_pass(_, members) { are_due(members, plan) }
-  claim before cutover.settle(_, members) { are_due(members, plan) }
+  claim before one_pass.make_pass(_, members) { plan.is_everyone_due(members) }
+  claim before cutover.settle(_, members) { plan.is_everyone_due(members) }
   claim before OldSystem.freeze(_, _, members, limit) {
-    are_due(members, plan) and limit == policy.freeze_limit
+    plan.is_everyone_due(members) and limit == policy.freeze_limit
   }
 
   claim before OldSystem.directory(asked) { asked.departed == worker.source.departed }
   claim has_every_switch(result) and has_only_real_endings(result)
-  claim directory == old directory or any OldSystem.directory returned later { later == directory }
+  claim finder.directory == old finder.directory
+    or any OldSystem.directory returned later { later == finder.directory }
 
   if due.is_empty() { return [] }
   (later, own) = tasks.all(
     () => {
-      formed = wait_for_new_groups(worker.source, edit directory, plan, policy.pause)
-      move_each(worker, formed, edit directory, plan, policy)
+      formed = finder.while_others_move(worker.source, plan, policy.pause)
+      move_each(worker, formed, edit finder, plan, policy)
     },
     () => move_side_by_side(worker, due, policy),
   )
@@ -186,35 +161,4 @@ fn move_side_by_side(worker: Copier, due: [Ticket], policy: Policy) -> List<Effo
   })
 
   efforts.filter_map(effort => effort)
-}
-
-// Reads the directory whenever a new share calls for it, until some groups can join the queue.
-// There are none if all the others end first.
-fn wait_for_new_groups(
-  source: OldSystem,
-  edit directory: Directory,
-  plan: Plan,
-  pause: Duration,
-) -> List<Ticket> {
-  claim every ticket in result { are_due(ticket.members, plan) }
-  claim directory == old directory or any OldSystem.directory returned later { later == directory }
-
-  while roster.wait_for_regrouping() {
-    began = Clock.monotonic()
-    Roster.begin_reading()
-    directory = readings.read_directory(source) catch e {
-      if tasks.is_canceled() { break }
-      Log.line("mailmove: can't read the directory after a new share, and will try again: {e}")
-      Roster.end_reading(false, Clock.monotonic() + pause)
-      continue
-    }
-
-    // Many new shares at once mustn't have a large directory read all the time.
-    formed = admit_groups(directory, plan)
-    now = Clock.monotonic()
-    Roster.end_reading(true, now + min((now - began) * 10, pause))
-    if not formed.is_empty() { return formed }
-  }
-
-  []
 }

@@ -25,6 +25,10 @@ pub fn Plan.is_due(self, name: Str) -> Bool {
   @wave_of(name).rank <= @through.rank
 }
 
+pub spec fn Plan.is_everyone_due(self, names: [Text]) -> Bool {
+  every name in names { @is_due(name) }
+}
+
 pub fn Plan.is_anyone_due(self, names: [Text]) -> Bool { names.any(name => @is_due(name)) }
 
 pub fn Plan.keeps_back(self, members: [Text]) -> Bool { members.any(name => not @is_due(name)) }
