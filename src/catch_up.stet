@@ -10,7 +10,7 @@ import ./old_system { OldSystem }
 import ./one_pass { make_pass }
 import ./outcomes { Freeze, History, Outcome, State }
 import ./policies { Policy }
-import ./readings { Readings }
+import ./readings
 import ./report
 import ./roster { Roster, Ticket }
 
@@ -136,7 +136,7 @@ fn follow_up(
   // If the directory turns out to be quick enough after all, the pass is made again, but only once.
   if state is :slow_directory(_, mail_time, _) {
     readings.time_again(worker.source)
-    would_fit = estimate.fits(mail_time + Readings.time_for(members), policy.freeze_limit)
+    would_fit = estimate.fits(mail_time + readings.time_for(members), policy.freeze_limit)
     if would_fit and not history.is_repeating {
       history.is_repeating = true
       return state

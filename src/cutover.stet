@@ -3,11 +3,12 @@ import tasks
 import ./copier { Copier }
 import ./departed { Departed }
 import ./groups { Share }
+import ./leaver_shares { LeaverShares }
 import ./new_system { NewSystem }
 import ./old_system { OldSystem }
 import ./outages { Patience }
-import ./readings { Readings }
 import ./service { Fault }
+import ./shared_readings
 
 // How long to go on trying to lift a freeze, even after the run has been told to stop.
 pub const time_to_lift = 20s
@@ -32,7 +33,7 @@ spec fn is_ended(frozen_id: Str) -> Bool {
 // Whether the share is within the group, or names a leaver by a directory read for this attempt.
 spec fn allows_switch(share: Share, members: [Text], departed: Departed) -> Bool {
   (members.has(share.owner) and members.has(share.delegate))
-    or (last readings.fresh returned found and departed.is_leftover(share, found.mailboxes))
+    or (last shared_readings.fresh returned found and departed.is_leftover(share, found.mailboxes))
 }
 
 // `id` has to be new. If the result is `unconfirmed`, it's still to be settled.
@@ -48,13 +49,13 @@ pub fn attempt(worker: Copier, members: [Text], limit: Duration, id: Str) -> End
   claim if result is :stayed(:sharing_changed) {
     last OldSystem.freeze returned some(shares) and any share in shares {
       not allows_switch(share, members, worker.source.departed)
-        and (readings.fresh returned _ or not worker.source.departed.is_leftover(share, []))
+        and (shared_readings.fresh returned _ or not worker.source.departed.is_leftover(share, []))
     }
   }
 
   // Any directory is read once the group is frozen, and none is read without a list.
   claim before OldSystem.directory { OldSystem.freeze returned some(_) }
-  claim before readings.fresh { OldSystem.freeze returned some(_) }
+  claim before shared_readings.fresh { OldSystem.freeze returned some(_) }
   claim if worker.source.departed.names.is_empty() { OldSystem.directory never called }
 
   claim before Copier.first_that_differs(_, _) { OldSystem.freeze returned some(_) }
@@ -171,7 +172,8 @@ fn freeze_and_finish(worker: Copier, id: Str, members: [Text], limit: Duration) 
     fail Obstacle.sharing_changed
   }
 
-  if loose.first() is some(share) { Readings.note_share(members[0], share) }
+  // If this freeze is lifted, the group's next estimate has to allow for reading the directory.
+  if loose.first() is some(share) { LeaverShares.note_freeze(members, share) }
 
   // After one failure the group can't switch, so nobody is kept frozen for the other changes.
   results = worker.work_through(worker.survey(members), max_failures: 1)
@@ -186,5 +188,5 @@ fn freeze_and_finish(worker: Copier, id: Str, members: [Text], limit: Duration) 
 // somebody on the list may have been given a mailbox since.
 fn are_leftovers(source: OldSystem, shares: [Share]) -> Bool {
   if shares.is_empty() { return true }
-  source.departed.shares_that_count(shares, readings.fresh(source).mailboxes).is_empty()
+  source.departed.shares_that_count(shares, shared_readings.fresh(source).mailboxes).is_empty()
 }

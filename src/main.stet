@@ -5,6 +5,7 @@
 import cli
 import client
 import io
+import semaphore
 import sockets
 import system
 import tasks
@@ -14,6 +15,7 @@ import ./copier { Copier }
 import ./cutover
 import ./departed { Departed }
 import ./groups { Directory }
+import ./leaver_shares { KnownShares, LeaverShares }
 import ./migration
 import ./new_system { NewSystem }
 import ./old_system { OldSystem }
@@ -21,9 +23,10 @@ import ./one_pass
 import ./plans { Plan }
 import ./policies { Policy }
 import ./ranges { Count, Span }
-import ./readings { ReadingLog, Readings }
+import ./readings { ReadingTimes, Solo, Stopwatch }
 import ./regrouping { Finder }
 import ./report
+import ./shared_readings { Reader, ReadingLog, SharedReadings }
 import ./verdicts
 
 // Moves mailboxes to a new mail system while people keep using them.
@@ -62,7 +65,7 @@ claim never uses OldSystem.fetch except [Copier.preload, one_pass.make_pass]
 
 // Every reading of the directory is timed, and one that freezes share comes from nowhere else.
 claim never uses OldSystem.directory except [readings.timed]
-claim never uses Readings.keep except [readings.fresh]
+claim never uses SharedReadings.keep except [shared_readings.fresh]
 
 // Memory is reserved for the length that an answer gives, so none may be above the largest
 // message's.
@@ -220,7 +223,14 @@ fn run(options: Options) -> u8 {
 
 fn main() -> u8 {
   options = cli.read<Options>("mailmove") catch e { return cli.report(e) }
-  with Http = client.new_pool(quiet: true), Readings = ReadingLog.new() {
+
+  // What's known about readings of the directory is set up here, since the first counts too.
+  with Http = client.new_pool(quiet: true),
+      ReadingTimes = Stopwatch.new(),
+      Solo = semaphore.Semaphore.new(1),
+      LeaverShares = KnownShares.new(),
+      SharedReadings = ReadingLog.new(),
+      Reader = semaphore.Semaphore.new(1) {
     run(options) catch failure {
       match failure {
         :bad_setting(message) => io.report(2, "mailmove: {message}")

@@ -11,7 +11,6 @@ import ./outages { OutageTimers, Outages }
 import ./plans { Plan }
 import ./policies { Policy }
 import ./ranges { Count }
-import ./readings { Reader, Solo }
 import ./regrouping { Finder, are_all_due }
 import ./roster { Register, Roster, Ticket }
 import ./verdicts { Effort, Entry, is_listed_as, times_listed }
@@ -72,11 +71,7 @@ pub fn move_all(
 
   var finder = Finder { directory: first_read }, efforts = List<Effort>(), is_complete = false
   places = semaphore.Semaphore.new(min(parallel, Size.max_items()))
-  with Places = places,
-      Outages = OutageTimers {},
-      Roster = Register.new(policy),
-      Solo = semaphore.Semaphore.new(1),
-      Reader = semaphore.Semaphore.new(1) {
+  with Places = places, Outages = OutageTimers {}, Roster = Register.new(policy) {
     var due = finder.admit_groups(plan)
     loop {
       invariant has_every_switch(efforts) and has_only_real_endings(efforts)

@@ -10,7 +10,7 @@ import ./old_system { OldSystem }
 import ./outages { Outages }
 import ./outcomes { Freeze, State }
 import ./ranges { Span }
-import ./readings { Readings, Solo }
+import ./readings { Solo }
 
 // Copies what's outstanding, and freezes the group if what happened meanwhile fits the limit.
 pub fn make_pass(worker: Copier, members: [Text], limit: Span, edit paces: Paces) -> State {
@@ -27,7 +27,7 @@ pub fn make_pass(worker: Copier, members: [Text], limit: Span, edit paces: Paces
       and last Copier.survey(members: frozen) returned jobs
       and last Paces.freeze_time(_, estimated, _, worker.connections) returned some(time)
       and estimated == jobs.map(job => job.change)
-      and last Readings.time_for(members: frozen) returned reading
+      and last readings.time_for(members: frozen) returned reading
       and reading >= 0s
       and (time.micros() + reading.micros()) * 3 <= limit.micros() * 2
   }
@@ -92,7 +92,7 @@ fn look_ahead(
   listing_began = Clock.monotonic()
   left = worker.survey(members).map(job => job.change)
   needed = paces.freeze_time(left, Clock.monotonic() - listing_began, worker.connections)
-  reading = Readings.time_for(members)
+  reading = readings.time_for(members)
   mail_time = needed else return :not_ready(:behind(left.size, none, began_with))
   if not estimate.fits(mail_time, limit) {
     :not_ready(:behind(left.size, mail_time + reading, began_with))
