@@ -188,5 +188,5 @@ fn freeze_and_finish(worker: Copier, id: Str, members: [Text], limit: Duration) 
 // somebody on the list may have been given a mailbox since.
 fn are_leftovers(source: OldSystem, shares: [Share]) -> Bool {
   if shares.is_empty() { return true }
-  source.departed.shares_that_count(shares, shared_readings.fresh(source).mailboxes).is_empty()
+  source.departed.sort_out(shares, shared_readings.fresh(source).mailboxes).counted.is_empty()
 }

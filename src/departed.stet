@@ -1,6 +1,6 @@
 // The people who have left, whose leftover shares are passed over.
 import ./groups { Account, Share }
-import ./plans
+import ./lines
 
 // A name on this list is a leaver for as long as it has no mailbox. Somebody who has one may still
 // be using it, so they switch with those they're linked to.
@@ -15,7 +15,7 @@ pub spec fn Departed.is_leftover(self, share: Share, mailboxes: [Account]) -> Bo
 }
 
 pub fn Departed.parse(text: Str) -> Departed {
-  Departed { names: Set.of(plans.significant_lines(text).map(((_, name)) => copy name)) }
+  Departed { names: Set.of(lines.significant(text).map(((_, name)) => copy name)) }
 }
 
 pub fn Departed.is_named_in(self, share: Share) -> Bool {
@@ -27,30 +27,32 @@ pub fn Departed.still_here(self, mailboxes: [Account]) -> Set<Text> {
   Set.of(mailboxes.filter(account => @names.has(account.name)).map(account => account.name))
 }
 
-// Returns the shares that name no leaver.
-pub fn Departed.shares_that_count(self, shares: [Share], mailboxes: [Account]) -> List<Share> {
+pub data SortedShares { counted: List<Share>, passed_over: List<Share> }
+
+// Sets apart the shares that name a leaver.
+pub fn Departed.sort_out(self, shares: [Share], mailboxes: [Account]) -> SortedShares {
   claim every share: Share {
-    result.has(share) == (shares.has(share) and not @is_leftover(share, mailboxes))
+    result.counted.has(share) == (shares.has(share) and not @is_leftover(share, mailboxes))
   }
 
-  claim if @names.is_empty() { result == shares }
+  claim if @names.is_empty() { result.counted == shares }
 
   // Whatever is on the list, it never cuts a link between two mailboxes.
   claim every share in shares {
     if mailboxes.any(account => account.name == share.owner)
         and mailboxes.any(account => account.name == share.delegate) {
-      result.has(share)
+      result.counted.has(share)
     }
   }
 
   here = @still_here(mailboxes)
-  shares.filter(share => not @has_left(share.owner, here) and not @has_left(share.delegate, here))
-}
+  var counted = List<Share>(), passed_over = List<Share>()
+  for share in shares {
+    names_leaver = @has_left(share.owner, here) or @has_left(share.delegate, here)
+    if names_leaver { passed_over.push(share) } else { counted.push(share) }
+  }
 
-// Returns the others.
-pub fn Departed.leftovers(self, shares: [Share], mailboxes: [Account]) -> List<Share> {
-  here = @still_here(mailboxes)
-  shares.filter(share => @has_left(share.owner, here) or @has_left(share.delegate, here))
+  SortedShares { counted, passed_over }
 }
 
 fn Departed.has_left(self, name: Str, still_here: Set<Text>) -> Bool {

@@ -1,7 +1,7 @@
 // The mail system that people are leaving. API.md describes its calls.
 import json { Json }
 import web
-import ./departed { Departed }
+import ./departed { Departed, SortedShares }
 import ./groups { Account, Directory, Share }
 import ./mailbox { Mailbox }
 import ./service { Listing, fault }
@@ -20,17 +20,14 @@ pub fn OldSystem.directory(self) -> Directory {
   claim if succeeds {
     last web.Response.parse_json<DirectoryReply> returned sent
       and result.mailboxes == sent.mailboxes
-      and result.shares == @departed.shares_that_count(sent.shares, sent.mailboxes)
+      and result.shares == @departed.sort_out(sent.shares, sent.mailboxes).counted
   }
 
   call = web.Request { max_body: service.max_answer_bytes }
   DirectoryReply { mailboxes, shares } =
     @api.request("/directory", call).parse_json<DirectoryReply>()
-  Directory {
-    shares: @departed.shares_that_count(shares, mailboxes),
-    passed_over: @departed.leftovers(shares, mailboxes),
-    mailboxes,
-  }
+  SortedShares { counted, passed_over } = @departed.sort_out(shares, mailboxes)
+  Directory { mailboxes, shares: counted, passed_over }
 }
 
 pub fn OldSystem.list(self, name: Str) -> Mailbox {

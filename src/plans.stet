@@ -1,6 +1,6 @@
 // Who moves in which wave, and who is due in this run.
-import unicode
 import ./groups { Directory, Group }
+import ./lines
 
 // A wave with a lower rank comes earlier. The declared ones count from 0.
 data Wave { name: Text, rank: Int }
@@ -112,7 +112,7 @@ const separators = ascii_set(" \t")
 // `through` names the last wave that's due.
 pub fn Plan.parse(text: Str, through: Str?) -> Plan {
   var waves = Map.of([rest, hold], wave => (wave.name, wave)), assigned = Map<Text, Wave>()
-  for at, (number, line) in significant_lines(text) {
+  for at, (number, line) in lines.significant(text) {
     invariant only_hold_is_last(waves)
 
     word_end = line.find_in(separators) else line.size
@@ -136,27 +136,13 @@ spec fn only_hold_is_last(waves: Map<Text, Wave>) -> Bool {
   every name, wave in waves { name == hold.name or wave.rank < hold.rank }
 }
 
-// Returns the lines that aren't blank or comments, with their numbers. A CR alone ends a line too,
-// or a file of those that began with a comment would hold nobody back.
-pub fn significant_lines(text: Str) -> List<(Int, Str)> {
-  var found = List<(Int, Str)>()
-  for at, whole in text.lines().flat_map(line => line.split('\r').list()) {
-    line = unicode.trim(whole)
-    if not line.is_empty() and not is_comment(line) { found.push((at + 1, line)) }
-  }
-
-  found
-}
-
-fn is_comment(line: Str) -> Bool { unicode.trim(line).starts_with("#") }
-
 fn declare(edit waves: Map<Text, Wave>, names: Str) {
   claim if only_hold_is_last(old waves) { only_hold_is_last(waves) }
 
   if names.is_empty() { fail Flaw.no_waves }
   for rank, name in names.split_in(separators).filter(word => not word.is_empty()) {
     if name is "rest" | "hold" | "waves" { fail Flaw.reserved_wave(name) }
-    if is_comment(name) { fail Flaw.wave_like_comment(name) }
+    if lines.is_comment(name) { fail Flaw.wave_like_comment(name) }
     if waves.has(name) { fail Flaw.repeated_wave(name) }
     waves[name] = Wave { name, rank }
   }
