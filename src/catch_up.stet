@@ -17,7 +17,8 @@ import ./roster { Roster, Ticket }
 // There's a place for each group that may be worked on at once. The rest queue for them in order.
 pub shared port Places = semaphore.Semaphore
 
-// An attempt that's unconfirmed ends however it's settled.
+// Whether a freeze of just these people ended in that way. One that's unconfirmed ends however it's
+// settled.
 pub spec fn freeze_ended(members: [Text], wanted: Ending) -> Bool {
   (wanted is not :unconfirmed
       and any cutover.attempt(_, frozen) returned ending { frozen == members and ending == wanted })
@@ -109,7 +110,7 @@ fn make_passes(worker: Copier, members: [Text], policy: Policy, edit history: Hi
   claim result is not :stopped_in_pause(:tried_freeze(_, _))
 
   loop {
-    state = make_pass(worker, members, policy.freeze_limit, edit history.paces) catch fault {
+    state = make_pass(worker, members, policy.freeze_limit, edit history.estimator) catch fault {
       if tasks.is_canceled() { :stopped } else { :failed(fault.reason) }
     }
 

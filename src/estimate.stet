@@ -3,7 +3,7 @@ import ./mailbox { Change }
 
 type Total = Int where it >= 0
 
-// The changes that a group has made so far. `time` adds up how long each one took, so it doesn't
+// The speed at which some changes were made. `time` adds up how long each one took, so it doesn't
 // depend on how many were made at once.
 pub data Pace { calls: Total = 0, bytes: Total = 0, time: Duration = 0s }
 
@@ -19,7 +19,7 @@ fn bytes_for(change: Change) -> Total {
 // Takes each change that a pass made, with how long it took. If the average would have let them
 // into a freeze that they'd have overrun, the systems have slowed, and earlier passes are
 // forgotten.
-fn Pace.record_pass(edit self, made: [(Change, Duration)]) {
+fn Pace.blend_in(edit self, made: [(Change, Duration)]) {
   latest = Pace.of(made)
   for (change, took) in made { @record(change, took) }
 
@@ -117,11 +117,11 @@ fn Pace.freeze_time(
 
 // A group's average pace has more to go on, but one hang spoils it for good. So the pace of the
 // latest pass that made any changes is kept too.
-pub data Paces { average: Pace = Pace {}, latest: Pace = Pace {} }
+pub data Estimator { average: Pace = Pace {}, latest: Pace = Pace {} }
 
-pub fn Paces.record_pass(edit self, made: [(Change, Duration)]) {
+pub fn Estimator.record_pass(edit self, made: [(Change, Duration)]) {
   if made.is_empty() { return }
-  @average.record_pass(made)
+  @average.blend_in(made)
 
   // Quick read marks mustn't make it look as if slow copying had recovered.
   whole = Pace.of(made)
@@ -130,7 +130,7 @@ pub fn Paces.record_pass(edit self, made: [(Change, Duration)]) {
 }
 
 // It goes by whichever pace gives the shorter time.
-pub fn Paces.freeze_time(
+pub fn Estimator.estimate_freeze(
   self,
   changes: [Change],
   listing_time: Duration,

@@ -40,24 +40,25 @@ test "a steady link is never taken for faster than it is" (
 test "whatever came before, the last pass's changes only fit a limit that they'd have met" (
   passes: List<List<(u16?, u16)>>,
 ) {
-  var paces = Paces {}
+  var estimator = Estimator {}
   for pass in passes {
     made = pass.map(((size, ms)) => (size.map(copy_of) else Change.remove_message("1"), 1ms * ms))
-    paces.record_pass(made)
-    needed = paces.freeze_time(made.map(each => each.0), 0s, 1) else panic("they were all measured")
+    estimator.record_pass(made)
+    needed = estimator.estimate_freeze(made.map(each => each.0), 0s, 1)
+      else panic("they were all measured")
     expect not fits(needed, 1ms * pass.sum(each => Int(each.1)) - 1us)
   }
 }
 
 test "a pass at the usual speed doesn't make it forget the earlier ones" {
   var pace = measured
-  pace.record_pass([(:remove_message("1"), 600ms)])
+  pace.blend_in([(:remove_message("1"), 600ms)])
   expect pace == Pace { calls: 3, bytes: 1000, time: 1.6s }
 }
 
 test "nor does any other pass that's no slower" (changes: List<(u16?, u8)>) {
   var pace = measured
-  pace.record_pass(
+  pace.blend_in(
     changes.map(((size, ms)) => (size.map(copy_of) else Change.remove_message("1"), 1ms * ms))
   )
   expect pace.time == measured.time + 1ms * changes.sum(each => Int(each.1))
@@ -68,19 +69,19 @@ test "however slow the earlier passes were, the next one's changes fit the time 
   size: u16,
   ms: u16,
 ) {
-  var paces = Paces {}
-  paces.record_pass(
+  var estimator = Estimator {}
+  estimator.record_pass(
     earlier.map(((bytes, took)) => (bytes.map(copy_of) else Change.remove_message("1"), 1ms * took))
   )
-  paces.record_pass([(copy_of(size), 1ms * ms)])
-  expect paces.freeze_time([copy_of(size)], 0s, 1) is some(time) and time <= 1ms * ms
+  estimator.record_pass([(copy_of(size), 1ms * ms)])
+  expect estimator.estimate_freeze([copy_of(size)], 0s, 1) is some(time) and time <= 1ms * ms
 }
 
 test "quick changes of other kinds don't make slow copying look as if it had recovered" {
-  var paces = Paces { average: Pace { calls: 2000, bytes: 1_000_000, time: 1000s } }
+  var estimator = Estimator { average: Pace { calls: 2000, bytes: 1_000_000, time: 1000s } }
   removals = List.filled(each(1, 20), (Change.remove_message("1"), 1ms))
-  paces.record_pass(removals + if each(false, true) { [(copy_of(1000), 1s)] } else { [] })
-  expect paces.freeze_time([copy_of(10)], 0s, 1) is some(time) and time > 900ms
+  estimator.record_pass(removals + if each(false, true) { [(copy_of(1000), 1s)] } else { [] })
+  expect estimator.estimate_freeze([copy_of(10)], 0s, 1) is some(time) and time > 900ms
 }
 
 test "there's no estimate if it would be too long for a Duration" {

@@ -108,8 +108,8 @@ fn read_departed(options: Options) -> Departed {
   Departed.parse(text)
 }
 
-// This is a run's first reading, which is the only one that the plan has to match.
-fn read_directory(source: OldSystem, plan: Plan) -> Directory {
+// A run's first reading of the directory is the only one that the plan has to match.
+fn first_reading(source: OldSystem, plan: Plan) -> Directory {
   directory = readings.read_directory(source) catch e {
     fail Failure.no_report("can't read the directory: {e}")
   }
@@ -125,12 +125,12 @@ fn read_directory(source: OldSystem, plan: Plan) -> Directory {
 }
 
 fn list_groups(source: OldSystem, plan: Plan) -> u8 {
-  print(report.standings(read_directory(source, plan).groups(), plan))
+  print(report.standings(first_reading(source, plan).groups(), plan))
   0
 }
 
 fn preload(worker: Copier, plan: Plan, parallel: Count) -> u8 {
-  found = read_directory(worker.source, plan).groups()
+  found = first_reading(worker.source, plan).groups()
   left =
     found.filter(group => group.standing is not :switched and plan.is_anyone_due(group.members))
   queue = plan.queue(left)
@@ -167,7 +167,7 @@ fn move(worker: Copier, plan: Plan, parallel: Count, policy: Policy) -> u8 {
     }
   }
 
-  directory = read_directory(worker.source, plan)
+  directory = first_reading(worker.source, plan)
 
   // However the work is stopped, it lifts its freezes and there's a report.
   grace = cutover.time_to_lift + 5s
@@ -189,8 +189,8 @@ fn new_copier(take source: OldSystem, options: Options) -> Copier {
   Copier { source, target, connections: options.connections }
 }
 
-spec fn are_due(members: [Text]) -> Bool {
-  last read_plan returned plan and every name in members { plan.is_due(name) }
+spec fn plan_allows(members: [Text]) -> Bool {
+  last read_plan returned plan and plan.is_everyone_due(members)
 }
 
 fn run(options: Options) -> u8 {
@@ -200,10 +200,10 @@ fn run(options: Options) -> u8 {
   }
 
   // A group is only worked on if all of its members are due.
-  claim before Copier.preload(_, members) { are_due(members) }
-  claim before one_pass.make_pass(_, members) { are_due(members) }
-  claim before cutover.settle(_, members) { are_due(members) }
-  claim before OldSystem.freeze(_, _, members) { are_due(members) }
+  claim before Copier.preload(_, members) { plan_allows(members) }
+  claim before one_pass.make_pass(_, members) { plan_allows(members) }
+  claim before cutover.settle(_, members) { plan_allows(members) }
+  claim before OldSystem.freeze(_, _, members) { plan_allows(members) }
 
   // Without `--departed`, nobody is on the list.
   claim before OldSystem.directory(asked) {

@@ -18,13 +18,6 @@ import ./verdicts { Effort, Entry, is_listed_as, times_listed }
 // They're complete if the directory was read once the work was over, and had no group to try.
 pub data Findings { entries: List<Entry>, is_complete: Bool }
 
-// An attempt that's unconfirmed ends however it's settled.
-spec fn had_freeze_end(name: Text, wanted: Ending) -> Bool {
-  (wanted is not :unconfirmed and any cutover.attempt(_, members) returned ending {
-    members.has(name) and ending == wanted
-  }) or any cutover.settle(_, members) returned ending { members.has(name) and ending == wanted }
-}
-
 // A new mailbox gives no sign of itself, so whenever all the groups have ended, this looks for
 // more, until there are none that are due a try.
 pub fn move_all(
@@ -37,28 +30,34 @@ pub fn move_all(
   claim every name: Text { times_listed(result.entries, name) <= 1 }
 
   // Nobody whom this run switched, or may have, is told that they're still on the old system.
-  claim every name: Text {
-    if had_freeze_end(name, :switched) { is_listed_as(result.entries, name, :switched) }
+  claim every members: List<Text> {
+    if freeze_ended(members, :switched) {
+      every name in members { is_listed_as(result.entries, name, :switched) }
+    }
   }
 
-  claim every name: Text {
-    if had_freeze_end(name, :unconfirmed) {
-      is_listed_as(result.entries, name, :switched)
-        or is_listed_as(result.entries, name, :unconfirmed)
+  claim every members: List<Text> {
+    if freeze_ended(members, :unconfirmed) {
+      every name in members {
+        is_listed_as(result.entries, name, :switched)
+          or is_listed_as(result.entries, name, :unconfirmed)
+      }
     }
   }
 
   // And nobody is told that they've switched, or may have, without cause.
   claim every name: Text {
     if is_listed_as(result.entries, name, :switched) {
-      had_freeze_end(name, :switched)
+      (any members: List<Text> { members.has(name) and freeze_ended(members, :switched) })
         or first_read.has_switched(name)
         or any OldSystem.directory returned later { later.has_switched(name) }
     }
   }
 
   claim every name: Text {
-    if is_listed_as(result.entries, name, :unconfirmed) { had_freeze_end(name, :unconfirmed) }
+    if is_listed_as(result.entries, name, :unconfirmed) {
+      any members: List<Text> { members.has(name) and freeze_ended(members, :unconfirmed) }
+    }
   }
 
   claim every name: Text {
@@ -91,17 +90,14 @@ pub fn move_all(
 }
 
 spec fn has_every_switch(efforts: [Effort]) -> Bool {
-  (every cutover.attempt(_, members) returned ending {
-    ending is not :switched or has_effort(efforts, members, ending)
-  })
-    and every cutover.settle(_, members) returned ending {
-      ending is :stayed(_) or has_effort(efforts, members, ending)
+  every members: List<Text> {
+    every ending: Ending {
+      if ending is not :stayed(_) and freeze_ended(members, ending) {
+        any effort in efforts {
+          effort.members == members and effort.outcome.ending() == ending
+        }
+      }
     }
-}
-
-spec fn has_effort(efforts: [Effort], members: [Text], ending: Ending) -> Bool {
-  any effort in efforts {
-    effort.members == members and effort.outcome.ending() == ending
   }
 }
 

@@ -4,7 +4,7 @@ import tasks
 import uuid
 import ./copier { Copier }
 import ./cutover
-import ./estimate { Paces }
+import ./estimate { Estimator }
 import ./new_system { NewSystem }
 import ./old_system { OldSystem }
 import ./outages { Outages }
@@ -13,7 +13,7 @@ import ./ranges { Span }
 import ./readings { Solo }
 
 // Copies what's outstanding, and freezes the group if what happened meanwhile fits the limit.
-pub fn make_pass(worker: Copier, members: [Text], limit: Span, edit paces: Paces) -> State {
+pub fn make_pass(worker: Copier, members: [Text], limit: Span, edit estimator: Estimator) -> State {
   // No call is about anyone outside the group.
   claim before NewSystem.open_import(_, name) { members.has(name) }
   claim before NewSystem.write(_, name) { members.has(name) }
@@ -25,14 +25,14 @@ pub fn make_pass(worker: Copier, members: [Text], limit: Span, edit paces: Paces
   claim before cutover.attempt(_, frozen, allowed) {
     allowed == limit
       and last Copier.survey(members: frozen) returned jobs
-      and last Paces.freeze_time(_, estimated, _, worker.connections) returned some(time)
+      and last Estimator.estimate_freeze(_, estimated, _, worker.connections) returned some(time)
       and estimated == jobs.map(job => job.change)
       and last readings.time_for(members: frozen) returned reading
       and reading >= 0s
       and (time.micros() + reading.micros()) * 3 <= limit.micros() * 2
   }
 
-  claim before Paces.freeze_time {
+  claim before Estimator.estimate_freeze {
     after Copier.work_through returned _ { Copier.survey returned _ }
   }
 
@@ -67,13 +67,13 @@ pub fn make_pass(worker: Copier, members: [Text], limit: Span, edit paces: Paces
   Outages.reset_all()
   began_with = outstanding.size
   results = worker.work_through(outstanding)
-  paces.record_pass(copier.timings(results))
+  estimator.record_pass(copier.timings(results))
   if copier.rejections(results) is some(reason) { return :failed(reason) }
 
-  match look_ahead(worker, members, limit, paces, began_with) {
+  match look_ahead(worker, members, limit, estimator, began_with) {
     :not_ready(state) => state
     :ready => freeze(worker, members, limit)
-    :ready_alone => freeze_alone(worker, members, limit, paces, began_with)
+    :ready_alone => freeze_alone(worker, members, limit, estimator, began_with)
   }
 }
 
@@ -86,12 +86,12 @@ fn look_ahead(
   worker: Copier,
   members: [Text],
   limit: Span,
-  paces: Paces,
+  estimator: Estimator,
   began_with: Size,
 ) -> Readiness {
   listing_began = Clock.monotonic()
   left = worker.survey(members).map(job => job.change)
-  needed = paces.freeze_time(left, Clock.monotonic() - listing_began, worker.connections)
+  needed = estimator.estimate_freeze(left, Clock.monotonic() - listing_began, worker.connections)
   reading = readings.time_for(members)
   mail_time = needed else return :not_ready(:behind(left.size, none, began_with))
   if not estimate.fits(mail_time, limit) {
@@ -117,11 +117,11 @@ fn freeze_alone(
   worker: Copier,
   members: [Text],
   limit: Span,
-  paces: Paces,
+  estimator: Estimator,
   began_with: Size,
 ) -> State {
   semaphore.with_permit(Solo, () => {
-    readiness = look_ahead(worker, members, limit, paces, began_with)
+    readiness = look_ahead(worker, members, limit, estimator, began_with)
     if readiness is :not_ready(state) { state } else { freeze(worker, members, limit) }
   }) catch tasks.CancelReason(_) {
     :stopped

@@ -1,6 +1,6 @@
 // How far a group has got, and whether it gets another pass.
 import ./cutover { Ending }
-import ./estimate { Paces }
+import ./estimate { Estimator }
 import ./policies { Policy }
 
 // How a group's latest pass ended.
@@ -20,7 +20,7 @@ pub fn State.is_gaining(self) -> Bool { self is :behind(left, _, began_with) and
 pub data History {
   passes: Int = 0,
   freezes: Int = 0,
-  paces: Paces = Paces {},
+  estimator: Estimator = Estimator {},
   is_repeating: Bool = false,  // the next pass to be counted has been made once already
 }
 
