@@ -59,6 +59,9 @@ pub fn move_group(worker: Copier, ticket: Ticket, policy: Policy) -> Outcome? {
 
   var history = Roster.history_of(ticket.members), latest: Outcome? = none
   loop {
+    invariant cutover.attempt never returned :switched
+    invariant every cutover.settle returned ending { ending is :stayed(_) }
+
     state = take_turn(worker, ticket, policy, edit history) else return latest
     outcome = Outcome { state, history }
     if not wait_to_queue_again(ticket, outcome, policy) { return outcome }

@@ -157,7 +157,7 @@ fn move(worker: Copier, plan: Plan, parallel: Count, policy: Policy) -> u8 {
 
   // Success is only declared on a directory that was read after all the work was done.
   claim if succeeds and result == 0 {
-    after catch_up.move_group returned _ { Finder.read_again returned _ }
+    after catch_up.move_group returned _ { Finder.once_all_have_ended returned some(_) }
   }
 
   // And only if everyone in the report who's due has switched.

@@ -65,7 +65,7 @@ pub fn move_all(
   }
 
   claim if result.is_complete {
-    after catch_up.move_group returned _ { Finder.read_again returned _ }
+    after catch_up.move_group returned _ { Finder.once_all_have_ended returned some(_) }
   }
 
   var finder = Finder { directory: first_read }, efforts = List<Effort>(), is_complete = false
@@ -75,8 +75,7 @@ pub fn move_all(
     loop {
       invariant has_every_switch(efforts) and has_only_real_endings(efforts)
       invariant are_all_due(due, plan)
-      invariant finder.directory == old first_read
-        or any OldSystem.directory returned later { later == finder.directory }
+      invariant finder.directory == old first_read or finder.was_read()
 
       is_complete = due.is_empty()
       if is_complete { break }
@@ -127,8 +126,7 @@ fn move_each(
 
   claim before OldSystem.directory(asked) { asked.departed == worker.source.departed }
   claim has_every_switch(result) and has_only_real_endings(result)
-  claim finder.directory == old finder.directory
-    or any OldSystem.directory returned later { later == finder.directory }
+  claim finder.directory == old finder.directory or finder.was_read()
 
   if due.is_empty() { return [] }
   (later, own) = tasks.all(

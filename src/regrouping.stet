@@ -21,6 +21,10 @@ pub fn Finder.admit_groups(self, plan: Plan) -> List<Ticket> {
     .filter_map(members => Ticket { number: try Roster.admit(members), members })
 }
 
+pub spec fn Finder.was_read(self) -> Bool {
+  any OldSystem.directory returned found { found == @directory }
+}
+
 pub spec fn are_all_due(tickets: [Ticket], plan: Plan) -> Bool {
   every ticket in tickets { plan.is_everyone_due(ticket.members) }
 }
@@ -28,9 +32,8 @@ pub spec fn are_all_due(tickets: [Ticket], plan: Plan) -> Bool {
 // Groups are always found again by this. Its two callers differ in when they call it, and in how
 // long they go on trying.
 fn Finder.read_again(edit self, source: OldSystem, plan: Plan) -> List<Ticket> {
-  claim if succeeds {
-    any OldSystem.directory returned found { found == @directory }
-  }
+  claim if succeeds { are_all_due(result, plan) and @was_read() }
+  claim if fails { identical(self, old self) }
 
   Roster.note_reading()
   @directory = readings.read_directory(source)
@@ -45,6 +48,11 @@ pub fn Finder.once_all_have_ended(
   plan: Plan,
   policy: Policy,
 ) -> List<Ticket>? {
+  claim match result {
+    some(formed) => are_all_due(formed, plan) and @was_read()
+    none => identical(self, old self)
+  }
+
   if tasks.is_canceled() {
     Log.line("mailmove: the move was stopped, so new mailboxes may be missed")
     return none
@@ -65,8 +73,7 @@ pub fn Finder.while_others_move(
   pause: Duration,
 ) -> List<Ticket> {
   claim are_all_due(result, plan)
-  claim @directory == old @directory
-    or any OldSystem.directory returned later { later == @directory }
+  claim @directory == old @directory or @was_read()
 
   while roster.wait_until_reading_is_needed() {
     formed = @read_when_quiet(source, plan, pause) else break
