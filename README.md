@@ -130,8 +130,8 @@ The numbers are those of the rules in [NOTES.md](NOTES.md). Each proof is about 
    - *Proved:* A pass doesn't go on to a freeze if its copying reported a change as rejected or failed.
    - *Only tested:* Carrying the changes out, in a safe order, going on past those that can't be made, and that names are read from the JSON and sent on exactly.
 2. **Switching together**
-   - *Proved:* A switch is only asked for if every share that the old system gave for the freeze is within the group, or names a leaver. Who's a leaver goes by a directory that the freeze read after that answer, or by another freeze's that was numbered after it. The `--departed` list never removes a share between two of a directory's mailboxes.
-   - *Only tested:* Finding the groups, finding them again as shares and mailboxes come and go, and numbering and keeping the readings that freezes share.
+   - *Proved:* A switch is only asked for if every share that the old system gave for the freeze is within the group, or names a leaver. Who's a leaver goes by a reading of the directory, the freeze's own or another's, that began after the freeze's check of the mail. The `--departed` list never removes a share between two of a directory's mailboxes.
+   - *Only tested:* Finding the groups, and finding them again as shares and mailboxes come and go.
 3. **The time limit**
    - *Proved:* Only `move` asks for a freeze, and always with `--freeze-limit`. Unless the switch is confirmed, the worker asks to lift the freeze, even if the call to freeze failed. If that gets no answer, the freeze counts as unconfirmed or not lifted, unless the old system had refused it.
    - *Only tested:* Giving up at the limit and at Ctrl-C, and asking again if a call to lift fails or hangs.

@@ -55,8 +55,14 @@ pub fn attempt(worker: Copier, members: [Text], limit: Duration, id: Str) -> End
 
   // Any directory is read once the group is frozen, and none is read without a list.
   claim before OldSystem.directory { OldSystem.freeze returned some(_) }
-  claim before shared_readings.fresh { OldSystem.freeze returned some(_) }
   claim if worker.source.departed.names.is_empty() { OldSystem.directory never called }
+
+  // A reading, its own or another's, is only looked for once the check is over.
+  claim before shared_readings.fresh {
+    OldSystem.freeze returned some(_) and Copier.first_that_differs returned none
+  }
+
+  claim before Copier.first_that_differs { shared_readings.fresh never called }
 
   claim before Copier.first_that_differs(_, _) { OldSystem.freeze returned some(_) }
   claim before NewSystem.write { Copier.first_that_differs never called }

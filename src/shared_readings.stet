@@ -12,20 +12,52 @@ data Reading { number: Int, directory: Frozen<Directory> }
 
 pub shared port SharedReadings = ReadingLog { count, begin, keep, kept }
 
-pub type ReadingLog { begun: Int = 0, latest: Reading? = none }
+// A count is at least every number that has been given out, and those are never forgotten. So if a
+// reading's number is above a count, it began after that count was taken, however the freezes'
+// calls fall among each other.
+pub type ReadingLog {
+  begun: Int = 0,
+  numbers_given: ProofOnly<List<Int>> = proof_only([]),
+  latest: Reading? = none,
+}
+  claim every number in @numbers_given { number <= @begun }
+  claim every method except [begin] {
+    @begun == old @begun and @numbers_given == old @numbers_given
+  }
+  claim every method except [keep] { identical(@latest, old @latest) }
 
-pub fn ReadingLog.new() -> ReadingLog { ReadingLog {} }
+pub fn ReadingLog.new() -> ReadingLog {
+  claim result.latest is none
 
-fn ReadingLog.count(self) -> Int { @begun }
+  ReadingLog {}
+}
 
-fn ReadingLog.begin(edit self) -> Int {
-  @begun += 1
+fn ReadingLog.count(self) -> Int {
+  claim every number in @numbers_given { number <= result }
+
   @begun
 }
 
-fn ReadingLog.keep(edit self, take reading: Reading) { @latest = reading }
+fn ReadingLog.begin(edit self) -> Int {
+  claim @numbers_given == old @numbers_given + [result]
+  claim result > (old self).count()
 
-fn ReadingLog.kept(self) -> Reading? { @latest }
+  @begun += 1
+  @numbers_given = proof_only(@numbers_given + [@begun])
+  @begun
+}
+
+fn ReadingLog.keep(edit self, take reading: Reading) {
+  claim @latest is some(held) and identical(held, reading)
+
+  @latest = reading
+}
+
+fn ReadingLog.kept(self) -> Reading? {
+  claim identical(result, @latest)
+
+  @latest
+}
 
 // Its one permit is for the freeze that's reading the directory.
 pub shared port Reader = semaphore.Semaphore
@@ -41,6 +73,9 @@ pub fn fresh(source: OldSystem) -> Frozen<Directory> {
         and identical(reading.directory, result))
   }
 
+  // A reading gets its number before it's asked for, and is kept under that very number.
+  claim SharedReadings.begin.calls.size <= 1
+  claim before OldSystem.directory { SharedReadings.begin returned _ }
   claim before SharedReadings.keep(reading) {
     last SharedReadings.begin returned number
       and last OldSystem.directory returned found
