@@ -1,5 +1,6 @@
 // These tests run the real main against two fake mail systems, on a simulated network and clock.
 import tasks
+import time
 import server/scenarios {
   Behavior, CommandResult, HostProcess, PeerResponse, Peers, peer_address, run_command, set_peer,
   set_peer_behavior, start_command, wait, wait_for, write_file,
@@ -209,7 +210,7 @@ test "a listing with half a surrogate pair is refused, and keeps back only its o
     expect run_command("preload")
       == CommandResult { exit_code: 1, stdout: "ann: {reason}\nbo: copied\n" }
 
-    run = checked_move("move --pause 10ms", 30s)
+    run = checked_move("move --pause 10ms")
     expect run.exit_code == 1 and Peers.switched() == ["bo"]
     expect heading_of("ann", run.stdout) == "Never caught up"
     expect mentions(run.stdout)["ann"].news == "{reason} (10 passes, 0 freezes)"
@@ -270,7 +271,7 @@ test "however either side spells a name, its owner switches with exactly that na
       Peers.leave_on_new("ann", action)
     }
 
-    run = checked_move("move --passes 1", 30s)
+    run = checked_move("move --passes 1")
     expect (Peers.switched() == ["ann"]) == is_text and Peers.is_copied("ann") == is_text
     expect is_text or (Peers.freezes.is_empty() and run.stdout.contains("ann: can't list ann "))
   })
@@ -478,7 +479,7 @@ test "a switch that arrives after the limit leaves the old system in charge" {
 test "a message that's rejected during the freeze has it lifted" {
   on_campus(() => {
     Peers.act_before_freeze("bo", :receive("3", "a virus".bytes))
-    run = checked_move("move --freezes 1", 30s)
+    run = checked_move("move --freezes 1")
     expect Peers.switched() == ["cy"] and not is_anyone_frozen()
     expect run.stdout.contains("  ann, bo: can't store message 3 for bo")
   })
@@ -491,7 +492,7 @@ test "a call that fails during the freeze has it lifted at once" {
     }
 
     Peers.break_call(:read("3"), 500)
-    run = checked_move("--connections 1 move --freezes 1", 30s)
+    run = checked_move("--connections 1 move --freezes 1")
     expect run.stdout.contains("  cy: can't read cy's message 3: ")
     expect copied_for("cy") == 2 and not is_anyone_frozen()
   })
@@ -642,7 +643,7 @@ test "groups that fall behind don't use up the time that the others need" {
   on_empty_campus(() => {
     for name in ["admissions", "bursary"] { hire_swamped(name) }
     idle = hire_idle(20)
-    _ = checked_move("--parallel 2 --connections 1 move --stop-after 2m", 30s)
+    _ = checked_move("--parallel 2 --connections 1 move --stop-after 2m")
     expect Peers.switched() == idle
   })
 }
@@ -651,7 +652,7 @@ test "everyone gets a place before a group that fell behind has its second pass"
   on_empty_campus(() => {
     for name in ["admissions", "bursary"] { hire_swamped(name) }
     idle = hire_idle(20)
-    run = checked_move("--parallel 2 --connections 1 move --passes 3", 30s)
+    run = checked_move("--parallel 2 --connections 1 move --passes 3")
     expect run.exit_code == 1 and Peers.switched() == idle
 
     listed = Peers.listings.map(((name, _)) => name)
@@ -747,7 +748,7 @@ test "whatever holds the others up, and whenever time runs out, nobody loses the
   on_empty_campus(() => {
     hire_with(plights)
     options = "--passes 3 --pause 1s --stop-after {1s + 1s * seconds}"
-    run = checked_move("--parallel {places} --connections 1 move {options}", 30s)
+    run = checked_move("--parallel {places} --connections 1 move {options}")
     progress = run.stderr.lines().filter(line => line.contains(": pass "))
     numbers = progress.filter_map(line => (try line.words().get(2)).trim_suffix(":").to_int())
     expect not (numbers.has(2) and run.stdout.contains("Not tried"))
@@ -767,7 +768,7 @@ test "groups whose switch is unsettled don't keep the others from switching" {
     }
 
     idle = hire_idle(20)
-    run = checked_move("move --stop-after 1m", 30s)
+    run = checked_move("move --stop-after 1m")
     expect run.exit_code == 4 and Peers.switched() == idle
     expect stranded.all(name => heading_of(name, run.stdout) == "Unconfirmed")
   })
@@ -796,7 +797,7 @@ test "a group that a new share forms doesn't wait for one that's falling behind"
     for name in ["ann", "bo"] { Peers.change_before_freeze(name, :share("ann", "bo")) }
     fill_mailbox("desk", 100)
     Peers.flood("desk", 30ms)
-    run = checked_move("move --pause 100ms --stop-after 20s", 1s)
+    run = checked_move("move --pause 100ms --stop-after 20s --freeze-limit 1s")
     expect run.exit_code == 1 and switches() == ["ann, bo"]
     expect heading_of("desk", run.stdout) == "Never caught up"
   })
@@ -807,7 +808,7 @@ test "nor does it wait for a member's earlier group to reach the front of the qu
     for name in ["ann", "zed"] { Peers.hire(name) }
     hire_swamped("desk")
     Peers.change_before_freeze("ann", :share("ann", "zed"))
-    run = checked_move("--parallel 1 --connections 1 move --pause 1ms --stop-after 1m", 30s)
+    run = checked_move("--parallel 1 --connections 1 move --pause 1ms --stop-after 1m")
     expect run.exit_code == 1 and switches() == ["ann, zed"] and freezes_of("zed") == 1
   })
 }
@@ -838,7 +839,7 @@ test "a run of new shares doesn't have the directory read all the time" {
     Peers.slow_directory([100ms])
     set_peer_behavior("old", Behavior { path: "/mailbox", delay: 20ms })
     began = Clock.now()
-    expect checked_move("--parallel 1 move", 30s).exit_code == 0
+    expect checked_move("--parallel 1 move").exit_code == 0
     expect Peers.directories.size <= 4 + (Clock.now() - began) / 1s
   })
 }
@@ -850,7 +851,7 @@ test "a new group waits for a member's freeze that couldn't be lifted to run out
     Peers.slow_uploads(40s)
     Peers.crash_server("ann", calls_before_switch - 2, 25s)
     Peers.change_before_freeze("ann", :share("bo", "ann"))
-    run = checked_move("move --passes 2", 5m)
+    run = checked_move("move --passes 2 --freeze-limit 5m")
     expect run.stderr.starts_with("ann: pass 1: it may be frozen until the limit")
     expect run.exit_code == 0 and switches() == ["ann, bo"] and Peers.clashes == 0
   })
@@ -862,7 +863,7 @@ test "an outage at the start costs nobody a pass" {
   on_empty_campus(() => {
     idle = hire_idle(40)
     Peers.go_down("new", 0, 20s, 503)
-    run = checked_move("move --pause 100ms --passes 1", 30s)
+    run = checked_move("move --pause 100ms --passes 1")
     expect run.exit_code == 0 and Peers.switched() == idle
     expect run.stdout.count("(1 pass, 1 freeze)") == 40
     expect run.stderr.contains("u00: pass not counted, because of an outage: can't list u00 ")
@@ -878,7 +879,7 @@ test "whenever an outage begins, it costs at most the pass and the freeze that i
   (peer, length) = each(("new", 90s), ("old", 15s), ("old", 90s))
   on_campus(() => {
     Peers.go_down(peer, call, length, 503)
-    run = checked_move("--parallel 1 move --passes 2 --freezes 2", 5m)
+    run = checked_move("--parallel 1 move --passes 2 --freezes 2 --freeze-limit 5m")
     expect run.exit_code == 0 and Peers.switched().size == 3
     expect run.stdout.contains("(1 pass, 1 freeze)")
   })
@@ -897,13 +898,13 @@ fn hire_with_news(sizes: [Int]) {
   Peers.trickle("ann")
 }
 
-const impatient_move = "--timeout 6s move --pause 100ms"
+const impatient_move = "--timeout 6s move --pause 100ms --freeze-limit 3s"
 
 test "writes that hang for a while cost a group only that pass" {
   on_empty_campus(() => {
     hire_with_news([2048; 4])
     Peers.hang_new_system(0, 9s, drops: true)
-    run = checked_move(impatient_move, 3s)
+    run = checked_move(impatient_move)
     expect run.exit_code == 0 and run.stdout.contains("(2 passes, 1 freeze)")
   })
 }
@@ -912,22 +913,23 @@ test "writes that stay slow keep it from being frozen" {
   on_empty_campus(() => {
     hire_with_news([2048; 4])
     Peers.slow_uploads(2.5s)
-    expect checked_move(impatient_move, 3s).exit_code == 1 and Peers.freezes.is_empty()
+    expect checked_move(impatient_move).exit_code == 1 and Peers.freezes.is_empty()
   })
 }
 
 type Sizes = List<u16> where 1 <= it.size <= 6
+type HangStart = Int where 3 <= it <= 9
 
 test "whenever writes hang, for however long, it costs at most the pass that it interrupts" (
   sizes: Sizes,
-  after_calls: PlaceCount,
+  after_calls: HangStart,
   seconds: u8,
   drops: Bool,
 ) {
   on_empty_campus(() => {
     hire_with_news(sizes.map(size => Int(size) + 2048))
-    Peers.hang_new_system(Peers.calls + 3 * after_calls, 1s * seconds, drops: drops)
-    expect checked_move("{impatient_move} --passes 2", 3s).exit_code == 0
+    Peers.hang_new_system(Peers.calls + after_calls, 1s * seconds, drops: drops)
+    expect checked_move("{impatient_move} --passes 2").exit_code == 0
   })
 }
 
@@ -949,7 +951,7 @@ test "a listing is only excused if it gets no answer, or 502, 503 or 504" {
   )
   on_campus(() => {
     set_peer_behavior(peer, behavior)
-    run = checked_move("--timeout 1s move --outage-limit 20s", 30s)
+    run = checked_move("--timeout 1s move --outage-limit 20s")
     expect run.exit_code == 1 and run.stdout.count("({passes} passes, 0 freezes)") == 2
   })
 }
@@ -985,7 +987,7 @@ test "an outage's time starts afresh when another group is listed" {
     fill_mailbox("bo", 1)
     Peers.slow_uploads(5s)
     Peers.break_call(:list_old("ann"), 503, times: 2 * tries_per_call)
-    run = checked_move("--parallel 1 move --pause 100ms --outage-limit 2s", 30s)
+    run = checked_move("--parallel 1 move --pause 100ms --outage-limit 2s")
     expect run.exit_code == 0 and run.stderr.count("ann: pass not counted") == 2
   })
 }
@@ -1064,7 +1066,7 @@ test "a freeze that an outage kept from being lifted doesn't use up its group's 
 test "a group gets another try if an outage kept its switch from going through" {
   on_campus(() => {
     Peers.go_down("old", calls_in_move - 2, 30s, 503)
-    run = checked_move("--parallel 1 move", 30s)
+    run = checked_move("--parallel 1 move")
     expect run.exit_code == 0 and mentions(run.stdout)["cy"].news.ends_with("(2 passes, 2 freezes)")
   })
 }
@@ -1075,7 +1077,7 @@ test "a switch that has to be settled gets one line of progress, once it is" {
 
     // The directory, eight listings and the freeze come before the switch.
     Peers.go_down("old", 10, 25s, 503)
-    run = checked_move("move --pause 1s", 30s)
+    run = checked_move("move --pause 1s")
     expect run.exit_code == 0
       and mentions(run.stdout)["ann"].news.ends_with("(2 passes, 2 freezes)")
     expect without_times(run.stderr) == """
@@ -1118,9 +1120,9 @@ fn without_times(text: Str) -> Text {
 }
 
 fn word_without_time(word: Str) -> Text {
-  time = word.trim_suffix(",")
-  is_time = time.strip_suffix("s") is some(number) and number.to_float() is not none
-  if is_time { word.replace(time, "T") } else { word }
+  bare = word.trim_suffix(",")
+  is_time = bare.strip_suffix("s") is some(number) and number.to_float() is not none
+  if is_time { word.replace(bare, "T") } else { word }
 }
 
 test "the report has the groups that switched, and those that never caught up" {
@@ -1158,7 +1160,7 @@ test "a share that's gone again by the next directory costs its group just one t
     Peers.hire("di")
     Peers.change_before_freeze("cy", :share("cy", "di"))
     Peers.change_before_freeze("di", :unshare("cy", "di"))
-    run = checked_move("--parallel 1 move", 30s)
+    run = checked_move("--parallel 1 move")
     expect run.exit_code == 0 and mentions(run.stdout)["cy"].news.ends_with("(2 passes, 2 freezes)")
   })
 }
@@ -1167,7 +1169,7 @@ test "a share that spells a member's name another way still keeps them from swit
   on_campus(() => {
     Peers.hire("di")
     Peers.share("Cy", "di")
-    run = checked_move("move", 30s)
+    run = checked_move("move")
     expect Peers.switched() == ["ann", "bo"]
     expect run.stdout.contains("  cy: it became linked to another mailbox")
   })
@@ -1209,7 +1211,7 @@ test "nor does one whose time is up just as its last group switches" {
 test "somebody who leaves during the move isn't switched or reported" {
   on_campus(() => {
     Peers.change_before_freeze("cy", :leave("cy"))
-    run = checked_move("move", 30s)
+    run = checked_move("move")
     expect run.exit_code == 0 and Peers.switched() == ["ann", "bo"]
     expect mentions(run.stdout).keys() == ["ann", "bo"]
   })
@@ -1431,13 +1433,9 @@ fn heading_of(name: Str, report_text: Str) -> Text { mentions(report_text)[name]
 
 // Runs a move, and checks its report and exit code against what really happened (rules 6 and 10).
 // Workers that run at once need different limits, which is how their freezes are told apart.
-fn checked_move(
-  command: Str,
-  limit: Duration,
-  gets_signals: Bool = false,
-  not_due: [Text] = [],
-) -> CommandResult {
-  run = run_command("{command} --freeze-limit {limit}")
+fn checked_move(command: Str, gets_signals: Bool = false, not_due: [Text] = []) -> CommandResult {
+  run = run_command(command)
+  limit = freeze_limit_in(command)
   own = Peers.freezes.values().filter(freeze => freeze.limit == limit)
   own_switched = own.filter(freeze => freeze.is_switched).flat_map(freeze => freeze.members)
   was_signaled = gets_signals and run.exit_code is 137 | 143
@@ -1474,11 +1472,16 @@ fn checked_move(
   run
 }
 
+fn freeze_limit_in(command: Str) -> Duration {
+  (_, some(rest)) = command.cut_text("--freeze-limit ") else return 30s  // README.md's default
+  time.parse_duration(rest.cut(' ').0) else panic("the limit isn't a length of time")
+}
+
 test "whichever call goes wrong, the report is true and the next run finishes" {
   on_campus(() => {
     Peers.act_before_freeze("ann", :file("1", "Done"))
     Peers.act_before_freeze("bo", :delete("2"))
-    run = simulate(() => checked_move("move --passes 2", 30s, gets_signals: true))
+    run = simulate(() => checked_move("move --passes 2", gets_signals: true))
     for name in if run.stdout == "" { [] } else { Peers.people.keys() } {
       heading = heading_of(name, run.stdout)
       expect heading == "Unconfirmed" or (heading == "Switched") == Peers.switched().has(name)
@@ -1498,7 +1501,7 @@ test "an answer with an absurd length fails its call, and doesn't end the worker
   )
   on_campus(() => {
     set_peer_behavior(peer, Behavior { path, headers: [("content-length", "{1 << 46}")] })
-    run = checked_move("move --passes 1", 30s)
+    run = checked_move("move --passes 1")
     expect run.exit_code == exit_code and run.stderr.contains("the response was too large")
   })
 }
@@ -1623,10 +1626,10 @@ test "nothing that people do is lost, with two workers at once on flaky systems"
 
     (expected, _, _) = tasks.all(
       () => use_mail(activity),
-      () => checked_move("move --pause 50ms", 30s),
+      () => checked_move("move --pause 50ms --freeze-limit 30s"),
       () => {
         _ = tasks.sleep(1ms * head_start)
-        checked_move("move --pause 70ms", 31s)
+        checked_move("move --pause 70ms --freeze-limit 31s")
       },
     )
 
@@ -1646,7 +1649,7 @@ test "whichever call goes wrong while the directory changes, groups and reports 
     Peers.change_before_freeze("cy", :leave("ann"))
     Peers.change_before_freeze("cy", :hire("ed"))
     Peers.change_before_freeze("di", :share("di", "cy"))
-    _ = simulate(() => checked_move("--parallel 1 move --passes 2", 30s, gets_signals: true))
+    _ = simulate(() => checked_move("--parallel 1 move --passes 2", gets_signals: true))
     finish_move()
   })
 }
@@ -1702,7 +1705,8 @@ fn finish_move() {
     for delegate in Staff.all { Peers.change(:unshare(owner.name, delegate.name)) }
   }
 
-  expect checked_move("move", 40s).exit_code == 0 and Peers.switched().size == Staff.all.size
+  expect checked_move("move --freeze-limit 40s").exit_code == 0
+    and Peers.switched().size == Staff.all.size
 }
 
 test "as shares and mailboxes come and go, the report has just those who switched as switched" (
@@ -1711,7 +1715,7 @@ test "as shares and mailboxes come and go, the report has just those who switche
 ) {
   on_campus(() => {
     schedule(events)
-    run = checked_move(if is_one_at_a_time { "--parallel 1 move" } else { "move" }, 30s)
+    run = checked_move(if is_one_at_a_time { "--parallel 1 move" } else { "move" })
     switched = mentions(run.stdout).filter((_, mention) => mention.heading == "Switched")
     expect Set.of(switched.keys()) == Set.of(Peers.switched())
     expect run.exit_code != 4 and not is_anyone_frozen()
@@ -1728,7 +1732,7 @@ test "whenever a share comes and goes, a group stays only once its tries are use
       (:after_call(comes), :share(:bo, :cy)),
       (:after_call(comes + lasts), :unshare(:bo, :cy)),
     ])
-    run = checked_move("--parallel 1 move {options}", 30s)
+    run = checked_move("--parallel 1 move {options}")
     for _, freeze in Peers.freezes {
       expect Peers.freezes.count((_, other) => other.members == freeze.members) <= tries
     }
@@ -1754,10 +1758,10 @@ test "as shares and mailboxes come and go, two moves and a preload lose nothing 
 
     (expected, _, _, _) = tasks.all(
       () => use_mail(activity),
-      () => checked_move("--parallel 1 move --pause 50ms", 30s),
+      () => checked_move("--parallel 1 move --pause 50ms --freeze-limit 30s"),
       () => {
         _ = tasks.sleep(1ms * head_starts.0)
-        checked_move("move --pause 70ms", 31s)
+        checked_move("move --pause 70ms --freeze-limit 31s")
       },
       () => {
         _ = tasks.sleep(1ms * head_starts.1)
@@ -1799,7 +1803,7 @@ test "whoever becomes linked, they switch beside a group that never ends, in one
       Peers.change_before_freeze(owner.name, :share(owner.name, delegate.name))
     }
 
-    run = checked_move("--parallel {places + 1} --connections 1 move --stop-after 1m", 30s)
+    run = checked_move("--parallel {places + 1} --connections 1 move --stop-after 1m")
     expect Peers.clashes == 0 and heading_of("desk", run.stdout) == "Never caught up"
     for line in run_command("groups").stdout.lines() {
       expect line.starts_with("desk") or not line.ends_with("on the old system")
@@ -1807,8 +1811,11 @@ test "whoever becomes linked, they switch beside a group that never ends, in one
   })
 }
 
+type FailureCount = Int where 0 <= it <= 3
+
 test "as shares and mailboxes come and go, nobody is worked on in two groups at once" (
-  loads: [Load; 5],
+  loads: [Load; 4],
+  failed_writes: FailureCount,
   events: Events,
   places: PlaceCount,
 ) {
@@ -1816,8 +1823,8 @@ test "as shares and mailboxes come and go, nobody is worked on in two groups at 
     schedule(events)
     Peers.slow_uploads(1s)
     for at, who in Staff.all[..4] { fill_mailbox(who.name, loads[at]) }
-    Peers.break_call(:write("1"), 500, times: loads[4] * tries_per_call)
-    _ = checked_move("--parallel {places} --connections 1 move --pause 1s", 30s)
+    Peers.break_call(:write("1"), 500, times: failed_writes * tries_per_call)
+    _ = checked_move("--parallel {places} --connections 1 move --pause 1s")
     expect Peers.clashes == 0
   })
 }
@@ -2282,7 +2289,7 @@ test "whatever the plan and the directory, each command prints what the rules sa
     unplanned = run_command("groups").stdout
     listed = run_command("{options} groups")
     preloaded = run_command("{options} preload")
-    said = mentions(checked_move("{options} move", 30s, not_due: not_due).stdout)
+    said = mentions(checked_move("{options} move", not_due: not_due).stdout)
 
     var listing = CommandResult {}, preloading = CommandResult {}
     for line in unplanned.lines() {
@@ -2329,7 +2336,7 @@ test "as shares and mailboxes come and go, a move and a preload only ask about t
     // The trouble begins once both have read the directory, so that neither refuses the plan.
     for call in [1, 2] { Peers.hold_answer(call, 2s) }
     (moved, _, _) = tasks.all(
-      () => checked_move("{options} move --pause 50ms", 30s, not_due: not_due),
+      () => checked_move("{options} move --pause 50ms", not_due: not_due),
       () => run_command("{options} preload"),
       () => {
         _ = tasks.sleep(1s)
@@ -2564,7 +2571,7 @@ fn hire_with_leaver(people: Int) -> List<Text> {
 }
 
 fn move_briefly(options: Str = "") -> CommandResult {
-  checked_move("{move_past_leavers} --pause 1s {options}", 3s)
+  checked_move("{move_past_leavers} --freeze-limit 3s --pause 1s {options}")
 }
 
 test "people with a leaver's share don't wait for each other's readings until time runs out" {
@@ -2614,7 +2621,7 @@ test "groups that only have time for their own reading are frozen one at a time"
   on_empty_campus(() => {
     _ = hire_with_leaver(3)
     Peers.slow_directory([1.5s])
-    run = checked_move(move_past_leavers, 3s)
+    run = checked_move("{move_past_leavers} --freeze-limit 3s")
     expect run.exit_code == 0 and run.stdout.count("(1 pass, 1 freeze)\n") == 3
 
     freezes = Peers.freezes.values().sorted_by(freeze => freeze.began)
@@ -2626,7 +2633,7 @@ test "each pass that a slow directory keeps from a freeze gets one line of progr
   on_empty_campus(() => {
     _ = hire_with_leaver(1)
     Peers.slow_directory([2.5s])
-    run = checked_move("{move_past_leavers} --passes 2 --pause 100ms", 3s)
+    run = checked_move("{move_past_leavers} --passes 2 --pause 100ms --freeze-limit 3s")
     expect run.exit_code == 1 and Peers.freezes.is_empty()
 
     backlog = "0 changes behind, and a freeze would take about T"
@@ -2639,7 +2646,7 @@ test "a pass that's made again, since the directory has sped up, gets none" {
   on_empty_campus(() => {
     _ = hire_with_leaver(1)
     Peers.slow_directory([2.5s, 0s])
-    run = checked_move("{move_past_leavers} --passes 2 --pause 100ms", 3s)
+    run = checked_move("{move_past_leavers} --passes 2 --pause 100ms --freeze-limit 3s")
     expect run.exit_code == 0
     expect without_times(run.stderr) == "u00: pass 1: switched after a freeze of T\n"
   })
@@ -2782,7 +2789,7 @@ test "listing leavers has the effect of removing their shares by hand" (
     }
 
     on_hold = [held].filter_map(who => "{(try who).name}")
-    moved = checked_move("{options} move", 30s, not_due: on_hold)
+    moved = checked_move("{options} move", not_due: on_hold)
     copied = by_hand[1].stdout.lines().filter_map(line => copy try line.strip_suffix(": copied"))
     expect switches().sorted() == copied and moved.exit_code == by_hand[1].exit_code
   })
@@ -2803,10 +2810,10 @@ test "as leavers and their shares come and go, two moves part no group and repor
     }
 
     _ = tasks.all(
-      () => checked_move("--parallel 1 {move_past_leavers} --pause 50ms", 30s),
+      () => checked_move("--parallel 1 {move_past_leavers} --pause 50ms --freeze-limit 30s"),
       () => {
         _ = tasks.sleep(1ms * head_start)
-        checked_move("{move_past_leavers} --pause 70ms", 31s)
+        checked_move("{move_past_leavers} --pause 70ms --freeze-limit 31s")
       },
     )
 
