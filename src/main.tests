@@ -34,6 +34,39 @@ fn on_empty_campus(scene: fn()) {
   scenarios.run(main, autostart: false, settings: variables, scene)
 }
 
+// These messages reach Ann just before she's frozen, and each takes a second to store.
+fn flood_anns_freeze(messages: Int) {
+  Peers.slow_uploads(1s)
+  for id in 3..3 + messages {
+    Peers.act_before_freeze("ann", :receive("{id}", "a flood".bytes))
+  }
+}
+
+// Unless it's `optional`, the test fails if either system is never called.
+fn make_systems_flaky_if(is_flaky: Bool, optional: Bool = false) {
+  for peer in ["old", "new"] {
+    set_peer(peer, if is_flaky { :flaky(15) } else { :ok }, optional: optional)
+  }
+}
+
+fn mend_systems() {
+  for peer in ["old", "new"] { set_peer(peer, :ok) }
+}
+
+// Runs a command with these files and no settings. It has to exit with 2 and print no report.
+// Returns its complaint.
+fn refusal(arguments: Str, files: [(Str, [u8])] = []) -> Text {
+  var complaint = ""
+  scenarios.run(main, autostart: false, () => {
+    for (path, contents) in files { write_file(path, contents) }
+    run = run_command(arguments)
+    expect run.exit_code == 2 and run.stdout == ""
+    complaint = run.stderr
+  })
+
+  complaint
+}
+
 // ## Listing the groups
 
 test "groups lists who switches together" {
@@ -66,12 +99,7 @@ test "a directory that leaves out the shares isn't taken to have none" {
   })
 }
 
-test "a missing setting is named" {
-  scenarios.run(main, autostart: false, () => {
-    run = run_command("groups")
-    expect run.exit_code == 2 and run.stderr.contains("OLD_MAIL_URL")
-  })
-}
+test "a missing setting is named" { expect refusal("groups").contains("OLD_MAIL_URL") }
 
 // ## Copying
 
@@ -452,11 +480,7 @@ test "one read mark that doesn't stick keeps the whole group where it is" {
 
 test "a freeze that reaches its limit is lifted, with the old system in charge" {
   on_campus(() => {
-    Peers.slow_uploads(1s)
-    for id in 3..40 {
-      Peers.act_before_freeze("ann", :receive("{id}", "a flood".bytes))
-    }
-
+    flood_anns_freeze(37)
     run = run_command("move --freeze-limit 5s --freezes 1")
     expect run.exit_code == 1 and run.stdout.contains("the freeze reached its time limit")
     expect Peers.switched() == ["cy"] and not is_anyone_frozen()
@@ -553,11 +577,7 @@ test "a group that never catches up is never frozen, and doesn't hold up the oth
 
 test "a group whose freeze was lifted switches after another pass" {
   on_campus(() => {
-    Peers.slow_uploads(1s)
-    for id in 3..40 {
-      Peers.act_before_freeze("ann", :receive("{id}", "a flood".bytes))
-    }
-
+    flood_anns_freeze(37)
     expect run_command("move --freeze-limit 5s").exit_code == 0 and freezes_of("ann") == 2
   })
 }
@@ -1106,10 +1126,7 @@ test "only move takes --outage-limit, which is a time" {
     ("move --outage-limit soon", "length"),
     ("preload --outage-limit 5m", "unknown"),
   )
-  scenarios.run(main, autostart: false, () => {
-    run = run_command(arguments)
-    expect run.exit_code == 2 and run.stdout == "" and run.stderr.contains(message)
-  })
+  expect refusal(arguments).contains(message)
 }
 
 // ## The whole move
@@ -1127,11 +1144,7 @@ fn word_without_time(word: Str) -> Text {
 
 test "the report has the groups that switched, and those that never caught up" {
   on_campus(() => {
-    Peers.slow_uploads(1s)
-    for id in 3..40 {
-      Peers.act_before_freeze("ann", :receive("{id}", "a flood".bytes))
-    }
-
+    flood_anns_freeze(37)
     Peers.hire("di")
     Peers.share("di", "ghost")
     expect without_times(run_command("move --freeze-limit 5s --freezes 1").stdout) == """
@@ -1317,11 +1330,7 @@ test "a switch that nothing confirms stays unconfirmed when the group grows" {
 
 // Returns a move that has switched Cy, and is in the middle of a long freeze of Ann and Bo.
 fn start_long_freeze(options: Str = "") -> HostProcess {
-  Peers.slow_uploads(1s)
-  for id in 3..60 {
-    Peers.act_before_freeze("ann", :receive("{id}", "a flood".bytes))
-  }
-
+  flood_anns_freeze(57)
   run = start_command("move {options}")
   wait_for(1m, () => Peers.switched() == ["cy"] and is_anyone_frozen())
   run
@@ -1620,9 +1629,7 @@ test "nothing that people do is lost, with two workers at once on flaky systems"
   is_flaky: Bool,
 ) {
   on_campus(() => {
-    for peer in ["old", "new"] {
-      set_peer(peer, if is_flaky { :flaky(15) } else { :ok })
-    }
+    make_systems_flaky_if(is_flaky)
 
     (expected, _, _) = tasks.all(
       () => use_mail(activity),
@@ -1633,7 +1640,7 @@ test "nothing that people do is lost, with two workers at once on flaky systems"
       },
     )
 
-    for peer in ["old", "new"] { set_peer(peer, :ok) }
+    mend_systems()
     wait(1m)
     expect run_command("move").exit_code == 0
     for name, mail in expected { expect Peers.people[name].on_new == mail }
@@ -1752,9 +1759,7 @@ test "as shares and mailboxes come and go, two moves and a preload lose nothing 
 ) {
   on_campus(() => {
     schedule(events)
-    for peer in ["old", "new"] {
-      set_peer(peer, if is_flaky { :flaky(15) } else { :ok }, optional: true)
-    }
+    make_systems_flaky_if(is_flaky, optional: true)
 
     (expected, _, _, _) = tasks.all(
       () => use_mail(activity),
@@ -1769,7 +1774,7 @@ test "as shares and mailboxes come and go, two moves and a preload lose nothing 
       },
     )
 
-    for peer in ["old", "new"] { set_peer(peer, :ok) }
+    mend_systems()
     finish_move()
     for name, mail in expected { expect Peers.people[name].on_new == mail }
   })
@@ -1858,11 +1863,7 @@ test "a mistake in the plan or its options is found before the settings are look
     ("--through rest groups", "", "needs --plan"),
     ("--plan spring.txt preload", "", "spring.txt"),
   )
-  scenarios.run(main, autostart: false, () => {
-    write_file("plan.txt", text)
-    run = run_command(arguments)
-    expect run.exit_code == 2 and run.stdout == "" and run.stderr.contains(message)
-  })
+  expect refusal(arguments, [("plan.txt", text)]).contains(message)
 }
 
 test "a second --plan, --through or --departed is refused" {
@@ -1871,21 +1872,16 @@ test "a second --plan, --through or --departed is refused" {
     ("--departed leavers.txt preload --departed=leavers.txt", "--departed"),
     ("--plan plan.txt --through pilot move --through rest", "--through"),
   )
-  scenarios.run(main, autostart: false, () => {
-    write_file("holds.txt", "hold dean\n")
-    write_file("waves.txt", "waves pilot\npilot ann\n")
-    write_file("plan.txt", "waves pilot no#1\nno#1 ann\nhold #desk\n")
-    run = run_command(arguments)
-    expect run.exit_code == 2 and run.stdout == ""
-    expect run.stderr.contains("{option} is given more than once")
-  })
+  files: [(Str, [u8])] = [
+    ("holds.txt", "hold dean\n"),
+    ("waves.txt", "waves pilot\npilot ann\n"),
+    ("plan.txt", "waves pilot no#1\nno#1 ann\nhold #desk\n"),
+  ]
+  expect refusal(arguments, files).contains("{option} is given more than once")
 }
 
 test "any other option may be repeated" {
-  scenarios.run(main, autostart: false, () => {
-    run = run_command("--parallel 2 move --passes 5 --parallel 3 --passes=2")
-    expect run.exit_code == 2 and run.stdout == "" and run.stderr.contains("OLD_MAIL_URL")
-  })
+  expect refusal("--parallel 2 move --passes 5 --parallel 3 --passes=2").contains("OLD_MAIL_URL")
 }
 
 // No such file exists, so a run that reads one ends with another message.
@@ -1909,21 +1905,14 @@ test "wherever the options are, none that says who moves is dropped for a later 
   repeated = Setting.all.filter(
     setting => setting.says_who_moves and settings.count(given => given.0 == setting) > 1
   )
-  scenarios.run(main, autostart: false, () => {
-    run = run_command(words.join(" "))
-    refused =
-      Setting.all.filter(setting => run.stderr.contains("--{setting.name} is given more than once"))
-    expect run.exit_code == 2 and run.stdout == ""
-    expect refused.is_empty() == repeated.is_empty() and refused.all(each => repeated.has(each))
-  })
+  complaint = refusal(words.join(" "))
+  refused =
+    Setting.all.filter(setting => complaint.contains("--{setting.name} is given more than once"))
+  expect refused.is_empty() == repeated.is_empty() and refused.all(each => repeated.has(each))
 }
 
 test "a plan that isn't UTF-8 is named, even if it's only in a comment" {
-  scenarios.run(main, autostart: false, () => {
-    write_file("spring.txt", ['#', 0xe9])
-    run = run_command("--plan spring.txt move")
-    expect run.exit_code == 2 and run.stdout == "" and run.stderr.contains("spring.txt")
-  })
+  expect refusal("--plan spring.txt move", [("spring.txt", ['#', 0xe9])]).contains("spring.txt")
 }
 
 const spring_plan = "waves pilot arts\npilot zed\npilot ann\narts bo\narts cy\nhold dean\n"
@@ -2341,9 +2330,7 @@ test "as shares and mailboxes come and go, a move and a preload only ask about t
       () => {
         _ = tasks.sleep(1s)
         schedule(events)
-        for peer in ["old", "new"] {
-          set_peer(peer, if is_flaky { :flaky(15) } else { :ok }, optional: true)
-        }
+        make_systems_flaky_if(is_flaky, optional: true)
       },
     )
 
@@ -2366,20 +2353,14 @@ test "the list of leavers is read after the plan, and before the settings are lo
     ("--departed leavers.txt --plan plan.txt --through arts move", "", none, "--through arts "),
     ("--departed leavers.txt --through rest move", "", none, "needs --plan"),
   )
-  scenarios.run(main, autostart: false, () => {
-    write_file("plan.txt", plan)
-    if leavers is some(text) { write_file("leavers.txt", text) }
-    run = run_command(arguments)
-    expect run.exit_code == 2 and run.stdout == "" and run.stderr.contains(message)
-  })
+  var files: List<(Str, [u8])> = [("plan.txt", plan)]
+  if leavers is some(text) { files.push(("leavers.txt", text)) }
+  expect refusal(arguments, files).contains(message)
 }
 
 test "a list of leavers that isn't UTF-8 is named, even if it's only in a comment" {
-  scenarios.run(main, autostart: false, () => {
-    write_file("leavers.txt", ['#', 0xe9])
-    run = run_command("--departed leavers.txt move")
-    expect run.exit_code == 2 and run.stdout == "" and run.stderr.contains("leavers.txt")
-  })
+  complaint = refusal("--departed leavers.txt move", [("leavers.txt", ['#', 0xe9])])
+  expect complaint.contains("leavers.txt")
 }
 
 fn write_leavers(names: [Text]) {
@@ -2805,9 +2786,7 @@ test "as leavers and their shares come and go, two moves part no group and repor
     Peers.share("cy", "ed")
     write_leavers(chosen(listed))
     schedule(events)
-    for peer in ["old", "new"] {
-      set_peer(peer, if is_flaky { :flaky(15) } else { :ok }, optional: true)
-    }
+    make_systems_flaky_if(is_flaky, optional: true)
 
     _ = tasks.all(
       () => checked_move("--parallel 1 {move_past_leavers} --pause 50ms --freeze-limit 30s"),
@@ -2817,7 +2796,7 @@ test "as leavers and their shares come and go, two moves part no group and repor
       },
     )
 
-    for peer in ["old", "new"] { set_peer(peer, :ok) }
+    mend_systems()
     finish_move()
   })
 }
