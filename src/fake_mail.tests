@@ -127,9 +127,19 @@ fn freeze_order(request: PeerRequest) -> FreezeOrder {
 pub const tries_per_call = 4
 
 data Breakage { code: Int, times: Int }
-data Downtime { peer: Text, after_call: Int, length: Duration, code: Int, ends: Moment? = none }
-data Crash { calls_left: Int, length: Duration, ends: Moment? = none }
-data Hang { after_call: Int, length: Duration, drops: Bool, ends: Moment? = none }
+data Downtime { peer: Text, after_call: Int, code: Int, timer: Timer }
+data Crash { calls_left: Int, timer: Timer }
+data Hang { after_call: Int, drops: Bool, timer: Timer }
+
+// Times a spell of trouble, from the first call that meets it.
+data Timer { length: Duration, ends: Moment? = none }
+
+fn Timer.start_once(edit self, now: Moment) {
+  if @ends is none { @ends = now + @length }
+}
+
+// There's none before it has started.
+fn Timer.time_left(self, now: Moment) -> Duration { max((@ends else now) - now, 0s) }
 
 // A steady flow of new mail to one person.
 data Stream { name: Text, next: Moment, gap: Duration }
@@ -247,19 +257,19 @@ pub fn Campus.break_call(edit self, call: Call, code: Int, times: Int = Int.max_
 
 // Once this many calls have been answered, all of one system's calls break for a time.
 pub fn Campus.go_down(edit self, peer: Str, after_call: Int, length: Duration, code: Int) {
-  @downtime = Downtime { peer, after_call, length, code }
+  @downtime = Downtime { peer, after_call, code, timer: Timer { length } }
 }
 
 // Once the old system has answered this many calls about the mailbox or its freezes, it answers 503
 // to those for a time.
 pub fn Campus.crash_server(edit self, name: Str, after_calls: Int, length: Duration) {
-  @crashes[name] = Crash { calls_left: after_calls, length }
+  @crashes[name] = Crash { calls_left: after_calls, timer: Timer { length } }
 }
 
 // From its first PUT after this many calls, the new system holds every call for a time. Then it
 // drops those, or answers them.
 pub fn Campus.hang_new_system(edit self, after_call: Int, length: Duration, drops: Bool) {
-  @hang = Hang { after_call, length, drops }
+  @hang = Hang { after_call, drops, timer: Timer { length } }
 }
 
 // The directory's readings are served one at a time, and take these times in turn.
@@ -321,15 +331,14 @@ pub Campus is Peers {
 fn Campus.time_held(edit self, request: PeerRequest) -> Duration {
   edit hang = @hang else return 0s
   if request.peer != "new" or @calls < hang.after_call { return 0s }
-  if hang.ends is none and request.route[0] == "PUT" { hang.ends = request.at + hang.length }
-  max((hang.ends else request.at) - request.at, 0s)
+  if request.route[0] == "PUT" { hang.timer.start_once(request.at) }
+  hang.timer.time_left(request.at)
 }
 
 fn Campus.failure_for(edit self, request: PeerRequest) -> Int? {
   if edit @downtime is some(down) and down.peer == request.peer and down.after_call <= @calls {
-    ends = down.ends else (request.at + down.length)
-    down.ends = ends
-    if request.at < ends { return down.code }
+    down.timer.start_once(request.at)
+    if down.timer.time_left(request.at) > 0s { return down.code }
   }
 
   if request.peer == "old" and @meets_crash(request) { return 503 }
@@ -350,9 +359,8 @@ fn Campus.meets_crash(edit self, request: PeerRequest) -> Bool {
     edit crash = @crashes.get(name) else continue
     crash.calls_left -= 1
     if crash.calls_left >= 0 { continue }
-    ends = crash.ends else (request.at + crash.length)
-    crash.ends = ends
-    if request.at < ends { return true }
+    crash.timer.start_once(request.at)
+    if crash.timer.time_left(request.at) > 0s { return true }
   }
 
   false
