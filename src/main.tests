@@ -1,63 +1,33 @@
 // These tests run the real main against two fake mail systems, on a simulated network and clock.
 import tasks
-import time
 import server/scenarios {
-  Behavior, CommandResult, HostProcess, PeerResponse, Peers, peer_address, run_command, set_peer,
+  Behavior, CommandResult, HostProcess, PeerResponse, Peers, run_command, set_peer,
   set_peer_behavior, start_command, wait, wait_for, write_file,
 }
-import ./fake_mail { Action, Campus, Mail, StaffChange, tries_per_call }
+import ./fake_mail { Action, Campus, Mail, tries_per_call }
 import ./report_reader { mentions }
+import ./end_to_end/checks {
+  checked_move, copied_for, freezes_of, heading_of, is_anyone_frozen, switches, without_times,
+}
+import ./end_to_end/generated { Events, Load, PlaceCount, Staff, Who, finish_move, schedule }
+import ./end_to_end/scenes {
+  fill_mailbox, flood_anns_freeze, hire_endless, hire_idle, hire_swamped, make_systems_flaky_if,
+  mend_systems, move_while, on_campus, on_empty_campus, start_long_freeze,
+}
 
 with scenarios
 with Peers = Campus.new()
 
-// Bo manages Ann's mail, and Cy works alone.
-fn on_campus(scene: fn()) {
-  for name in ["ann", "bo", "cy"] {
-    Peers.hire(name)
-    for id in ["1", "2"] {
-      Peers.act(name, :receive(id, "letter {id} for {name}".bytes))
-    }
-  }
-
-  Peers.share("ann", "bo")
-  on_empty_campus(scene)
-}
-
-fn on_empty_campus(scene: fn()) {
-  variables: [Str] = [
-    "OLD_MAIL_URL={peer_address("old")}",
-    "OLD_MAIL_TOKEN=old-token",
-    "NEW_MAIL_URL={peer_address("new")}",
-    "NEW_MAIL_TOKEN=new-token",
-  ]
-  scenarios.run(main, autostart: false, settings: variables, scene)
-}
-
-// These messages reach Ann just before she's frozen, and each takes a second to store.
-fn flood_anns_freeze(messages: Int) {
-  Peers.slow_uploads(1s)
-  for id in 3..3 + messages {
-    Peers.act_before_freeze("ann", :receive("{id}", "a flood".bytes))
-  }
-}
-
-// Unless it's `optional`, the test fails if either system is never called.
-fn make_systems_flaky_if(is_flaky: Bool, optional: Bool = false) {
-  for peer in ["old", "new"] {
-    set_peer(peer, if is_flaky { :flaky(15) } else { :ok }, optional: optional)
-  }
-}
-
-fn mend_systems() {
-  for peer in ["old", "new"] { set_peer(peer, :ok) }
+// Plays a scene on a simulated machine that has the real program. Only this file can name `main`.
+pub fn with_main(settings: [Str], scene: fn()) {
+  scenarios.run(main, autostart: false, settings: settings, scene)
 }
 
 // Runs a command with these files and no settings. It has to exit with 2 and print no report.
 // Returns its complaint.
 fn refusal(arguments: Str, files: [(Str, [u8])] = []) -> Text {
   var complaint = ""
-  scenarios.run(main, autostart: false, () => {
+  with_main([], () => {
     for (path, contents) in files { write_file(path, contents) }
     run = run_command(arguments)
     expect run.exit_code == 2 and run.stdout == ""
@@ -307,13 +277,6 @@ test "however either side spells a name, its owner switches with exactly that na
 
 // ## Changes that can't be made
 
-// The messages' ids count from 1.
-fn fill_mailbox(name: Str, messages: Int) {
-  for id in 1..=messages { Peers.act(name, :receive("{id}", "an older letter".bytes)) }
-}
-
-fn copied_for(name: Str) -> Int { Peers.people[name].on_new.letters.size }
-
 test "a message that can't be read is named, and all the others are copied" {
   (command, code) = each(("preload", 500), ("move", 500), ("move", 403))
   on_campus(() => {
@@ -449,12 +412,6 @@ test "a write to an import that has ended ends the pass" {
 }
 
 // ## Freezing and switching
-
-fn is_anyone_frozen() -> Bool {
-  Peers.people.keys().any(name => Peers.is_frozen(name, Clock.now()))
-}
-
-fn freezes_of(name: Str) -> Int { Peers.freezes.count((_, freeze) => freeze.members.has(name)) }
 
 test "what happens just before the freeze is copied during it" {
   on_campus(() => {
@@ -645,20 +602,6 @@ test "a number that's out of range is refused" {
 
 // ## Taking turns
 
-fn hire_idle(people: Int) -> List<Text> {
-  names = List.filled_by(people, number => "u{number.zero_pad(2)}")
-  for name in names { Peers.hire(name) }
-  names
-}
-
-// With one connection, their mail comes twice as fast as it's copied.
-fn hire_swamped(name: Str) {
-  Peers.hire(name)
-  fill_mailbox(name, 30)
-  Peers.slow_uploads(1s)
-  Peers.send_mail_every(500ms, name, Clock.now())
-}
-
 test "groups that fall behind don't use up the time that the others need" {
   on_empty_campus(() => {
     for name in ["admissions", "bursary"] { hire_swamped(name) }
@@ -742,7 +685,6 @@ test "a group that has been to the back of the queue keeps its measured speed" {
 // All but the first keep a group from gaining, each in its own way.
 type Plight = idle | swamped | rejected | unlistable | differs_when_frozen
 type Plights = List<Plight> where it.size <= 8
-type PlaceCount = Int where 1 <= it <= 3
 
 fn hire_with(plights: Plights) {
   Peers.forget_read_marks()
@@ -1131,17 +1073,6 @@ test "only move takes --outage-limit, which is a time" {
 
 // ## The whole move
 
-// What was printed, with each measured time replaced by a T.
-fn without_times(text: Str) -> Text {
-  text.split('\n').map(line => line.split(' ').map(word_without_time).join(" ")).join("\n")
-}
-
-fn word_without_time(word: Str) -> Text {
-  bare = word.trim_suffix(",")
-  is_time = bare.strip_suffix("s") is some(number) and number.to_float() is not none
-  if is_time { word.replace(bare, "T") } else { word }
-}
-
 test "the report has the groups that switched, and those that never caught up" {
   on_campus(() => {
     flood_anns_freeze(37)
@@ -1328,14 +1259,6 @@ test "a switch that nothing confirms stays unconfirmed when the group grows" {
 
 // ## Stopping
 
-// Returns a move that has switched Cy, and is in the middle of a long freeze of Ann and Bo.
-fn start_long_freeze(options: Str = "") -> HostProcess {
-  flood_anns_freeze(57)
-  run = start_command("move {options}")
-  wait_for(1m, () => Peers.switched() == ["cy"] and is_anyone_frozen())
-  run
-}
-
 test "Ctrl-C lifts the freeze and prints the report" {
   on_campus(() => {
     run = start_long_freeze()
@@ -1436,55 +1359,6 @@ test "the move stops when its time is up, and says what it didn't get to" {
 }
 
 // ## Faults and races
-// The fake systems check rules 1, 2 and 5 of NOTES.md at every switch and write.
-
-fn heading_of(name: Str, report_text: Str) -> Text { mentions(report_text)[name].heading }
-
-// Runs a move, and checks its report and exit code against what really happened (rules 6 and 10).
-// Workers that run at once need different limits, which is how their freezes are told apart.
-fn checked_move(command: Str, gets_signals: Bool = false, not_due: [Text] = []) -> CommandResult {
-  run = run_command(command)
-  limit = freeze_limit_in(command)
-  own = Peers.freezes.values().filter(freeze => freeze.limit == limit)
-  own_switched = own.filter(freeze => freeze.is_switched).flat_map(freeze => freeze.members)
-  was_signaled = gets_signals and run.exit_code is 137 | 143
-
-  // There's no report if it was killed, couldn't write one, or couldn't even begin.
-  if run.stdout == "" {
-    never_began = run.stderr.starts_with("mailmove: can't read the directory: ") and own.is_empty()
-    is_lost = run.stderr.contains("mailmove: can't write the report: ")
-    expect was_signaled or (run.exit_code == 3 and (never_began or is_lost))
-    return run
-  }
-
-  said = mentions(run.stdout)
-  for name in own_switched { expect said[name].heading is "Switched" | "Unconfirmed" }
-  for name, mention in said {
-    if mention.heading == "Switched" { expect Peers.switched().has(name) }
-    if mention.news.starts_with("switched after") { expect own_switched.has(name) }
-    if mention.heading == "Left for later" { expect not_due.has(name) }
-  }
-
-  // It covers a whole directory, and nobody else unless they switched or may have.
-  expect Peers.directories.any(names => {
-    names.all(name => said.has(name))
-      and said.all(
-        (name, mention) => names.has(name) or mention.heading is "Switched" | "Unconfirmed"
-      )
-  })
-
-  headings = said.map((_, mention) => mention.heading)
-  is_finished = headings.all(heading => heading is "Switched" | "Left for later")
-  at_best = if run.stderr.contains("new mailboxes may be missed") { 3 } else { 0 }
-  code = if headings.has("Unconfirmed") { 4 } else if is_finished { at_best } else { 1 }
-  expect was_signaled or run.exit_code == code
-  run
-}
-
-fn freeze_limit_in(command: Str) -> Duration {
-  (_, some(rest)) = command.cut_text("--freeze-limit ") else return 30s  // README.md's default
-  time.parse_duration(rest.cut(' ').0) else panic("the limit isn't a length of time")
-}
 
 test "whichever call goes wrong, the report is true and the next run finishes" {
   on_campus(() => {
@@ -1596,7 +1470,6 @@ test "a preload that takes over the copying costs a move its freeze, and nothing
   })
 }
 
-type Who = ann | bo | cy
 type Habit = receive | read | file | delete | delete_folder
 type Activity = List<(Who, Habit, u8)> where it.size <= 12
 
@@ -1661,13 +1534,6 @@ test "whichever call goes wrong while the directory changes, groups and reports 
   })
 }
 
-// Di has a mailbox from the start, and Ed has none until he's hired.
-type Staff = ann | bo | cy | di | ed
-type Event = share(Staff, Staff) | unshare(Staff, Staff) | hire(Staff) | leave(Staff)
-type CallNumber = Int where 0 <= it <= 100
-type Cue = after_call(CallNumber) | before_freeze(Staff)
-type Events = List<(Cue, Event)> where it.size <= 10
-
 test "whatever the directory has, preload has a line for each group that hasn't switched" (
   shares: List<(Staff, Staff)>,
   switched: List<Who>,
@@ -1684,36 +1550,6 @@ test "whatever the directory has, preload has a line for each group that hasn't 
     expect run.stdout == expected.join("")
     expect run.exit_code == if expected.all(line => line.ends_with(": copied\n")) { 0 } else { 1 }
   })
-}
-
-fn schedule(events: Events) {
-  Peers.hire("di")
-  for (cue, event) in events {
-    change: StaffChange = match event {
-      :share(owner, delegate) => :share(owner.name, delegate.name)
-      :unshare(owner, delegate) => :unshare(owner.name, delegate.name)
-      :hire(who) => :hire(who.name)
-      :leave(who) => :leave(who.name)
-    }
-
-    match cue {
-      :after_call(call) => Peers.change_after_call(call, change)
-      :before_freeze(who) => Peers.change_before_freeze(who.name, change)
-    }
-  }
-}
-
-// Once the directory is tidied up, nothing that happened earlier keeps anyone from switching.
-fn finish_move() {
-  wait(1m)
-  Peers.cancel_changes()
-  for owner in Staff.all {
-    Peers.hire(owner.name)
-    for delegate in Staff.all { Peers.change(:unshare(owner.name, delegate.name)) }
-  }
-
-  expect checked_move("move --freeze-limit 40s").exit_code == 0
-    and Peers.switched().size == Staff.all.size
 }
 
 test "as shares and mailboxes come and go, the report has just those who switched as switched" (
@@ -1780,15 +1616,6 @@ test "as shares and mailboxes come and go, two moves and a preload lose nothing 
   })
 }
 
-// Somebody whose first pass outlasts the move.
-fn hire_endless() {
-  Peers.hire("desk")
-  fill_mailbox("desk", 1)
-  Peers.flood("desk", 24h)
-}
-
-// How many seconds of copying each of the staff has.
-type Load = Int where 0 <= it <= 3
 type LateShares = List<(Staff, Staff)> where it.size <= 4
 
 test "whoever becomes linked, they switch beside a group that never ends, in one group at a time" (
@@ -2018,12 +1845,6 @@ test "preload says nothing of a group that has wholly switched, or has nobody du
   })
 }
 
-fn switches() -> List<Text> {
-  Peers.freezes.values()
-    .filter(freeze => freeze.is_switched)
-    .map(freeze => freeze.members.join(", "))
-}
-
 test "move switches the groups that are due, in wave order and then in the usual one" {
   (through, order) = each(
     ("--through pilot", "zed"),
@@ -2117,21 +1938,6 @@ test "a group that has switched is reported as switched, whatever its wave" {
 }
 
 fn move_arts_while(meanwhile: fn()) -> CommandResult { move_while(move_through_arts, meanwhile) }
-
-// Runs a move, and calls `meanwhile` during everyone's first pass.
-fn move_while(command: Str, meanwhile: fn()) -> CommandResult {
-  Peers.slow_uploads(1s)
-  (run, _) = tasks.all(
-    () => run_command(command),
-    () => {
-      _ = tasks.sleep(500ms)
-      expect Peers.uploads > 0 and Peers.freezes.is_empty()
-      meanwhile()
-    },
-  )
-
-  run
-}
 
 test "a new share with somebody on hold keeps a group back, and no call is made about them" {
   on_campus_with_plan(() => {
